@@ -204,6 +204,32 @@ spec fn Layout.ends_at(
   new == @spots[other]
 }
 
+// Sends whatever is in these positions to the shelf.
+pub fn Layout.emptied(self, slots: [Slot]) -> Layout {
+  claim every part, _ in @spots { result.has(part) }
+  claim every part, spot in result.spots {
+    @has(part)
+      and if spot.place is :fitted(slot) {
+        spot.place == @spots[part].place and not slots.has(slot)
+      }
+  }
+
+  var layout = copy self
+  for at, slot in slots {
+    invariant every part, _ in @spots { layout.has(part) }
+    invariant every part, spot in layout.spots {
+      @has(part)
+        and if spot.place is :fitted(held) {
+          spot.place == @spots[part].place and not slots[..at].has(held)
+        }
+    }
+
+    if layout.occupant(slot) is some(part) { layout = layout.moved(part, :shelf) }
+  }
+
+  layout
+}
+
 // A new part starts on the shelf.
 pub fn Layout.add(edit self, part: PartId) {
   require not @has(part)

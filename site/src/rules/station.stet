@@ -1,0 +1,211 @@
+// All that the technician has recorded: the machines, their outlines, the parts and their types.
+import json { Json }
+import ./layout { Holder, Layout, MachineId, PartId, Place, Site, Slot }
+
+pub type KindId = distinct Int
+
+pub type Name = Text where not it.is_blank(), "can't be blank"
+
+// This is a week, which is more than any one job takes.
+pub const max_minutes = 10_080
+pub type Minutes = Int where 1 <= it <= max_minutes, "must be from 1 to 10,080 minutes"
+
+pub table Shape | label: Str {
+  generator     | "Generator"
+  vehicle       | "Vehicle"
+  other         | "Other plant"
+}
+
+// The machine with the lowest rank matters most.
+pub data Machine { name: Name, shape: Shape, is_protected: Bool = false, rank: Int = 0 }
+
+// A type of part, and how long one takes to remove.
+pub data Kind { name: Name, minutes: Minutes }
+
+pub data Position { name: Name, kind: KindId, is_required: Bool = true }
+pub data Part { kind: KindId, is_failed: Bool = false, note: Text = "" }
+
+pub type Station {
+  pub readonly machines: Map<MachineId, Machine> = Map(),
+  pub readonly kinds: Map<KindId, Kind> = Map(),
+  // The two types in each pair can stand in for each other.
+  pub readonly interchanges: List<(KindId, KindId)> = [],
+  pub readonly positions: Map<Slot, Position> = Map(),
+  pub readonly parts: Map<PartId, Part> = Map(),
+  // Where the parts are, and where they should be again in spring.
+  pub readonly now: Layout = Layout(),
+  pub readonly home: Layout = Layout(),
+}
+  // Every part has a place now and a place in spring, and those places exist.
+  claim every id, part in @parts { @now.has(id) and @home.has(id) and @kinds.has(part.kind) }
+  claim every id, spot in @now.spots { @parts.has(id) and is_among(spot.place, @positions) }
+  claim every id, spot in @home.spots { @parts.has(id) and is_among(spot.place, @positions) }
+  claim every slot, position in @positions {
+    @kinds.has(position.kind) and match slot.holder {
+      :machine(machine) => @machines.has(machine)
+      :part(part) => @parts.has(part)
+    }
+  }
+
+pub Station is Json
+
+fn is_among(place: Place, positions: Map<Slot, Position>) -> Bool {
+  :fitted(slot) = place else return true
+  positions.has(slot)
+}
+
+// Every part is on the shelf or in a machine that exists. A spot has room for only one of those.
+pub proof fn is_in_one_machine_or_on_the_shelf(station: Station, part: PartId) {
+  require station.parts.has(part)
+  decreases station.now.spots[part].depth
+  claim station.now.has(part)
+  claim if station.now.spots[part].site is :machine(machine) { station.machines.has(machine) }
+
+  if station.now.spots[part].place.outer_part() is some(outer) {
+    is_in_one_machine_or_on_the_shelf(station, outer)
+  }
+}
+
+pub fn Station.new() -> Station { Station {} }
+
+pub fn Station.has_holder(self, holder: Holder) -> Bool {
+  match holder {
+    :machine(machine) => @machines.has(machine)
+    :part(part) => @parts.has(part)
+  }
+}
+
+// The machines, with the most important first.
+pub fn Station.by_priority(self) -> List<MachineId> {
+  @machines.keys().sorted_by(machine => @machines[machine].rank)
+}
+
+pub fn Station.slots_of(self, holder: Holder) -> List<Slot> {
+  @positions.keys().filter(slot => slot.holder == holder)
+}
+
+pub fn Station.site_of(self, part: PartId) -> Site { @now.spots[part].site }
+pub fn Station.place_of(self, part: PartId) -> Place { @now.spots[part].place }
+pub fn Station.kind_of(self, part: PartId) -> Kind { @kinds[@parts[part].kind] }
+
+// The parts that lie on the shelf by themselves, without those that are inside them.
+pub fn Station.shelf(self) -> List<PartId> {
+  @parts.keys().filter(part => @place_of(part) == :shelf)
+}
+
+// The part itself, and all that's inside it.
+pub fn Station.contents(self, outer: PartId) -> List<PartId> {
+  @parts.keys().filter(part => @now.is_within(part, outer))
+}
+
+// A fit is never inferred: that A fits B, and B fits C, says nothing about A and C.
+pub fn Station.are_interchangeable(self, a: KindId, b: KindId) -> Bool {
+  a == b or @interchanges.has((a, b)) or @interchanges.has((b, a))
+}
+
+pub fn Station.fits(self, part: PartId, slot: Slot) -> Bool {
+  @are_interchangeable(@parts[part].kind, @positions[slot].kind)
+}
+
+pub fn Station.can_move(self, part: PartId, to: Place) -> Bool {
+  is_among(to, @positions) and @now.can_move(part, to)
+}
+
+// Moves a part with everything inside it. Whatever was in its way goes to the shelf.
+pub fn Station.move(edit self, part: PartId, to: Place) {
+  require @can_move(part, to)
+  claim layout.is_move(old @now, part, to, @now)
+  claim identical(self, Station { ..old self, now: @now })
+
+  @now = @now.moved(part, to)
+}
+
+pub fn Station.can_settle(self, part: PartId) -> Bool {
+  @now.has(part) and @home.can_move(part, @place_of(part))
+}
+
+// Makes a part's present place its home. Any part that belonged there now belongs on the shelf.
+pub fn Station.settle(edit self, part: PartId) {
+  require @can_settle(part)
+
+  @home = @home.moved(part, @place_of(part))
+}
+
+fn unused_number(used: [Int]) -> Int {
+  claim not used.has(result)
+
+  (used.max() else 0) + 1
+}
+
+// A new machine matters least, until it's given another rank.
+pub fn Station.add_machine(edit self, name: Name, shape: Shape) -> MachineId {
+  id = MachineId(unused_number(@machines.keys().map(machine => Int(machine))))
+  rank = unused_number(@machines.values().map(machine => machine.rank))
+  @machines[id] = Machine { name, shape, rank }
+  id
+}
+
+pub fn Station.set_machine(edit self, id: MachineId, machine: Machine) {
+  require @machines.has(id)
+
+  @machines[id] = machine
+}
+
+pub fn Station.set_priorities(edit self, order: [MachineId]) {
+  for rank, id in order {
+    if @machines.get(id) is some(machine) { @set_machine(id, Machine { ..machine, rank }) }
+  }
+}
+
+pub fn Station.add_kind(edit self, kind: Kind) -> KindId {
+  id = KindId(unused_number(@kinds.keys().map(other => Int(other))))
+  @kinds[id] = kind
+  id
+}
+
+pub fn Station.set_kind(edit self, id: KindId, kind: Kind) {
+  require @kinds.has(id)
+
+  @kinds[id] = kind
+}
+
+// Records just which other types this one can be exchanged with.
+pub fn Station.set_interchanges(edit self, kind: KindId, others: [KindId]) {
+  @interchanges.retain(((a, b)) => a != kind and b != kind)
+  for other in others { @interchanges.push((kind, other)) }
+}
+
+pub fn Station.add_position(edit self, holder: Holder, position: Position) -> Slot {
+  require @has_holder(holder) and @kinds.has(position.kind)
+
+  slot = Slot { holder, number: unused_number(@slots_of(holder).map(other => other.number)) }
+  @positions[slot] = position
+  slot
+}
+
+pub fn Station.set_position(edit self, slot: Slot, position: Position) {
+  require @positions.has(slot) and @kinds.has(position.kind)
+
+  @positions[slot] = position
+}
+
+// Records a part that's on the shelf or in an empty position. That's its home too, unless another
+// part has to come back there.
+pub fn Station.add_part(edit self, part: Part, place: Place) -> PartId {
+  require @kinds.has(part.kind) and is_among(place, @positions)
+
+  id = PartId(unused_number(@parts.keys().map(other => Int(other))))
+  var now = copy @now, home = copy @home
+  now.add(id)
+  home.add(id)
+  @parts[id] = part
+  @now = now.moved(id, place)
+  @home = if home.displaced(id, place) is none { home.moved(id, place) } else { home }
+  id
+}
+
+pub fn Station.set_part(edit self, id: PartId, part: Part) {
+  require @parts.has(id) and @kinds.has(part.kind)
+
+  @parts[id] = part
+}
