@@ -239,7 +239,9 @@ pub fn Layout.add(edit self, part: PartId) {
 
 // Forgets a part that has nothing inside it.
 pub fn Layout.remove(edit self, part: PartId) {
-  require @spots.all((_, spot) => spot.place.outer_part() != part)
+  proved require every _, spot in @spots { spot.place.outer_part() != part }
+  claim every other, _ in old @spots { other == part or @has(other) }
+  claim every other, spot in @spots { other != part and (old @spots).get(other) == spot }
 
   @spots.retain((other, _) => other != part)
 }

@@ -209,3 +209,46 @@ pub fn Station.set_part(edit self, id: PartId, part: Part) {
 
   @parts[id] = part
 }
+
+// Whatever these positions hold goes to the shelf, and so does the home of whatever belongs there.
+pub fn Station.remove_positions(edit self, slots: [Slot]) {
+  claim identical(self, Station { ..old self, positions: @positions, now: @now, home: @home })
+  claim every slot, _ in @positions { (old @positions).has(slot) and not slots.has(slot) }
+
+  @now = @now.emptied(slots)
+  @home = @home.emptied(slots)
+  @positions.retain((slot, _) => not slots.has(slot))
+}
+
+// Its parts go to the shelf.
+pub fn Station.remove_machine(edit self, id: MachineId) {
+  claim identical(@parts, old @parts)
+
+  @remove_positions(@slots_of(:machine(id)))
+  @machines.retain((other, _) => other != id)
+}
+
+// Strikes a part from the records, with all that's inside it.
+pub fn Station.remove_part(edit self, id: PartId) {
+  for part in @contents(id) { @forget(part) }
+}
+
+fn Station.forget(edit self, id: PartId) {
+  @remove_positions(@slots_of(:part(id)))
+  var now = copy @now, home = copy @home
+  now.remove(id)
+  home.remove(id)
+  @parts.retain((other, _) => other != id)
+  (@now, @home) = (now, home)
+}
+
+pub fn Station.uses_kind(self, kind: KindId) -> Bool {
+  @parts.any((_, part) => part.kind == kind) or @positions.any((_, it) => it.kind == kind)
+}
+
+// Does nothing if a part or a position is of this type.
+pub fn Station.remove_kind(edit self, id: KindId) {
+  if @uses_kind(id) { return }
+  @set_interchanges(id, [])
+  @kinds.retain((other, _) => other != id)
+}

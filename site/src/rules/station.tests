@@ -33,3 +33,45 @@ test "a part that fills a borrowed part's position belongs on the shelf, until i
   station.settle(newcomer)
   expect station.home == station.now
 }
+
+// A truck with an engine, which has a pump.
+fn truck_with_engine() -> (Station, MachineId, PartId, PartId) {
+  var station = Station()
+  truck = station.add_machine("Truck", :vehicle)
+  kind = station.add_kind(Kind { name: "Iron", minutes: 5 })
+  bay = station.add_position(:machine(truck), Position { name: "Engine", kind })
+  engine = station.add_part(Part { kind }, :fitted(bay))
+  mount = station.add_position(:part(engine), Position { name: "Pump", kind })
+  pump = station.add_part(Part { kind }, :fitted(mount))
+  (station, truck, engine, pump)
+}
+
+test "a removed machine's parts go to the shelf in one piece" {
+  (start, truck, engine, pump) = truck_with_engine()
+  var station = start
+  station.remove_machine(truck)
+  expect station.machines.is_empty() and station.shelf() == [engine]
+  expect station.contents(engine) == [engine, pump] and station.home == station.now
+}
+
+test "a removed part takes its contents along, but not a piece that was borrowed from it" {
+  (start, _, engine, pump) = truck_with_engine()
+  var whole = copy start
+  whole.remove_part(engine)
+  expect whole.parts.is_empty() and whole.positions.size == 1
+
+  var robbed = start
+  robbed.move(pump, :shelf)
+  robbed.remove_part(engine)
+  expect robbed.parts.keys() == [pump] and robbed.home == robbed.now
+}
+
+test "only an unused type can be removed, and its interchanges go with it" {
+  var station = truck_with_engine().0
+  used = station.kinds.keys()[0]
+  unused = station.add_kind(Kind { name: "Brass", minutes: 5 })
+  station.set_interchanges(used, [unused])
+  station.remove_kind(used)
+  station.remove_kind(unused)
+  expect station.kinds.keys() == [used] and station.interchanges.is_empty()
+}
