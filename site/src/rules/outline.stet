@@ -1,0 +1,128 @@
+// A machine's outline as indented text, which is the quickest way to enter a whole one:
+//
+//     Engine: Kestrel diesel (240 min)
+//       Fuel pump (45 min, failed)
+//     Cab heater (optional, missing)
+//
+// A line names a position, and then its type of part if that has another name.
+import unicode
+import ./layout { Holder, Slot }
+import ./station { Kind, KindId, Minutes, Name, Part, Position, Station }
+
+pub const default_minutes: Minutes = 30
+
+pub data Mistake { line_number: Int, reason: Text }
+
+data Line {
+  indent: Int,
+  position: Name,
+  kind: Name,
+  minutes: Minutes? = none,
+  is_required: Bool = true,
+  is_failed: Bool = false,
+  is_missing: Bool = false,
+}
+
+// A line that later ones may be indented under. A missing part can't hold anything.
+data Level { indent: Int, holder: Holder? }
+
+// Returns the station with the outline's positions and parts added to `root`.
+pub fn with_outline(station: Station, root: Holder, text: Str) -> Station {
+  var changed = copy station
+  var levels = [Level { indent: -1, holder: root }].list()
+  for index, written in text.lines() {
+    if written.is_blank() { continue }
+    line_number = index + 1
+    line = read_line(written, line_number)
+    levels.retain(level => level.indent < line.indent)
+    holder = levels[levels.size - 1].holder
+      else fail Mistake { line_number, reason: "Nothing can be inside a part that's missing." }
+    levels.push(Level { indent: line.indent, holder: add_line(edit changed, holder, line) })
+  }
+
+  changed
+}
+
+fn add_line(edit station: Station, holder: Holder, line: Line) -> Holder? {
+  kind = find_kind(station, line.kind)
+    else station.add_kind(Kind { name: line.kind, minutes: default_minutes })
+  if line.minutes is some(minutes) {
+    station.set_kind(kind, Kind { ..station.kinds[kind], minutes })
+  }
+
+  position = Position { name: line.position, kind, is_required: line.is_required }
+  slot = station.add_position(holder, position)
+  if line.is_missing { return none }
+  :part(station.add_part(Part { kind, is_failed: line.is_failed }, :fitted(slot)))
+}
+
+pub fn find_kind(station: Station, name: Str) -> KindId? {
+  wanted = unicode.name_key(name)
+  station.kinds.keys().first_where(kind => unicode.name_key(station.kinds[kind].name) == wanted)
+}
+
+fn read_line(written: Str, line_number: Int) -> Line {
+  (names, marks) = split_marks(unicode.trim(written))
+  (before, after) = names.cut_text(": ")
+  position = Name.of(unicode.trim(before))
+    else fail Mistake { line_number, reason: "The position needs a name." }
+  kind = Name.of(unicode.trim(after else "")) else position
+
+  var line = Line { indent: indent_of(written), position, kind }
+  for mark in marks {
+    match mark {
+      "optional" => line.is_required = false
+      "failed" => line.is_failed = true
+      "missing" => line.is_missing = true
+      else => line.minutes = read_minutes(mark, line_number)
+    }
+  }
+
+  line
+}
+
+// Separates what's in the last pair of brackets, if the line ends with one.
+fn split_marks(line: Str) -> (Str, List<Text>) {
+  (names, some(marks)) = (line.strip_suffix(")") else "").cut_last('(') else return (line, [])
+  (names, marks.split(',').list().map(mark => mark.trim().lower_ascii()).filter(mark => mark != ""))
+}
+
+fn read_minutes(mark: Str, line_number: Int) -> Minutes {
+  number = mark.strip_suffix("min")?.trim().to_int() else fail Mistake {
+    line_number,
+    reason: "“{mark}” isn't failed, missing, optional or a time such as 45 min.",
+  }
+
+  Minutes.of(number) else fail Mistake {
+    line_number,
+    reason: "A time has to be from 1 to {station.max_minutes.with_commas()} min.",
+  }
+}
+
+const indenting = ascii_set(" \t")
+
+fn indent_of(line: Str) -> Int {
+  line.bytes[..line.bytes.skip(0, indenting)].sum(byte => if byte == '\t' { 4 } else { 1 })
+}
+
+// The outline of another machine of the same make. Faults aren't copied.
+pub fn write(station: Station, holder: Holder, depth: Int = 0) -> Text {
+  var text = ""
+  for slot in station.slots_of(holder) {
+    text.add("{"  ".repeat(depth)}{write_line(station, slot)}\n")
+    if station.now.occupant(slot) is some(part) { text.add(write(station, :part(part), depth + 1)) }
+  }
+
+  text
+}
+
+fn write_line(station: Station, slot: Slot) -> Text {
+  position = station.positions[slot]
+  kind = station.kinds[position.kind].name
+  name = position.name.replace(": ", " - ")  // The first colon ends the position's name.
+  names = if kind == name { kind } else { "{name}: {kind}" }
+  if not position.is_required { return "{names} (optional)" }
+
+  // Empty brackets keep a name's own from being read as marks.
+  if names.ends_with(")") { "{names} ()" } else { names }
+}
