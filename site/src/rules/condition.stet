@@ -1,0 +1,95 @@
+// Whether a machine works. This file keeps the second rule: a machine counts as working only when
+// all its required positions hold sound, compatible parts.
+import ./layout { Holder, MachineId, PartId, Slot }
+import ./station { Station }
+
+pub type Fault = empty | failed | misfit
+
+// What's wrong with a position itself, whatever the state of the pieces inside its part.
+pub fn fault_at(station: Station, slot: Slot) -> Fault? {
+  require station.positions.has(slot)
+  claim (result is none) == holds_good_part(station, slot)
+
+  part = station.now.occupant(slot) else return :empty
+  if station.parts[part].is_failed { return :failed }
+  if not station.fits(part, slot) { return :misfit }
+  none
+}
+
+// Whether a machine or an assembly needs this position, at whatever depth. The pieces of an
+// optional assembly matter to that assembly alone.
+pub fn depends_on(station: Station, holder: Holder, slot: Slot) -> Bool {
+  require station.positions.has(slot)
+  decreases if slot.holder is :part(part) { station.now.spots[part].depth + 1 } else { 0 }
+  claim terminates
+
+  if not station.positions[slot].is_required { return false }
+  if slot.holder == holder { return true }
+  :part(part) = slot.holder else return false
+  station.place_of(part) is :fitted(outer) and depends_on(station, holder, outer)
+}
+
+// The positions that keep a machine or an assembly from working.
+pub fn faults(station: Station, holder: Holder) -> List<Slot> {
+  station.positions.keys()
+    .filter(slot => depends_on(station, holder, slot) and fault_at(station, slot) is not none)
+}
+
+// Nothing is known of a machine until it has a required position, so it doesn't count as working.
+pub fn is_outlined(station: Station, machine: MachineId) -> Bool {
+  station.positions.any((slot, it) => slot.holder == :machine(machine) and it.is_required)
+}
+
+pub fn is_working(station: Station, machine: MachineId) -> Bool {
+  claim result
+    == (is_outlined(station, machine) and every slot, _ in station.positions {
+      if depends_on(station, :machine(machine), slot) { holds_good_part(station, slot) }
+    })
+
+  is_outlined(station, machine) and faults(station, :machine(machine)).is_empty()
+}
+
+// The position holds a part that's sound, and is of its type or one that's recorded as a match.
+pub spec fn holds_good_part(station: Station, slot: Slot) -> Bool {
+  position = station.positions.get(slot) else return false
+  any id, part in station.parts {
+    station.now.spots[id].place == :fitted(slot)
+      and not part.is_failed
+      and (part.kind == position.kind
+        or station.interchanges.has((part.kind, position.kind))
+        or station.interchanges.has((position.kind, part.kind)))
+  }
+}
+
+// The position is somewhere in the machine, and neither it nor any position round it is optional.
+spec fn is_required_in(station: Station, machine: MachineId, slot: Slot) -> Bool {
+  position = station.positions.get(slot) else return false
+  position.is_required and match slot.holder {
+    :machine(owner) => owner == machine
+    :part(part) => station.now.spots[part].site == :machine(machine)
+      and every outer, spot in station.now.spots {
+        if station.now.is_within(part, outer) and spot.place is :fitted(around) {
+          station.positions[around].is_required
+        }
+      }
+  }
+}
+
+// No fault can hide, however deep it is.
+pub proof fn working_means_all_is_good(station: Station, machine: MachineId, slot: Slot) {
+  require is_required_in(station, machine, slot)
+  claim if is_working(station, machine) { holds_good_part(station, slot) }
+
+  required_is_depended_on(station, machine, slot)
+}
+
+proof fn required_is_depended_on(station: Station, machine: MachineId, slot: Slot) {
+  require is_required_in(station, machine, slot)
+  decreases if slot.holder is :part(part) { station.now.spots[part].depth + 1 } else { 0 }
+  claim depends_on(station, :machine(machine), slot)
+
+  if slot.holder is :part(part) and station.now.spots[part].place is :fitted(outer) {
+    prove station.now.is_within(part, part)
+    required_is_depended_on(station, machine, outer)
+  }
+}
