@@ -88,6 +88,10 @@ pub fn Station.site_of(self, part: PartId) -> Site { @now.spots[part].site }
 pub fn Station.place_of(self, part: PartId) -> Place { @now.spots[part].place }
 pub fn Station.kind_of(self, part: PartId) -> Kind { @kinds[@parts[part].kind] }
 
+pub fn Station.is_protected(self, site: Site) -> Bool {
+  site is :machine(id) and @machines.get(id) is some(machine) and machine.is_protected
+}
+
 // The parts that lie on the shelf by themselves, without those that are inside them.
 pub fn Station.shelf(self) -> List<PartId> {
   @parts.keys().filter(part => @place_of(part) == :shelf)

@@ -1,0 +1,88 @@
+// Finds the quickest way to have sound parts in some positions, and in all that those parts need.
+//
+// If no part had pieces, this would be a matching. So the search starts from a matching that
+// ignores the pieces, which gives a lower bound on the time. If that uses a module which lacks
+// something, it tries both ways out: mend the module, or do without it.
+import ../rules/layout { PartId, Slot }
+import ./matching { Offer }
+import ./stock { Stock }
+
+// How many matchings to try for one group of positions, so that the page never hangs.
+pub const usual_patience = 1500
+
+// `parts` has the part for each position that was decided. Any other keeps what it has.
+pub data Fitting { parts: Map<Slot, PartId> = Map(), minutes: Int = 0, is_quickest: Bool = true }
+
+pub type Answer = found(Fitting) | impossible | gave_up
+
+pub fn quickest(stock: Stock, slots: [Slot], patience: Int) -> Answer {
+  var whole = Fitting {}, has_given_up = false
+  for group in stock.independent_groups(slots) {
+    var search = Search { tries_left: patience }
+    search.explore(stock, Branch { open: group })
+    best = search.best else {
+      if not search.was_cut_short { return :impossible }
+      has_given_up = true
+      continue
+    }
+
+    for slot, part in best.parts { whole.parts[slot] = part }
+    whole.minutes += best.minutes
+    if search.was_cut_short { whole.is_quickest = false }
+  }
+
+  if has_given_up { :gave_up } else { :found(whole) }
+}
+
+// The positions being decided, the modules whose own positions are among them, and the modules
+// that aren't to be used.
+data Branch { open: List<Slot>, mended: List<PartId> = [], rejected: List<PartId> = [] }
+
+data Search { tries_left: Int, was_cut_short: Bool = false, best: Fitting? = none }
+
+fn Search.explore(edit self, stock: Stock, branch: Branch) {
+  if @tries_left == 0 {
+    @was_cut_short = true
+    return
+  }
+
+  @tries_left -= 1
+  chosen = matching.cheapest(branch.offers(stock)) else return
+  minutes = chosen.sum(offer => offer.cost)
+  if @best is some(best) and best.minutes <= minutes { return }
+
+  parts = chosen.map(offer => offer.part)
+  taken = Set.of(parts)
+  module = parts.first_where(part => not branch.is_whole(stock, part, taken)) else {
+    @best = Fitting {
+      parts: Map.of_pairs(List.filled_by(parts.size, at => (branch.open[at], parts[at]))),
+      minutes,
+    }
+
+    return
+  }
+
+  open = branch.open + stock.needs_of(:part(module))
+  @explore(stock, Branch { ..branch, open, mended: branch.mended + [module] })
+  @explore(stock, Branch { ..branch, rejected: branch.rejected + [module] })
+}
+
+fn Branch.offers(self, stock: Stock) -> List<List<Offer>> {
+  open = Set.of(@open)
+  @open.map(
+    slot => stock.candidates_of(slot)
+      .filter(part => not @rejected.has(part))
+      .map(part => Offer { part, cost: stock.cost(slot, part, open) })
+  )
+}
+
+// Whether a part can be used as it is, given that the parts in `taken` are wanted elsewhere.
+fn Branch.is_whole(self, stock: Stock, part: PartId, taken: Set<PartId>) -> Bool {
+  @mended.has(part) or stock.needs_of(:part(part)).all(slot => {
+    piece = stock.occupant(slot) else return false
+    stock.candidates_of(slot).has(piece)
+      and not taken.has(piece)
+      and not @rejected.has(piece)
+      and @is_whole(stock, piece, taken)
+  })
+}

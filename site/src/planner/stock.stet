@@ -1,0 +1,129 @@
+// A station as the search sees it: what each position could hold, and what a change would cost.
+import ../rules/layout { Holder, PartId, Slot }
+import ../rules/station { Station }
+
+pub type Stock {
+  needs: Map<Holder, List<Slot>> = Map(),
+  occupants: Map<Slot, PartId> = Map(),
+  candidates: Map<Slot, List<PartId>> = Map(),
+  fitted_in: Map<PartId, Slot> = Map(),
+  minutes: Map<PartId, Int> = Map(),
+}
+
+pub fn Stock.new(station: Station) -> Stock {
+  var stock = Stock {}
+  for part, spot in station.now.spots {
+    stock.minutes[part] = station.kind_of(part).minutes
+    :fitted(slot) = spot.place else continue
+    stock.occupants[slot] = part
+    stock.fitted_in[part] = slot
+  }
+
+  lendable = lendable_parts(station)
+  for slot, position in station.positions {
+    if not position.is_required { continue }
+    stock.needs.get_or_insert(slot.holder, []).push(slot)
+    stock.candidates[slot] = candidates_for(station, slot, stock.occupant(slot), lendable)
+  }
+
+  stock
+}
+
+// Ties go to the earlier part, so the shelf comes first, and then the machine that matters least.
+fn lendable_parts(station: Station) -> List<PartId> {
+  station.parts.keys()
+    .filter(part => not station.is_protected(station.site_of(part)))
+    .sorted_by(part => match station.site_of(part) {
+      :shelf => (false, 0)
+      :machine(machine) => (true, -station.machines[machine].rank)
+    })
+}
+
+// Nothing comes out of a protected machine, so a position there can only be filled if it's empty.
+fn candidates_for(
+  station: Station,
+  slot: Slot,
+  occupant: PartId?,
+  lendable: [PartId],
+) -> List<PartId> {
+  parts = if occupant is some(part) and station.is_protected(station.site_of(part)) {
+    [part].list()
+  } else {
+    lendable.list()
+  }
+
+  parts.filter(part => not station.parts[part].is_failed and station.fits(part, slot))
+}
+
+// The required positions that are directly in a machine or a part.
+pub fn Stock.needs_of(self, holder: Holder) -> [Slot] { @needs.get(holder) else [] }
+
+pub fn Stock.occupant(self, slot: Slot) -> PartId? { @occupants.get(slot) }
+
+// The parts that are sound, fit the position and may be put there.
+pub fn Stock.candidates_of(self, slot: Slot) -> [PartId] { @candidates[slot] }
+
+// The minutes that it takes to have `part` in this position. Fitting a part takes as long as
+// removing it. `open` has all the positions that are being decided, and each of those pays for
+// taking out its own part, so that no removal is counted twice.
+pub fn Stock.cost(self, slot: Slot, part: PartId, open: Set<Slot>) -> Int {
+  occupant = @occupant(slot)
+  if occupant == part { return 0 }
+
+  clearing = if occupant is some(outgoing) { @minutes[outgoing] } else { 0 }
+  fetching = if @fitted_in.get(part) is some(from) and not open.has(from) {
+    @minutes[part]
+  } else {
+    0
+  }
+
+  clearing + fetching + @minutes[part]
+}
+
+// The same stock, with fewer choices for one position.
+pub fn Stock.narrowed(self, slot: Slot, allows: fn(PartId) -> Bool) -> Stock {
+  var stock = copy self
+  stock.candidates[slot].retain(part => allows(part))
+  stock
+}
+
+data Group { slots: List<Slot>, parts: Set<PartId> }
+
+// Splits positions into groups that can't compete for any part, such as engines and tracks. It's
+// far quicker to search each group alone.
+pub fn Stock.independent_groups(self, slots: [Slot]) -> List<List<Slot>> {
+  var groups = List<Group>()
+  for slot in slots {
+    var joined = Group { slots: [], parts: Set() }
+    @gather(slot, edit joined.parts)
+    var apart = List<Group>()
+    for group in take groups {
+      if not group.parts.any(part => joined.parts.has(part)) {
+        apart.push(group)
+        continue
+      }
+
+      joined.slots.extend(group.slots)
+      for part in group.parts { joined.parts.add(part) }
+    }
+
+    joined.slots.push(slot)
+    groups = apart + [joined]
+  }
+
+  groups.map(group => group.slots)
+}
+
+// Adds every part that filling this position could involve.
+fn Stock.gather(self, slot: Slot, edit parts: Set<PartId>) {
+  var waiting = [slot].list()
+  while waiting.pop() is some(next) {
+    var involved = copy @candidates[next]
+    if @occupant(next) is some(occupant) { involved.push(occupant) }
+    for part in involved {
+      if parts.has(part) { continue }
+      parts.add(part)
+      waiting.extend(@needs_of(:part(part)))
+    }
+  }
+}
