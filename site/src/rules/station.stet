@@ -115,11 +115,28 @@ pub fn Station.can_move(self, part: PartId, to: Place) -> Bool {
   is_among(to, @positions) and @now.can_move(part, to)
 }
 
+// The protected machine that this move would take a part out of, if there is one.
+pub fn Station.protector(self, part: PartId, to: Place) -> MachineId? {
+  if @site_of(part) is :machine(donor) and @is_protected(:machine(donor)) { return donor }
+  :machine(receiver) = @site_of(try @now.displaced(part, to)) else return none
+  if @is_protected(:machine(receiver)) { receiver } else { none }
+}
+
+// The two differ only in where the parts are now.
+pub spec fn Station.has_records_of(self, other: Station) -> Bool {
+  identical(@machines, other.machines)
+    and identical(@kinds, other.kinds)
+    and @interchanges == other.interchanges
+    and identical(@positions, other.positions)
+    and identical(@parts, other.parts)
+    and identical(@home, other.home)
+}
+
 // Moves a part with everything inside it. Whatever was in its way goes to the shelf.
 pub fn Station.move(edit self, part: PartId, to: Place) {
   require @can_move(part, to)
   claim layout.is_move(old @now, part, to, @now)
-  claim identical(self, Station { ..old self, now: @now })
+  claim @has_records_of(old self)
 
   @now = @now.moved(part, to)
 }

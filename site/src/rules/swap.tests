@@ -1,0 +1,37 @@
+import ./helpers { home_of, protect, station_of }
+
+// Parts 1 and 3 are engines, 2 and 4 are their pumps, and 5 and 6 are on the shelf.
+fn pair() -> Station {
+  station_of([("A", "Engine\n  Pump (failed)"), ("B", "Engine\n  Pump")], shelf: "Pump\nTrack")
+}
+
+fn slot_of(number: Int) -> Place { :fitted(home_of(pair(), number)) }
+
+test "nothing is taken from a protected machine, at any depth" {
+  var built = pair()
+  expect propose(built, PartId(4), slot_of(2)) is not none
+  protect(edit built, 2)
+  expect propose(built, PartId(4), slot_of(2)) is none
+  expect propose(built, PartId(3), :shelf) is none
+  expect propose(built, PartId(5), slot_of(4)) is none
+}
+
+test "a protected machine's empty position can be filled" {
+  var built = pair()
+  protect(edit built, 1)
+  expect propose(built, PartId(5), slot_of(2)) is none
+  built.move(PartId(2), :shelf)
+  expect propose(built, PartId(5), slot_of(2)) is not none
+}
+
+test "a failed or incompatible part is never fitted" {
+  expect propose(pair(), PartId(2), slot_of(4)) is none
+  expect propose(pair(), PartId(6), slot_of(2)) is none
+}
+
+test "a swap isn't ready until the one that it follows has been made" {
+  first = propose(pair(), PartId(3), slot_of(1)) else panic("allowed")
+  second = propose(first.after, PartId(5), slot_of(4)) else panic("allowed")
+  expect second.ready_in(pair()) is none
+  expect second.ready_in(first.after) == second
+}
