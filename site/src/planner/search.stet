@@ -62,9 +62,12 @@ fn Search.explore(edit self, stock: Stock, branch: Branch) {
     return
   }
 
-  open = branch.open + stock.needs_of(:part(module))
-  @explore(stock, Branch { ..branch, open, mended: branch.mended + [module] })
-  @explore(stock, Branch { ..branch, rejected: branch.rejected + [module] })
+  var mending = copy branch, rejecting = copy branch
+  mending.mended.push(module)
+  mending.open.extend(stock.needs_of(:part(module)))
+  rejecting.rejected.push(module)
+  @explore(stock, mending)
+  @explore(stock, rejecting)
 }
 
 fn Branch.offers(self, stock: Stock) -> List<List<Offer>> {

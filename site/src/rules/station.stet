@@ -115,6 +115,13 @@ pub fn Station.can_move(self, part: PartId, to: Place) -> Bool {
   is_among(to, @positions) and @now.can_move(part, to)
 }
 
+// Fitting a part is taken to be as slow as removing it. One that's loose needs no removing.
+pub fn Station.minutes_to_move(self, part: PartId, to: Place) -> Int {
+  handlings = [@place_of(part), to].count(place => place != :shelf)
+  clearing = @now.displaced(part, to).map(outgoing => @kind_of(outgoing).minutes) else 0
+  handlings * @kind_of(part).minutes + clearing
+}
+
 // The protected machine that this move would take a part out of, if there is one.
 pub fn Station.protector(self, part: PartId, to: Place) -> MachineId? {
   if @site_of(part) is :machine(donor) and @is_protected(:machine(donor)) { return donor }
