@@ -1,0 +1,157 @@
+// Compares plans for small random stations with a model that tries every arrangement of the parts.
+// The model reads only the station's records, and shares no code with the planner or the rules.
+import random
+import ../rules/helpers { interchange, protect, station_of }
+import ../rules/layout { Holder, MachineId, PartId, Place, Slot }
+import ../rules/station { Station }
+import ./plan
+
+// The types that a position may be for, by its depth. A pump may also be directly in a machine.
+const kinds_by_depth: List<List<Text>> = [["E1", "E2", "P1"], ["P1", "P2", "P3"], ["Seal"]]
+
+fn random_outline(edit rng: random.Rng, depth: Int, most: Int) -> Text {
+  var text = ""
+  for _ in 0..rng.below(most + 1) {
+    kinds = kinds_by_depth[depth]
+    state = ["failed", "missing", "", "", "", "", "", ""][rng.below(8)]
+    need = if rng.below(7) == 0 { "optional" } else { "" }
+    text.add(
+      "{"  ".repeat(depth)}{kinds[rng.below(kinds.size)]} ({1 + rng.below(60)} min, {state}, {need})\n"
+    )
+    if state != "missing" and depth < 2 { text.add(random_outline(edit rng, depth + 1, 2 - depth)) }
+  }
+
+  text
+}
+
+pub fn random_station(seed: u32) -> Station {
+  var rng = random.new(seed)
+  outlines = List.filled_by(4, _ => random_outline(edit rng, 0, 2))
+  every_kind = "E1 (missing)\nE2 (missing)\nP1 (missing)\nP2 (missing)\nP3 (missing)\n"
+  var built = station_of(
+    [("A", outlines[0]), ("B", outlines[1]), ("C", outlines[2])],
+    shelf: every_kind + outlines[3],
+  )
+  if rng.below(3) > 0 { interchange(edit built, "E1", ["E2"]) }
+  if rng.below(3) > 0 { interchange(edit built, "P2", ["P1", "P3"]) }
+
+  // This lets an engine hold an engine.
+  if rng.below(6) == 0 { interchange(edit built, "E2", ["P3"]) }
+  for number in 1..=3 {
+    if rng.below(5) == 0 { protect(edit built, number) }
+  }
+
+  // Some parts are already out of place, and may not fit where they are.
+  (parts, slots) = (built.parts.keys(), built.positions.keys())
+  for _ in 0..(if parts.is_empty() or slots.is_empty() { 0 } else { rng.below(3) }) {
+    (part, to) = (parts[rng.below(parts.size)], Place.fitted(slots[rng.below(slots.size)]))
+    if built.can_move(part, to) { built.move(part, to) }
+  }
+
+  built
+}
+
+fn required(built: Station, holder: Holder) -> List<Slot> {
+  built.positions.filter((slot, position) => slot.holder == holder and position.is_required).keys()
+}
+
+fn is_good(built: Station, part: PartId, slot: Slot) -> Bool {
+  (has, wants) = (built.parts[part].kind, built.positions[slot].kind)
+  not built.parts[part].is_failed
+    and (has == wants
+      or built.interchanges.any(pair => pair == (has, wants) or pair == (wants, has)))
+}
+
+fn is_complete(built: Station, holder: Holder) -> Bool {
+  required(built, holder).all(
+    slot => built.now.spots.any(
+      (part, spot) => spot.place == :fitted(slot)
+        and is_good(built, part, slot)
+        and is_complete(built, :part(part))
+    )
+  )
+}
+
+fn is_guarded(built: Station, part: PartId) -> Bool {
+  built.now.spots[part].site is :machine(machine) and built.machines[machine].is_protected
+}
+
+// The time to reach an arrangement, or none if that would move a protected machine's part.
+fn minutes_for(built: Station, chosen: [(Slot, PartId)]) -> Int? {
+  var total = 0
+  for part, spot in built.now.spots {
+    is_pushed_out = chosen.any(((slot, _)) => spot.place == :fitted(slot))
+    place = chosen.first_where(pair => pair.1 == part).map(pair => Place.fitted(pair.0))
+      else (if is_pushed_out { Place.shelf } else { spot.place })
+    if place == spot.place { continue }
+    if is_guarded(built, part) { return none }
+    minutes = built.kinds[built.parts[part].kind].minutes
+    if spot.place != :shelf { total += minutes }
+    if place != :shelf { total += minutes }
+  }
+
+  total
+}
+
+fn least_minutes(built: Station, open: [Slot], chosen: [(Slot, PartId)]) -> Int? {
+  slot = open.first() else return minutes_for(built, chosen)
+  built.parts.keys()
+    .filter(part => is_good(built, part, slot) and chosen.all(pair => pair.1 != part))
+    .filter_map(
+      part => least_minutes(
+        built,
+        open[1..] + required(built, :part(part)),
+        chosen + [(slot, part)],
+      )
+    )
+    .min()
+}
+
+fn check_plan(built: Station) {
+  var running = List<MachineId>(), slots = List<Slot>(), minutes = 0
+  for machine, _ in built.machines {
+    own = required(built, :machine(machine))
+    if own.is_empty() { continue }
+    minutes = least_minutes(built, slots + own, []) else continue
+    running.push(machine)
+    slots.extend(own)
+  }
+
+  made = plan.plan_for(built)
+  expect made.is_quickest and made.undecided.is_empty()
+  expect made.minutes() == minutes
+  expect made.jobs.map(job => job.machine)
+    == running.filter(machine => made.jobs.any(job => job.machine == machine))
+
+  // After each job, its machine runs, and so do all the more important ones that can.
+  var state = copy built
+  for job in made.jobs {
+    for step in job.steps {
+      expect step.swap.before == state and not is_guarded(state, step.swap.part)
+      state.move(step.swap.part, step.swap.to)
+    }
+
+    for machine in running.filter(other => Int(other) <= Int(job.machine)) {
+      expect is_complete(state, :machine(machine))
+    }
+  }
+
+  expect state == made.after and running.all(machine => is_complete(state, :machine(machine)))
+  for part, spot in built.now.spots {
+    if is_guarded(built, part) { expect state.now.spots[part] == spot }
+  }
+}
+
+test "a plan runs the most important machines that can run, in the least time" {
+  set_time_limit(120s)
+  var with_work = 0
+  for seed in 0..1500 {
+    built = random_station(u32(seed))
+    if built.parts.size > 14 { continue }  // The model would take too long.
+    check_plan(built)
+    if not plan.plan_for(built).jobs.is_empty() { with_work += 1 }
+  }
+
+  // Most random stations could be trivial, and then this would show little.
+  expect with_work > 250
+}
