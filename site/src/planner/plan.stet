@@ -3,11 +3,12 @@ import ../rules/condition
 import ../rules/layout { MachineId, Slot }
 import ../rules/station { Station }
 import ../rules/swap { Swap }
+import ./reasons { Baseline, Reason }
 import ./rehearsal { Rehearsal }
 import ./search { Fitting }
 import ./stock { Stock }
 
-pub data Step { swap: Swap, minutes: Int }
+pub data Step { swap: Swap, minutes: Int, reason: Reason? }
 
 // The steps that get one machine running.
 pub data Job { key machine: MachineId, steps: List<Step> }
@@ -36,10 +37,15 @@ pub fn plan_for(station: Station, patience: Int = search.usual_patience) -> Plan
   stock = Stock(station)
   choice = choose(station, stock, patience)
   var rehearsal = Rehearsal(station, stock, choice.fitting, choice.running)
+  baseline = Baseline { station, stock, slots: choice.slots, minutes: choice.fitting.minutes }
   var jobs = List<Job>()
   for machine in choice.running {
-    steps = rehearsal.repair(machine)
-      .map(swap => Step { swap, minutes: swap.before.minutes_to_move(swap.part, swap.to) })
+    steps = rehearsal.repair(machine).map(swap => Step {
+      swap,
+      minutes: swap.before.minutes_to_move(swap.part, swap.to),
+      reason: baseline.reason_for(swap),
+    })
+
     if not steps.is_empty() { jobs.push(Job { machine, steps }) }
   }
 
