@@ -1,0 +1,51 @@
+// The list for putting everything back. It's worked out from where the parts are and where they
+// belong, so a part that has been lent on three times still goes home in one move.
+import ./layout { Layout, PartId, Place }
+
+// One move on the list, with how things stand before and after it.
+pub type Return {
+  pub readonly part: PartId,
+  pub readonly to: Place,
+  pub readonly before: Layout,
+  pub readonly after: Layout,
+}
+  claim layout.is_move(@before, @part, @to, @after)
+
+// Outer parts go home before the pieces inside them, so no step undoes an earlier one. Within a
+// level, parts that are in use come out before those from the shelf go back in their place.
+pub fn returns(now: Layout, home: Layout) -> List<Return> {
+  proved require every part, _ in home.spots { now.has(part) }
+
+  // Each step starts from where the one before it ended, and sends a stray part to its own home.
+  claim every at, step in result {
+    identical(step.before, reached(now, result[..at]))
+      and home.spots.get(step.part) is some(spot)
+      and step.to == spot.place
+      and step.before.spots.get(step.part) is some(was)
+      and was.place != step.to
+  }
+
+  // At the end, every part is home.
+  claim every part, spot in home.spots { reached(now, result).spots.get(part)?.place == spot.place }
+
+  order =
+    home.spots.keys().sorted_by(part => (home.spots[part].depth, now.spots[part].place == :shelf))
+  var steps = List<Return>(), state = copy now
+  for at, part in order {
+    invariant identical(state, reached(now, steps))
+    invariant every other, _ in home.spots { state.has(other) }
+    invariant every done in order[..at] { state.spots[done].place == home.spots[done].place }
+
+    to = home.spots[part].place
+    if state.spots[part].place == to { continue }
+    after = state.moved(part, to)
+    steps.push(Return { part, to, before: state, after })
+    state = after
+  }
+
+  steps
+}
+
+spec fn reached(start: Layout, steps: [Return]) -> Layout {
+  if steps.is_empty() { start } else { steps[steps.size - 1].after }
+}
