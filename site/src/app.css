@@ -1,0 +1,7 @@
+.page { display: flex; flex-direction: column; min-height: 100dvh }
+main { flex: 1; min-height: 0 }
+
+/* On a wide screen the page fills the window, and the board and the plan scroll separately. */
+@media screen and (min-width: 900px) {
+  .page { height: 100dvh }
+}

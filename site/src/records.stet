@@ -1,0 +1,33 @@
+// The station as it's saved in this browser, and the plan that follows from it.
+import storage
+import extra/undo
+import ./example
+import ./planner/plan { plan_for }
+import ./rules/station { Station }
+
+var history = undo.History<Station>.new(max_steps: 100)
+
+// An Undo after another tab's change would erase that change.
+live saved = storage.slot("station", example.midwinter, on.outside_change: @history.clear())
+
+pub live current = @saved.value
+pub live proposal = plan_for(@current)
+pub live can_undo = @history.can_undo()
+pub live can_redo = @history.can_redo()
+
+// Makes a change that one Undo takes back.
+pub fn change(make_change: fn(edit Station)) {
+  var next = copy @current
+  @history.change(edit next, (edit it) => make_change(edit it))
+  @saved.set(next)
+}
+
+pub fn step_back() {
+  var next = copy @current
+  if @history.undo(edit next) { @saved.set(next) }
+}
+
+pub fn step_forward() {
+  var next = copy @current
+  if @history.redo(edit next) { @saved.set(next) }
+}

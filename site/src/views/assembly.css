@@ -1,0 +1,18 @@
+.assembly { overflow: visible; border: 0; outline: 0; border-radius: 0; background: none; font-size: 0.82rem }
+.line :global(.tree-text) { flex: 1; min-width: 0 }
+.line-text { display: flex; flex: 1; align-items: center; gap: 5px; min-width: 0 }
+.name { min-width: 0; overflow: hidden; text-overflow: ellipsis }
+.line[aria-expanded] .name { font-weight: 600 }
+.optional .name { color: var(--muted-foreground); font-style: italic }
+.tag { margin-left: auto; color: var(--muted-foreground); font-size: 0.72rem; font-variant-numeric: tabular-nums }
+.fault { color: var(--destructive); font-size: 0.7rem; font-weight: 600 }
+.optional .fault { color: var(--muted-foreground) }
+
+.line:is([data-state=failed], [data-state=misfit]) { background: var(--destructive-soft) }
+.line[data-state=failed] .name { text-decoration: line-through var(--destructive) }
+.line[data-state=empty]:not(:has(.optional)) {
+  background: repeating-linear-gradient(-45deg, var(--destructive-soft) 0 6px, transparent 6px 12px);
+}
+
+/* A folded assembly still shows that something inside it is wrong. */
+.line[data-state=ailing][aria-expanded=false] .name { color: var(--destructive) }

@@ -1,0 +1,69 @@
+// The outline of a machine, or of a part on the shelf.
+import extra/tree_view
+import extra/viewers/trees
+import ../lines { Line }
+import ../records
+import ../rules/condition
+import ../rules/station { Station }
+import ../words
+
+pub view Assembly(label: Str, shown: List<Line>) {
+  // Branches are open unless they've been folded, so that a module arrives with its pieces in view.
+  var folded = List<Text>()
+  live branches =
+    shown.filter(line => shown.any(other => other.parent == line.id)).map(line => line.id)
+  live content = trees.from_records(
+    shown,
+    line => trees.Item { id: line.id, label: line.label },
+    line => line.parent,
+  )
+  live tree = tree_view.tree(
+    @content,
+    open: @branches.filter(id => not @folded.has(id)),
+    selects_branches: true,
+    on.open: @folded = @branches.filter(id => not value.has(id)),
+  )
+
+  <tree_view.Rows tree={@tree} label={label} class="assembly">
+    view row(row) {
+      line = shown.first_where(it => it.id == row.id) else return
+      <tree_view.TreeRow
+        tree={@tree}
+        row={row}
+        class="line"
+        data-line={line.id}
+        data-state={state_of(records.current, line)}
+      >
+        <LineText line={line}/>
+      </tree_view.TreeRow>
+    }
+  </tree_view.Rows>
+}
+
+table State | label: Str {
+  sound     | ""
+  failed    | "failed"
+  empty     | "missing"
+  misfit    | "wrong type"
+  // The part itself is sound, but not all of its pieces are.
+  ailing    | ""
+}
+
+fn state_of(station: Station, line: Line) -> State {
+  part = line.part else return :empty
+  if station.parts[part].is_failed { return :failed }
+  if line.place is :fitted(slot) and not station.fits(part, slot) { return :misfit }
+  if condition.faults(station, :part(part)).is_empty() { :sound } else { :ailing }
+}
+
+view LineText(line: Line) {
+  state = state_of(records.current, line)
+  is_optional = line.place is :fitted(slot) and not records.current.positions[slot].is_required
+
+  <span class="line-text" class.optional={is_optional}>
+    <span class="name">{line.label}</span>
+    if is_optional { <span class="sr-only">" (optional)"</span> }
+    if state.label != "" { " " <span class="fault">{state.label}</span> }
+    if line.part is some(part) { " " <span class="tag">{words.tag(part)}</span> }
+  </span>
+}

@@ -1,0 +1,16 @@
+.machine {
+  position: relative;
+  display: flex;
+  flex-direction: column;
+  height: 100%;
+  padding-bottom: 6px;
+  overflow: hidden;
+  border: 1px solid var(--border);
+  border-radius: 10px;
+  background: var(--card);
+  box-shadow: 0 1px 3px #0b183018;
+}
+
+header { margin-bottom: 4px; padding: 10px 12px; border-bottom: 1px solid var(--border) }
+h2 { margin: 0; overflow: hidden; font-size: 1rem; text-overflow: ellipsis; white-space: nowrap }
+header p { margin: 2px 0 0; font-size: 0.82rem }

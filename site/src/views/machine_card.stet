@@ -1,0 +1,35 @@
+// One machine on the board.
+import ../lines
+import ../records
+import ../rules/condition
+import ../rules/layout { MachineId }
+import ./assembly { Assembly }
+import ./portrait { Portrait }
+
+pub view MachineCard(id: MachineId) {
+  station = records.current
+  machine = station.machines.get(id) else return
+
+  <article class="machine" aria-label={machine.name}>
+    <Portrait shape={machine.shape} is_working={condition.is_working(station, id)}/>
+    <header>
+      <h2>{machine.name}</h2>
+      <Condition id={id}/>
+    </header>
+    <Assembly label="Parts of {machine.name}" shown={lines.inside(station, :machine(id))}/>
+  </article>
+}
+
+view Condition(id: MachineId) {
+  station = records.current
+
+  if condition.is_working(station, id) {
+    <p class="status success">"Running"</p>
+  } else if condition.is_outlined(station, id) {
+    <p class="status danger">
+      "Down, {condition.faults(station, :machine(id)).size.with_noun("fault", "faults")}"
+    </p>
+  } else {
+    <p class="status">"No required positions"</p>
+  }
+}

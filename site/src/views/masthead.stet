@@ -1,0 +1,22 @@
+// The bar along the top of the page.
+import ../records
+import ../rules/condition
+
+pub view Masthead() {
+  <header class="masthead dark">
+    <h1>"One Good Machine"</h1>
+    <Tally/>
+  </header>
+}
+
+// A lamp for each machine, in order of priority.
+view Tally() {
+  are_working = records.current.by_priority().map(id => condition.is_working(records.current, id))
+
+  <p class="tally" role="status">
+    <span class="lamps" aria-hidden="true">
+      for at, is_working in are_working key at { <i class.lit={is_working}></i> }
+    </span>
+    "{are_working.count(it => it)} of {are_working.size} running"
+  </p>
+}
