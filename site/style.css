@@ -11,3 +11,19 @@
 
 body { background: var(--snowfield) }
 :root:has(:modal) { overflow: hidden }
+
+/* A swap has the same numbered disc in the plan and on the board. */
+.step-number {
+  display: inline-grid;
+  flex: none;
+  place-items: center;
+  min-width: 1.55em;
+  height: 1.55em;
+  border: 1.5px solid var(--primary);
+  border-radius: 1em;
+  background: var(--primary);
+  color: var(--primary-foreground);
+  font-size: 0.85em;
+  font-weight: 700;
+  line-height: 1;
+}

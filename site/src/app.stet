@@ -1,9 +1,11 @@
-import ./views/board { Board }
+import widgets/tooltips
 import ./views/masthead { Masthead }
+import ./views/workshop { Workshop }
 
 view Page() {
   <div class="page">
     <Masthead/>
-    <main><Board/></main>
+    <main><Workshop/></main>
+    <tooltips.Tooltips/>
   </div>
 }

@@ -3,7 +3,9 @@ import storage
 import extra/undo
 import ./example
 import ./planner/plan { plan_for }
+import ./rules/condition
 import ./rules/station { Station }
+import ./rules/swap { Swap }
 
 var history = undo.History<Station>.new(max_steps: 100)
 
@@ -12,6 +14,7 @@ live saved = storage.slot("station", example.midwinter, on.outside_change: @hist
 
 pub live current = @saved.value
 pub live proposal = plan_for(@current)
+pub live planned_moves = @proposal.steps().map(step => (step.swap.part, step.swap.to))
 pub live can_undo = @history.can_undo()
 pub live can_redo = @history.can_redo()
 
@@ -30,4 +33,14 @@ pub fn step_back() {
 pub fn step_forward() {
   var next = copy @current
   if @history.redo(edit next) { @saved.set(next) }
+}
+
+pub fn running_count(station: Station) -> Int {
+  station.machines.count((id, _) => condition.is_working(station, id))
+}
+
+// The swap is proposed afresh, in case the station has changed since it was drawn.
+pub fn make_swap(planned: Swap) {
+  ready = planned.ready_in(@current) else return
+  change((edit station) => station = ready.after)
 }

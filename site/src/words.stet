@@ -37,3 +37,10 @@ pub fn holder_path(station: Station, holder: Holder) -> Text {
     :part(part) => path(station, station.place_of(part))
   }
 }
+
+pub fn listed(names: [Text]) -> Text {
+  if names.size < 2 { return names.join("") }
+  "{names[..names.size - 1].join(", ")} and {names[names.size - 1]}"
+}
+
+expect listed(["a"]) == "a" and listed(["a", "b", "c"]) == "a, b and c"

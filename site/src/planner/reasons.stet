@@ -19,15 +19,14 @@ pub data Baseline { station: read Station, stock: read Stock, slots: [Slot], min
 pub fn Baseline.reason_for(self, swap: Swap) -> Reason? {
   :fitted(slot) = swap.to else return none
   if @stock.occupant(slot) is some(outgoing) and @could_be_mended(outgoing, slot) {
-    return :whole_module(try @compare(slot, part => part == outgoing))
+    return :whole_module(try @compare(@stock.keeping(slot, outgoing)))
   }
 
   // A module that's borrowed, or that's in a protected machine, wasn't kept by choice.
   module = try swap.to.outer_part()
-  :fitted(mount) = @station.place_of(module) else return none
   is_kept = swap.after.now.spots[module] == @station.now.spots[module]
   if not is_kept or @station.is_protected(@station.site_of(module)) { return none }
-  :small_piece(module, try @compare(mount, part => part != module))
+  :small_piece(module, try @compare(@stock.without(module)))
 }
 
 fn Baseline.could_be_mended(self, module: PartId, slot: Slot) -> Bool {
@@ -35,8 +34,8 @@ fn Baseline.could_be_mended(self, module: PartId, slot: Slot) -> Bool {
     and not condition.faults(@station, :part(module)).is_empty()
 }
 
-fn Baseline.compare(self, slot: Slot, allows: fn(PartId) -> Bool) -> Otherwise? {
-  match search.quickest(@stock.narrowed(slot, allows), @slots, search.usual_patience) {
+fn Baseline.compare(self, narrowed: Stock) -> Otherwise? {
+  match search.quickest(narrowed, @slots, search.usual_patience) {
     :found(other) if other.is_quickest and other.minutes >= @minutes =>
       :slower(other.minutes - @minutes)
     :impossible => :impossible

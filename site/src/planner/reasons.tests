@@ -22,3 +22,8 @@ test "a whole module is compared with its pieces" {
 test "a failed module and a lone part leave no choice to explain" {
   expect reasons("Engine (failed)\n  Pump\nFan (failed)", "Engine\n  Pump\nFan") == [none, none]
 }
+
+test "trading modules with another running machine is no alternative, as it mends nothing" {
+  built = station_of([("A", "Engine\n  Pump (failed)"), ("B", "Engine\n  Pump")], shelf: "Pump")
+  expect plan.plan_for(built).steps()[0].reason == Reason.small_piece(engine, :impossible)
+}

@@ -80,10 +80,17 @@ pub fn Stock.cost(self, slot: Slot, part: PartId, open: Set<Slot>) -> Int {
   clearing + fetching + @minutes[part]
 }
 
-// The same stock, with fewer choices for one position.
-pub fn Stock.narrowed(self, slot: Slot, allows: fn(PartId) -> Bool) -> Stock {
+// The same stock, in which a position has to have this part.
+pub fn Stock.keeping(self, slot: Slot, part: PartId) -> Stock {
   var stock = copy self
-  stock.candidates[slot].retain(part => allows(part))
+  stock.candidates[slot] = [part]
+  stock
+}
+
+// The same stock, in which this part can't be used anywhere.
+pub fn Stock.without(self, part: PartId) -> Stock {
+  var stock = copy self
+  for _, edit parts in stock.candidates { parts.retain(other => other != part) }
   stock
 }
 

@@ -4,7 +4,7 @@
 .name { min-width: 0; overflow: hidden; text-overflow: ellipsis }
 .line[aria-expanded] .name { font-weight: 600 }
 .optional .name { color: var(--muted-foreground); font-style: italic }
-.tag { margin-left: auto; color: var(--muted-foreground); font-size: 0.72rem; font-variant-numeric: tabular-nums }
+.tag { color: var(--muted-foreground); font-size: 0.72rem; font-variant-numeric: tabular-nums }
 .fault { color: var(--destructive); font-size: 0.7rem; font-weight: 600 }
 .optional .fault { color: var(--muted-foreground) }
 
@@ -16,3 +16,10 @@
 
 /* A folded assembly still shows that something inside it is wrong. */
 .line[data-state=ailing][aria-expanded=false] .name { color: var(--destructive) }
+
+.marks { display: flex; gap: 2px; margin-left: auto; font-style: normal }
+.marks i { font-style: normal }
+[data-takes]::before { content: attr(data-takes) }
+[data-gives]::before { content: attr(data-gives) }
+.marks [data-gives] { background: var(--card); color: var(--primary-text) }
+.line.spotlit { box-shadow: inset 0 0 0 2px var(--primary-text) }

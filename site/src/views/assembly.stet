@@ -6,6 +6,7 @@ import ../records
 import ../rules/condition
 import ../rules/station { Station }
 import ../words
+import ./spotlight
 
 pub view Assembly(label: Str, shown: List<Line>) {
   // Branches are open unless they've been folded, so that a module arrives with its pieces in view.
@@ -31,6 +32,7 @@ pub view Assembly(label: Str, shown: List<Line>) {
         tree={@tree}
         row={row}
         class="line"
+        class.spotlit={spotlight.ends is some((from, to)) and (line.id == from or line.id == to)}
         data-line={line.id}
         data-state={state_of(records.current, line)}
       >
@@ -64,6 +66,22 @@ view LineText(line: Line) {
     <span class="name">{line.label}</span>
     if is_optional { <span class="sr-only">" (optional)"</span> }
     if state.label != "" { " " <span class="fault">{state.label}</span> }
+    <SwapMarks line={line}/>
     if line.part is some(part) { " " <span class="tag">{words.tag(part)}</span> }
+  </span>
+}
+
+// The numbers of the swaps that take this line's part, or fill its position. The plan says the same
+// in words, so the style sheet draws them and a screen reader skips them.
+view SwapMarks(line: Line) {
+  <span class="marks" aria-hidden="true">
+    for at, (part, to) in records.planned_moves key at {
+      if part == line.part {
+        <i class="step-number" data-gives={at + 1} data-tip="Swap {at + 1} takes this part"></i>
+      }
+      if to == line.place and to != :shelf {
+        <i class="step-number" data-takes={at + 1} data-tip="Swap {at + 1} fills this position"></i>
+      }
+    }
   </span>
 }

@@ -1,7 +1,7 @@
-.board { display: flex; flex-direction: column; height: 100%; min-width: 0 }
+.board { position: relative; display: flex; flex-direction: column; height: 100%; min-width: 0 }
 h2 { margin: 0; font-size: 0.98rem }
 
-.yard { flex: 1; min-height: 0; padding: 0 14px 14px; overflow: auto }
+.yard { flex: 0 1 auto; min-height: 0; padding: 0 14px 14px; overflow: auto }
 
 .machines {
   display: grid;
@@ -16,13 +16,12 @@ h2 { margin: 0; font-size: 0.98rem }
 .shelf {
   display: flex;
   gap: 16px;
-  min-height: 76px;
-  max-height: 32%;
+  flex: 1 0 120px;
   padding: 12px 14px;
   overflow: auto;
   border-top: 4px solid light-dark(#c9a979, #6d573a);
   background: light-dark(#f6efe3, #1c1913);
 }
 
-.shelf ul { display: flex; flex: 1; flex-wrap: wrap; align-items: start; gap: 8px; margin: 0; padding: 0; list-style: none }
+.shelf ul { display: flex; flex: 1; flex-wrap: wrap; align-content: start; align-items: start; gap: 8px; margin: 0; padding: 0; list-style: none }
 .shelf li { width: 220px; padding: 3px 0; border: 1px solid var(--border); border-radius: var(--radius); background: var(--card) }

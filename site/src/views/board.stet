@@ -4,6 +4,7 @@ import ../records
 import ../words
 import ./assembly { Assembly }
 import ./machine_card { MachineCard }
+import ./spotlight
 
 pub view Board() {
   <div class="board">
@@ -13,6 +14,7 @@ pub view Board() {
       </ul>
     </div>
     <Shelf/>
+    <spotlight.Arrow/>
   </div>
 }
 

@@ -14,3 +14,4 @@
 header { margin-bottom: 4px; padding: 10px 12px; border-bottom: 1px solid var(--border) }
 h2 { margin: 0; overflow: hidden; font-size: 1rem; text-overflow: ellipsis; white-space: nowrap }
 header p { margin: 2px 0 0; font-size: 0.82rem }
+.outlook { color: var(--muted-foreground) }

@@ -1,5 +1,6 @@
 // One machine on the board.
 import ../lines
+import ../planner/outlook { Outlook, outlook_for }
 import ../records
 import ../rules/condition
 import ../rules/layout { MachineId }
@@ -15,6 +16,7 @@ pub view MachineCard(id: MachineId) {
     <header>
       <h2>{machine.name}</h2>
       <Condition id={id}/>
+      <p class="outlook">{forecast(outlook_for(station, records.proposal, id))}</p>
     </header>
     <Assembly label="Parts of {machine.name}" shown={lines.inside(station, :machine(id))}/>
   </article>
@@ -31,5 +33,17 @@ view Condition(id: MachineId) {
     </p>
   } else {
     <p class="status">"No required positions"</p>
+  }
+}
+
+fn forecast(outlook: Outlook) -> Text {
+  match outlook {
+    :not_outlined => "Add what it needs to run"
+    :keeps_running => "Keeps running"
+    :repaired(swaps) => "Runs after {swaps.with_noun("swap", "swaps")}"
+    :sacrificed => "Stops, to lend its parts"
+    :blocked(_) => "Held up by its protection"
+    :short_of(_) => "Waits for the ship"
+    :undecided => "Not settled by the plan"
   }
 }

@@ -1,7 +1,7 @@
 .portrait {
   display: block;
   width: 100%;
-  height: 76px;
+  height: 96px;
   background: linear-gradient(#0b1830, #1b3558);
 }
 

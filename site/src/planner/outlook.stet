@@ -1,0 +1,47 @@
+// What a plan means for each machine.
+import ../rules/condition
+import ../rules/layout { MachineId, PartId, Slot }
+import ../rules/station { Station }
+import ./plan { Plan }
+
+pub type Outlook =
+  | not_outlined
+  | keeps_running
+  | repaired(swaps: Int)
+  // It runs now, but a more important machine needs its parts.
+  | sacrificed
+  // It's protected, and the parts in these positions would have to come out.
+  | blocked(List<Slot>)
+  // No part is left for these positions. If there are none, the parts just don't go round.
+  | short_of(List<Slot>)
+  | undecided
+
+pub fn outlook_for(station: Station, plan: Plan, machine: MachineId) -> Outlook {
+  if not condition.is_outlined(station, machine) { return :not_outlined }
+  if plan.jobs.first_where(job => job.machine == machine) is some(job) {
+    return :repaired(job.steps.size)
+  }
+
+  if condition.is_working(plan.after, machine) { return :keeps_running }
+  if condition.is_working(station, machine) { return :sacrificed }
+  if plan.undecided.has(machine) { return :undecided }
+
+  faults = condition.faults(station, :machine(machine))
+  occupied = faults.filter(slot => station.now.occupant(slot) is not none)
+  if station.is_protected(:machine(machine)) and not occupied.is_empty() {
+    return :blocked(occupied)
+  }
+
+  spares = station.parts.keys().filter(part => is_spare(plan.after, part, machine))
+  :short_of(faults.filter(slot => not spares.any(part => station.fits(part, slot))))
+}
+
+// The part is sound and may be taken, and neither a running machine nor `seeker` needs it where it
+// is.
+fn is_spare(station: Station, part: PartId, seeker: MachineId) -> Bool {
+  if station.parts[part].is_failed or station.is_protected(station.site_of(part)) { return false }
+  (:machine(owner), :fitted(slot)) =
+    (station.site_of(part), station.place_of(part)) else return true
+  is_in_use = owner == seeker or condition.is_working(station, owner)
+  not (is_in_use and condition.depends_on(station, :machine(owner), slot))
+}

@@ -1,0 +1,164 @@
+// The proposed swaps, machine by machine, and what has to wait for the ship.
+import ../planner/outlook { Outlook, outlook_for }
+import ../planner/plan { Job, Step }
+import ../planner/reasons { Reason }
+import ../records
+import ../rules/layout { Slot }
+import ../rules/station { Station }
+import ../words
+import ./route { Route }
+import ./spotlight
+
+pub view PlanPanel() {
+  jobs = records.proposal.jobs
+
+  <aside class="plan" aria-label="Plan" tabindex="-1">
+    <Summary/>
+    for at, job in jobs {
+      <JobSteps job={job} first_number={jobs[..at].sum(earlier => earlier.steps.size) + 1}/>
+    }
+    <Stranded/>
+  </aside>
+}
+
+view Summary() {
+  (made, total) = (records.proposal, records.current.machines.size)
+  running = records.running_count(made.after)
+
+  <header>
+    if total == 0 {
+      <h2>"Nothing to plan yet"</h2>
+      <p>"Add a machine and mark what has failed. The swaps will appear here."</p>
+    } else if made.jobs.is_empty() {
+      <h2>"{running} of {total} running"</h2>
+      <p>
+        if running == total {
+          "Nothing needs borrowing."
+        } else if made.undecided.is_empty() {
+          "No swap would get another one going."
+        } else {
+          "No swaps were found."
+        }
+      </p>
+    } else {
+      <h2>"{running} of {total} can run"</h2>
+      <p>
+        "{made.steps().size.with_noun("swap", "swaps")}, {words.duration(made.minutes())} of work"
+      </p>
+    }
+    if not made.is_quickest {
+      <p>"There were too many ways to try them all, so a quicker one may exist."</p>
+    }
+  </header>
+}
+
+view JobSteps(job: Job, first_number: Int) {
+  machine = records.current.machines.get(job.machine) else return
+
+  <section class="job">
+    <h3>{machine.name} " " <small>{words.duration(job.minutes())}</small></h3>
+    <ol>
+      for at, step in job.steps key (step.swap.part, step.swap.to) {
+        <StepCard step={step} number={first_number + at}/>
+      }
+    </ol>
+  </section>
+}
+
+view StepCard(step: Step, number: Int) {
+  swap = step.swap
+  name = words.part_name(swap.before, swap.part)
+  is_ready = swap.ready_in(records.current) is not none
+
+  <li
+    class="step"
+    on.pointerenter={spotlight.show(swap.part, swap.to)}
+    on.focusin={spotlight.show(swap.part, swap.to)}
+    on.pointerleave={spotlight.hide()}
+    on.focusout={spotlight.hide()}
+  >
+    <span class="step-number">{number}</span>
+    <h4>{name} " " <small>{words.duration(step.minutes)}</small></h4>
+    <button
+      class="small"
+      class.primary={number == 1}
+      aria-label="Done with swap {number}"
+      disabled={not is_ready}
+      data-tip={if not is_ready { "An earlier swap comes first." }}
+      on.click={records.make_swap(swap)}
+    >
+      "Done"
+    </button>
+    <div class="detail">
+      <Route station={swap.before} part={swap.part} to={swap.to}/>
+      if step.reason is some(reason) { <Why station={swap.before} reason={reason}/> }
+      if swap.to == :shelf {
+        <p class="why">"It has to come out before its module goes into a protected machine."</p>
+      }
+    </div>
+  </li>
+}
+
+view Why(station: Station, reason: Reason) {
+  <p class="why">
+    match reason {
+      :whole_module(otherwise) => {
+        <strong>"Whole module. "</strong>
+        if otherwise is :slower(minutes) {
+          "Mending the old one would take " <Extra minutes={minutes}/>
+        } else {
+          "The pieces to mend the old one can't be spared."
+        }
+      }
+      :small_piece(module, otherwise) => {
+        whole = station.kind_of(module).name
+        <strong>"Small piece. "</strong>
+        if otherwise is :slower(minutes) {
+          "Changing the whole {whole} would take " <Extra minutes={minutes}/>
+        } else {
+          "No whole {whole} can be spared."
+        }
+      }
+    }
+  </p>
+}
+
+view Extra(minutes: Int) {
+  <span class="extra">
+    if minutes == 0 { "just as long." } else { "{words.duration(minutes)} more." }
+  </span>
+}
+
+view Stranded() {
+  station = records.current
+  stranded = station.by_priority().filter_map(id => {
+    (id, try explain(station, outlook_for(station, records.proposal, id)))
+  })
+
+  if stranded.is_empty() { return }
+
+  <section class="stranded">
+    <h3>"Left down"</h3>
+    <ul>
+      for (id, why) in stranded key id {
+        <li><strong>{station.machines[id].name}</strong> " " <span>{why}</span></li>
+      }
+    </ul>
+  </section>
+}
+
+// Why a machine won't be running, or none if it will.
+fn explain(station: Station, outlook: Outlook) -> Text? {
+  match outlook {
+    :not_outlined | :keeps_running | :repaired(_) => none
+    :sacrificed => "It runs now, but a more important machine needs its parts."
+    :blocked(slots) => "It's protected, so no swap takes out its {names(station, slots)}. Move that to the shelf yourself, or lift the protection."
+    :short_of([]) => "There aren't enough sound parts to mend all of it."
+    :short_of(slots) => "Nothing can be spared for its {names(station, slots)}."
+    :undecided => "There were too many ways to try, so the search stopped before settling this one."
+  }
+}
+
+fn names(station: Station, slots: [Slot]) -> Text {
+  words.listed(slots.map(slot => station.positions[slot].name))
+}

@@ -1,0 +1,75 @@
+import test_tabs { css }
+import ../browsing { conditions_of, open_example, open_station, outline_of, shelf_of }
+import ../rules/helpers { protect, station_of }
+
+with test_tabs
+
+// The times are worked out by hand. For instance, the alternator is 60 minutes out of each machine
+// and 60 in, and its regulator 45 more. The rotor alone would be three times 150.
+test "the example's plan reads as it should" {
+  tab = open_example()
+  expect tab.texts(css(".plan header > *")) == ["3 of 5 can run", "5 swaps, 7 h 55 min of work"]
+  expect tab.texts(css(".job h3"))
+    == ["Generator 1 4 h 55 min", "Snowcat Petrel 20 min", "Generator 2 2 h 40 min"]
+  expect tab.texts(css(".step h4")) == [
+    "Starter #48 1 h 10 min",
+    "Alternator #42 3 h",
+    "Regulator #7 45 min",
+    "Battery #46 20 min",
+    "FP-5 pump #30 2 h 40 min",
+  ]
+  expect tab.texts(css(".route dd")) == [
+    "Shelf", "Generator 1 › Engine › Starter", "Starter #3",
+    "Generator 3 › Alternator", "Generator 1 › Alternator", "Alternator #5",
+    "Shelf › Alternator #5 › Regulator", "Generator 1 › Alternator › Regulator", "Regulator #44",
+    "Generator 3 › Battery", "Snowcat Petrel › Battery",
+    "Snowcat Skua › Engine › Fuel pump", "Generator 2 › Engine › Fuel pump", "FP-4 pump #21",
+  ]
+  expect tab.texts(css(".why")) == [
+    "Small piece. No whole K3 diesel can be spared.",
+    "Whole module. Mending the old one would take 3 h 45 min more.",
+    "Small piece. No whole K3 diesel can be spared.",
+  ]
+  expect tab.texts(css(".stranded li")) == [
+    "Snowcat Skua Nothing can be spared for its Left track.",
+    "Generator 3 Nothing can be spared for its Engine, Fuel pump and Regulator.",
+  ]
+  expect tab.texts(css(".outlook")) == [
+    "Runs after 3 swaps", "Runs after 1 swap", "Runs after 1 swap", "Waits for the ship",
+    "Waits for the ship",
+  ]
+}
+
+test "following the plan gets three machines running, and that lasts through a reload" {
+  tab = open_example()
+  for _ in 0..5 { tab.click("Done with swap 1") }
+  tab.reload()
+  expect conditions_of(tab) == ["Running", "Running", "Running", "Down, 2 faults", "Down, 4 faults"]
+  expect tab.texts(css(".plan header > *"))
+    == ["3 of 5 running", "No swap would get another one going."]
+  expect outline_of(tab, "Generator 1")[4..7] == ["Alternator #42", "Rotor #43", "Regulator #7"]
+  expect shelf_of(tab).size == 7
+}
+
+test "a swap waits for one that it depends on, but others can be done in any order" {
+  tab = open_example()
+  expect tab.is_disabled("Done with swap 3")
+  tab.click("Done with swap 4")
+  expect conditions_of(tab)[..2] == ["Down, 2 faults", "Running"]
+}
+
+test "a double click makes one swap" {
+  tab = open_example()
+  tab.double_click("Done with swap 1")
+  expect tab.count(css(".step")) == 4
+}
+
+test "the plan says when it stops a machine, and when protection is in the way" {
+  var built =
+    station_of([("A", "Pump (failed)"), ("B", "Pump"), ("C", "Fan (failed)")], shelf: "Fan")
+  protect(edit built, 3)
+  expect open_station(built).texts(css(".stranded li")) == [
+    "B It runs now, but a more important machine needs its parts.",
+    "C It's protected, so no swap takes out its Fan. Move that to the shelf yourself, or lift the protection.",
+  ]
+}
