@@ -1,9 +1,28 @@
+import widgets/shortcuts { Command }
 import widgets/tooltips
+import ./records
 import ./views/masthead { Masthead }
 import ./views/workshop { Workshop }
 
+type Shortcut = undo | redo
+
+const commands = [
+  Command { id: Shortcut.undo, label: "Undo", keys: "mod+z" },
+  Command { id: Shortcut.redo, label: "Redo", keys: "mod+shift+z" },
+]
+
 view Page() {
-  <div class="page">
+  var listener = shortcuts.Listener()
+
+  fn press(key: KeyEvent) {
+    shortcut = @listener.press(key, commands) else return
+    match shortcut {
+      :undo => records.step_back()
+      :redo => records.step_forward()
+    }
+  }
+
+  <div class="page" on.keydown={press(event)}>
     <Masthead/>
     <main><Workshop/></main>
     <tooltips.Tooltips/>

@@ -10,8 +10,13 @@ h2 { margin: 0; font-size: 0.98rem }
   gap: 10px;
   margin: 0;
   padding: 14px 0 0;
-  list-style: none;
+  align-items: stretch;
 }
+
+/* A machine's card fills its row of the sortable list, whose handle sits in the night sky. */
+.machines > :global(li) { position: relative; display: block; padding: 0; border: 0; border-radius: 10px; background: none }
+.machines > :global(li > button) { position: absolute; top: 4px; left: 3px; z-index: 1; width: 24px; height: 24px; min-height: 0; padding: 5px 7px; color: #dce7f5 }
+.machines > :global(li > button:hover) { color: white }
 
 .shelf {
   display: flex;

@@ -1,6 +1,8 @@
 // The machines side by side, and the shelf below them.
+import extra/sortable { Sortable }
 import ../lines
 import ../records
+import ../rules/layout { MachineId }
 import ../words
 import ./assembly { Assembly }
 import ./machine_card { MachineCard }
@@ -9,13 +11,28 @@ import ./spotlight
 pub view Board() {
   <div class="board">
     <div class="yard">
-      <ul class="machines">
-        for id in records.current.by_priority() { <li><MachineCard id={id}/></li> }
-      </ul>
+      <Sortable
+        class="machines"
+        label="Machines, with the most important first"
+        items={records.current.by_priority().map(id => (id, records.current.machines[id].name))}
+        id={machine => machine.0}
+        name={machine => machine.1}
+        flow={:across}
+        by_handle_only
+        on.move={reorder(value)}
+      >
+        view row(machine) { <MachineCard id={machine.0}/> }
+      </Sortable>
     </div>
     <Shelf/>
     <spotlight.Arrow/>
   </div>
+}
+
+fn reorder(move: sortable.Move<MachineId>) {
+  var order = records.current.by_priority()
+  move.apply(edit order, id => id)
+  records.change((edit station) => station.set_priorities(order))
 }
 
 view Shelf() {

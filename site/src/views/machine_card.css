@@ -15,3 +15,17 @@ header { margin-bottom: 4px; padding: 10px 12px; border-bottom: 1px solid var(--
 h2 { margin: 0; overflow: hidden; font-size: 1rem; text-overflow: ellipsis; white-space: nowrap }
 header p { margin: 2px 0 0; font-size: 0.82rem }
 .outlook { color: var(--muted-foreground) }
+
+.corner {
+  position: absolute;
+  inset: 4px 4px auto 28px;
+  display: flex;
+  align-items: center;
+  justify-content: space-between;
+  color: #dce7f5;
+  font-size: 0.75rem;
+}
+
+.protect { display: flex; align-items: center; gap: 4px; width: auto; min-height: 24px; padding: 0 6px; border-radius: 12px; color: inherit; font-size: inherit }
+.protect:hover { background: #fff2 }
+.protect[aria-pressed=true] { background: var(--lamplight); color: var(--night); font-weight: 600 }

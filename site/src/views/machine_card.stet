@@ -1,9 +1,11 @@
 // One machine on the board.
+import icons { Icon }
 import ../lines
 import ../planner/outlook { Outlook, outlook_for }
 import ../records
 import ../rules/condition
 import ../rules/layout { MachineId }
+import ../rules/station { Machine }
 import ./assembly { Assembly }
 import ./portrait { Portrait }
 
@@ -13,6 +15,10 @@ pub view MachineCard(id: MachineId) {
 
   <article class="machine" aria-label={machine.name}>
     <Portrait shape={machine.shape} is_working={condition.is_working(station, id)}/>
+    <div class="corner">
+      <span class="priority">"Priority {(station.by_priority().find(id) else 0) + 1}"</span>
+      <ProtectButton id={id} machine={machine}/>
+    </div>
     <header>
       <h2>{machine.name}</h2>
       <Condition id={id}/>
@@ -20,6 +26,33 @@ pub view MachineCard(id: MachineId) {
     </header>
     <Assembly label="Parts of {machine.name}" shown={lines.inside(station, :machine(id))}/>
   </article>
+}
+
+view ProtectButton(id: MachineId, machine: Machine) {
+  fn toggle() {
+    changed = Machine { ..machine, is_protected: not machine.is_protected }
+    records.change((edit station) => station.set_machine(id, changed))
+  }
+
+  <button
+    class="protect plain"
+    aria-label="Protect {machine.name}"
+    aria-pressed={machine.is_protected}
+    data-tip={
+      if machine.is_protected {
+        "The plan takes nothing from it"
+      } else {
+        "Stop the plan from taking its parts"
+      }
+    }
+    on.click={toggle()}
+  >
+    if machine.is_protected {
+      <Icon name={icons.lock}/>"Protected"
+    } else {
+      <Icon name={icons.lock_open}/>
+    }
+  </button>
 }
 
 view Condition(id: MachineId) {

@@ -1,4 +1,5 @@
 // The bar along the top of the page.
+import icons { Icon }
 import ../records
 import ../rules/condition
 
@@ -6,6 +7,26 @@ pub view Masthead() {
   <header class="masthead dark">
     <h1>"One Good Machine"</h1>
     <Tally/>
+    <div class="tools">
+      <button
+        class="ghost icon"
+        aria-label="Undo"
+        data-tip="Undo"
+        disabled={not records.can_undo}
+        on.click={records.step_back()}
+      >
+        <Icon name={icons.undo_2}/>
+      </button>
+      <button
+        class="ghost icon"
+        aria-label="Redo"
+        data-tip="Redo"
+        disabled={not records.can_redo}
+        on.click={records.step_forward()}
+      >
+        <Icon name={icons.redo_2}/>
+      </button>
+    </div>
   </header>
 }
 

@@ -72,7 +72,8 @@ fn curve_between(from: Str, to: Str) -> Text? {
   (x1, y1) = edge(start, leaves, board)
   (x2, y2) = edge(end, arrives, board)
   bend = max((x2 - x1).abs() / 2.5, 50.0)
-  "M{x1} {y1}C{x1 + leaves * bend} {y1} {x2 + arrives * bend} {y2} {x2} {y2}"
+  arch = (x2 - x1).abs() / 7.0
+  "M{x1} {y1}C{x1 + leaves * bend} {y1 - arch} {x2 + arrives * bend} {y2 - arch} {x2} {y2}"
 }
 
 // The middle of a line's left or right side, measured from the board's corner.
