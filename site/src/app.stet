@@ -1,4 +1,6 @@
+import widgets/dialog
 import widgets/shortcuts { Command }
+import widgets/toasts
 import widgets/tooltips
 import ./records
 import ./views/masthead { Masthead }
@@ -25,6 +27,8 @@ view Page() {
   <div class="page" on.keydown={press(event)}>
     <Masthead/>
     <main><Workshop/></main>
+    <dialog.ConfirmDialog/>
+    <toasts.ToastList/>
     <tooltips.Tooltips/>
   </div>
 }

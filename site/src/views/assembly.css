@@ -23,3 +23,9 @@
 [data-gives]::before { content: attr(data-gives) }
 .marks [data-gives] { background: var(--card); color: var(--primary-text) }
 .line.spotlit { box-shadow: inset 0 0 0 2px var(--primary-text) }
+
+.line { user-select: none; -webkit-user-select: none; -webkit-touch-callout: none }
+.line:not([data-state=empty]) { cursor: grab }
+.line.carried { opacity: 0.35 }
+.line.opening { outline: 1.5px dashed var(--success-mark); outline-offset: -2px }
+.line.landing[data-state] { outline: 2px solid var(--success-mark); background: var(--success-soft) }

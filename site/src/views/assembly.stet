@@ -6,6 +6,7 @@ import ../records
 import ../rules/condition
 import ../rules/station { Station }
 import ../words
+import ./carrying
 import ./spotlight
 
 pub view Assembly(label: Str, shown: List<Line>) {
@@ -33,6 +34,10 @@ pub view Assembly(label: Str, shown: List<Line>) {
         row={row}
         class="line"
         class.spotlit={spotlight.ends is some((from, to)) and (line.id == from or line.id == to)}
+        class.carried={line.part is some(part) and carrying.load.has(part)}
+        class.opening={line.place is :fitted(slot) and carrying.openings.has(slot)}
+        class.landing={line.place != :shelf and carrying.landing == line.place}
+        on.pointerdown={if line.part is some(part) { carrying.grab(part, event) }}
         data-line={line.id}
         data-state={state_of(records.current, line)}
       >

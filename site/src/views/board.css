@@ -30,3 +30,4 @@ h2 { margin: 0; font-size: 0.98rem }
 
 .shelf ul { display: flex; flex: 1; flex-wrap: wrap; align-content: start; align-items: start; gap: 8px; margin: 0; padding: 0; list-style: none }
 .shelf li { width: 220px; padding: 3px 0; border: 1px solid var(--border); border-radius: var(--radius); background: var(--card) }
+.shelf.landing { background: var(--success-soft); box-shadow: inset 0 0 0 2px var(--success-mark) }

@@ -2,14 +2,15 @@
 import extra/sortable { Sortable }
 import ../lines
 import ../records
-import ../rules/layout { MachineId }
+import ../rules/layout { MachineId, Place }
 import ../words
 import ./assembly { Assembly }
+import ./carrying
 import ./machine_card { MachineCard }
 import ./spotlight
 
 pub view Board() {
-  <div class="board">
+  <div class="board" on.touchmove={if carrying.drag.is_lifted { event.prevent_default() }}>
     <div class="yard">
       <Sortable
         class="machines"
@@ -26,6 +27,7 @@ pub view Board() {
     </div>
     <Shelf/>
     <spotlight.Arrow/>
+    <carrying.Load/>
   </div>
 }
 
@@ -38,7 +40,12 @@ fn reorder(move: sortable.Move<MachineId>) {
 view Shelf() {
   station = records.current
 
-  <section class="shelf" aria-label="Shelf">
+  <section
+    class="shelf"
+    class.landing={carrying.landing == Place.shelf}
+    aria-label="Shelf"
+    data-site="shelf"
+  >
     <h2>"Shelf"</h2>
     <ul>
       for part in station.shelf() {

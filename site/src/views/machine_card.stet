@@ -13,7 +13,7 @@ pub view MachineCard(id: MachineId) {
   station = records.current
   machine = station.machines.get(id) else return
 
-  <article class="machine" aria-label={machine.name}>
+  <article class="machine" aria-label={machine.name} data-site={Int(id)}>
     <Portrait shape={machine.shape} is_working={condition.is_working(station, id)}/>
     <div class="corner">
       <span class="priority">"Priority {(station.by_priority().find(id) else 0) + 1}"</span>
