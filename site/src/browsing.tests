@@ -21,3 +21,9 @@ pub fn outline_of(tab: BrowserTab, machine: Str) -> List<Text> {
 
 pub fn shelf_of(tab: BrowserTab) -> List<Text> { tab.texts(css(".shelf .line-text")) }
 pub fn conditions_of(tab: BrowserTab) -> List<Text> { tab.texts(css(".machine .status")) }
+
+// Opens the menu of the part with this number, and picks an item.
+pub fn pick(tab: BrowserTab, number: Int, item: Str) {
+  tab.click(css(".line .tag", text: "#{number}"))
+  tab.click(item)
+}

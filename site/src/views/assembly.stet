@@ -7,11 +7,14 @@ import ../rules/condition
 import ../rules/station { Station }
 import ../words
 import ./carrying
+import ./line_menu { LineMenu }
 import ./spotlight
 
 pub view Assembly(label: Str, shown: List<Line>) {
   // Branches are open unless they've been folded, so that a module arrives with its pieces in view.
   var folded = List<Text>()
+  var menu_line: Text? = none
+
   live branches =
     shown.filter(line => shown.any(other => other.parent == line.id)).map(line => line.id)
   live content = trees.from_records(
@@ -23,6 +26,7 @@ pub view Assembly(label: Str, shown: List<Line>) {
     @content,
     open: @branches.filter(id => not @folded.has(id)),
     selects_branches: true,
+    on.select: @menu_line = value,
     on.open: @folded = @branches.filter(id => not value.has(id)),
   )
 
@@ -45,6 +49,9 @@ pub view Assembly(label: Str, shown: List<Line>) {
       </tree_view.TreeRow>
     }
   </tree_view.Rows>
+  if shown.first_where(line => line.id == @menu_line) is some(line) {
+    <LineMenu line={line} on.close={@menu_line = none}/>
+  }
 }
 
 table State | label: Str {

@@ -1,0 +1,110 @@
+// What can be done with one line of an outline. It's also how a part is moved without dragging.
+import icons { Icon }
+import widgets/menus { ContextMenu, MenuItem, Submenu }
+import widgets/toasts
+import ../lines { Line }
+import ../records
+import ../rules/dropping
+import ../rules/layout { PartId, Place, Slot }
+import ../rules/station { Part }
+import ../words
+import ./carrying
+
+pub view LineMenu(line: Line, on.close) {
+  <ContextMenu
+    anchor={:element("[data-line={line.id}]")}
+    popup_label={line.label}
+    on.close={on.close()}
+  >
+    if line.part is some(part) {
+      <About part={part}/>
+      <PartItems id={part}/>
+    }
+    if line.place is :fitted(slot) {
+      if line.part is not none {
+        <hr/>
+      } else {
+        <p class="about">
+          "Takes: {records.current.kinds[records.current.positions[slot].kind].name}"
+        </p>
+      }
+      <PositionItems slot={slot}/>
+    }
+  </ContextMenu>
+}
+
+view About(part: PartId) {
+  station = records.current
+  note = station.parts[part].note
+
+  <p class="about">
+    <strong>{words.part_name(station, part)}</strong>
+    <span>"{words.duration(station.kind_of(part).minutes)} to remove"</span>
+    if note != "" { <q>{note}</q> }
+  </p>
+}
+
+view PartItems(id: PartId) {
+  part = records.current.parts[id]
+
+  <MenuItem on.click={toggle_failed(id)}>
+    if part.is_failed {
+      <Icon name={icons.circle_check}/>"Mark as sound"
+    } else {
+      <Icon name={icons.circle_x}/>"Mark as failed"
+    }
+  </MenuItem>
+  <Destinations part={id}/>
+  <MenuItem on.click={strike_off(id)}>
+    <Icon name={icons.trash_2}/>"Strike off the records"
+  </MenuItem>
+}
+
+view Destinations(part: PartId) {
+  station = records.current
+  slots = dropping.destinations(station, part).map(slot => Place.fitted(slot))
+  places = if station.place_of(part) == :shelf { slots } else { [Place.shelf] + slots }
+
+  if places.is_empty() { return }
+
+  <Submenu>
+    view label() { <Icon name={icons.arrow_right_left}/>"Move to" }
+    for place in places key place {
+      <MenuItem on.click={carrying.move(part, place)}>{words.path(station, place)}</MenuItem>
+    }
+  </Submenu>
+}
+
+view PositionItems(slot: Slot) {
+  <MenuItem on.click={remove_position(slot)}>
+    <Icon name={icons.list_x}/>"Remove the position"
+  </MenuItem>
+}
+
+fn toggle_failed(id: PartId) {
+  records.change((edit station) => {
+    part = station.parts[id]
+    station.set_part(id, Part { ..part, is_failed: not part.is_failed })
+  })
+}
+
+fn strike_off(part: PartId) {
+  name = words.part_name(records.current, part)
+  inside = records.current.contents(part).size - 1
+  records.change((edit station) => station.remove_part(part))
+  toasts.show(
+    if inside == 0 {
+      "Struck off {name}."
+    } else {
+      "Struck off {name}, with {inside.with_noun("part", "parts")} inside."
+    }
+  )
+}
+
+fn remove_position(slot: Slot) {
+  outgoing = records.current.now.occupant(slot)
+  records.change((edit station) => station.remove_positions([slot]))
+  if outgoing is some(part) {
+    toasts.show("{words.part_name(records.current, part)} went to the shelf.")
+  }
+}
