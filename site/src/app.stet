@@ -2,6 +2,7 @@ import widgets/dialog
 import widgets/shortcuts { Command }
 import widgets/toasts
 import widgets/tooltips
+import ./forms/forms { OpenForm }
 import ./records
 import ./views/masthead { Masthead }
 import ./views/workshop { Workshop }
@@ -27,6 +28,7 @@ view Page() {
   <div class="page" on.keydown={press(event)}>
     <Masthead/>
     <main><Workshop/></main>
+    <OpenForm/>
     <dialog.ConfirmDialog/>
     <toasts.ToastList/>
     <tooltips.Tooltips/>

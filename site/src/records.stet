@@ -21,7 +21,9 @@ pub live can_redo = @history.can_redo()
 // Makes a change that one Undo takes back.
 pub fn change(make_change: fn(edit Station)) {
   var next = copy @current
-  @history.change(edit next, (edit it) => make_change(edit it))
+  make_change(edit next)
+  if next == @current { return }
+  @history.record(@current)
   @saved.set(next)
 }
 

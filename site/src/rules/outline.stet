@@ -6,7 +6,7 @@
 //
 // A line names a position, and then its type of part if that has another name.
 import unicode
-import ./layout { Holder, Slot }
+import ./layout { Holder, PartId, Slot }
 import ./station { Kind, KindId, Minutes, Name, Part, Position, Station }
 
 pub const default_minutes: Minutes = 30
@@ -125,4 +125,24 @@ fn write_line(station: Station, slot: Slot) -> Text {
 
   // Empty brackets keep a name's own from being read as marks.
   if names.ends_with(")") { "{names} ()" } else { names }
+}
+
+// The first part of the named type that has pieces.
+pub fn model_of(station: Station, kind_name: Str) -> PartId? {
+  kind = try find_kind(station, kind_name)
+  station.parts.keys().first_where(
+    part => station.parts[part].kind == kind and not station.slots_of(:part(part)).is_empty()
+  )
+}
+
+// Gives `part` the positions that `model` has in `source`, with a sound part in each.
+pub fn copy_pieces(source: Station, model: PartId, edit station: Station, part: PartId) {
+  for slot in source.slots_of(:part(model)) {
+    position = source.positions[slot]
+    piece = station.add_part(
+      Part { kind: position.kind },
+      :fitted(station.add_position(:part(part), position)),
+    )
+    if source.now.occupant(slot) is some(inner) { copy_pieces(source, inner, edit station, piece) }
+  }
 }

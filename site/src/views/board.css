@@ -1,6 +1,10 @@
 .board { position: relative; display: flex; flex-direction: column; height: 100%; min-width: 0 }
 h2 { margin: 0; font-size: 0.98rem }
 
+header { display: flex; align-items: center; gap: 12px }
+header p { flex: 1; margin: 0; color: var(--muted-foreground); font-size: 0.82rem }
+.shelf header { margin-bottom: 8px }
+
 .yard { flex: 0 1 auto; min-height: 0; padding: 0 14px 14px; overflow: auto }
 
 .machines {
@@ -19,8 +23,6 @@ h2 { margin: 0; font-size: 0.98rem }
 .machines > :global(li > button:hover) { color: white }
 
 .shelf {
-  display: flex;
-  gap: 16px;
   flex: 1 0 120px;
   padding: 12px 14px;
   overflow: auto;
@@ -28,6 +30,6 @@ h2 { margin: 0; font-size: 0.98rem }
   background: light-dark(#f6efe3, #1c1913);
 }
 
-.shelf ul { display: flex; flex: 1; flex-wrap: wrap; align-content: start; align-items: start; gap: 8px; margin: 0; padding: 0; list-style: none }
-.shelf li { width: 220px; padding: 3px 0; border: 1px solid var(--border); border-radius: var(--radius); background: var(--card) }
+.shelf ul { display: flex; flex-wrap: wrap; align-content: start; align-items: start; gap: 8px; margin: 0; padding: 0; list-style: none }
+.shelf li { width: 200px; margin: 0; padding: 3px 0; border: 1px solid var(--border); border-radius: var(--radius); background: var(--card) }
 .shelf.landing { background: var(--success-soft); box-shadow: inset 0 0 0 2px var(--success-mark) }

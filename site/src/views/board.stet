@@ -1,5 +1,7 @@
 // The machines side by side, and the shelf below them.
+import icons { Icon }
 import extra/sortable { Sortable }
+import ../forms/forms
 import ../lines
 import ../records
 import ../rules/layout { MachineId, Place }
@@ -46,7 +48,16 @@ view Shelf() {
     aria-label="Shelf"
     data-site="shelf"
   >
-    <h2>"Shelf"</h2>
+    <header>
+      <h2>"Shelf"</h2>
+      <p>
+        if station.shelf().is_empty() { "Nothing here yet. " }
+        "Spares, and whatever has come out of a machine."
+      </p>
+      <button class="ghost small" on.click={forms.open(:new_part(:shelf))}>
+        <Icon name={icons.plus}/>"Add a spare"
+      </button>
+    </header>
     <ul>
       for part in station.shelf() {
         <li>

@@ -2,6 +2,7 @@
 import icons { Icon }
 import widgets/menus { ContextMenu, MenuItem, Submenu }
 import widgets/toasts
+import ../forms/forms
 import ../lines { Line }
 import ../records
 import ../rules/dropping
@@ -55,6 +56,10 @@ view PartItems(id: PartId) {
     }
   </MenuItem>
   <Destinations part={id}/>
+  <MenuItem on.click={forms.open(:new_position(:part(id)))}>
+    <Icon name={icons.list_plus}/>"Add a position inside…"
+  </MenuItem>
+  <MenuItem on.click={forms.open(:part(id))}><Icon name={icons.pencil}/>"Edit the part…"</MenuItem>
   <MenuItem on.click={strike_off(id)}>
     <Icon name={icons.trash_2}/>"Strike off the records"
   </MenuItem>
@@ -76,6 +81,14 @@ view Destinations(part: PartId) {
 }
 
 view PositionItems(slot: Slot) {
+  if records.current.now.occupant(slot) is none {
+    <MenuItem on.click={forms.open(:new_part(:fitted(slot)))}>
+      <Icon name={icons.package_plus}/>"Record a part here…"
+    </MenuItem>
+  }
+  <MenuItem on.click={forms.open(:position(slot))}>
+    <Icon name={icons.square_pen}/>"Edit the position…"
+  </MenuItem>
   <MenuItem on.click={remove_position(slot)}>
     <Icon name={icons.list_x}/>"Remove the position"
   </MenuItem>

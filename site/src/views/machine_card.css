@@ -29,3 +29,5 @@ header p { margin: 2px 0 0; font-size: 0.82rem }
 .protect { display: flex; align-items: center; gap: 4px; width: auto; min-height: 24px; padding: 0 6px; border-radius: 12px; color: inherit; font-size: inherit }
 .protect:hover { background: #fff2 }
 .protect[aria-pressed=true] { background: var(--lamplight); color: var(--night); font-weight: 600 }
+
+.add { justify-content: start; margin: auto 6px 0; color: var(--muted-foreground); font-weight: normal }

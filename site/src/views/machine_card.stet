@@ -1,5 +1,6 @@
 // One machine on the board.
 import icons { Icon }
+import ../forms/forms
 import ../lines
 import ../planner/outlook { Outlook, outlook_for }
 import ../records
@@ -25,6 +26,13 @@ pub view MachineCard(id: MachineId) {
       <p class="outlook">{forecast(outlook_for(station, records.proposal, id))}</p>
     </header>
     <Assembly label="Parts of {machine.name}" shown={lines.inside(station, :machine(id))}/>
+    <button
+      class="add ghost small"
+      aria-label="Add a position to {machine.name}"
+      on.click={forms.open(:new_position(:machine(id)))}
+    >
+      <Icon name={icons.plus}/>"Add a position"
+    </button>
   </article>
 }
 

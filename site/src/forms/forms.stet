@@ -1,0 +1,77 @@
+// Which form is open, and the dialog that every form is drawn in.
+import widgets/dialog
+import ../records
+import ../rules/layout { Holder, PartId, Place, Slot }
+import ../rules/station { Station }
+import ./part_form { PartForm }
+import ./position_form { PositionForm }
+
+pub type Form = new_position(Holder) | position(Slot) | new_part(Place) | part(PartId)
+
+var opened: Form? = none
+
+pub fn open(form: Form) { @opened = form }
+pub fn close() { @opened = none }
+
+// Another tab may remove what a form is about, or fill the position that it was going to.
+fn still_applies(form: Form, station: Station) -> Bool {
+  match form {
+    :new_position(holder) => station.has_holder(holder)
+    :position(slot) => station.positions.has(slot)
+    :new_part(:shelf) => true
+    :new_part(:fitted(slot)) => station.positions.has(slot) and station.now.occupant(slot) is none
+    :part(part) => station.parts.has(part)
+  }
+}
+
+live is_stale = @opened is some(form) and not still_applies(form, records.current)
+
+pub view OpenForm() {
+  task close_if_stale {
+    run while @is_stale
+
+    close()
+  }
+
+  form = @opened else return
+
+  if @is_stale { return }
+  match form {
+    :new_position(holder) => <PositionForm holder={holder} slot={none}/>
+    :position(slot) => <PositionForm holder={slot.holder} slot={slot}/>
+    :new_part(place) => <PartForm place={place} id={none}/>
+    :part(part) => <PartForm place={records.current.place_of(part)} id={part}/>
+  }
+}
+
+// A click outside does nothing, so that it can't lose a half-filled form.
+pub view Frame(
+  title: Str,
+  detail: Str = "",
+  accept: Str,
+  is_valid: Bool,
+  children: view(),
+  on.submit,
+  ...dialog,
+) {
+  <dialog.AlertDialog aria-label={title} on.close={close()} ...>
+    <form
+      on.submit={
+        if is_valid {
+          on.submit()
+          close()
+        }
+      }
+    >
+      <hgroup>
+        <h2>{title}</h2>
+        if detail != "" { <p>{detail}</p> }
+      </hgroup>
+      children()
+      <footer>
+        <button type="button" on.click={close()}>"Cancel"</button>
+        <button class="primary" disabled={not is_valid}>{accept}</button>
+      </footer>
+    </form>
+  </dialog.AlertDialog>
+}

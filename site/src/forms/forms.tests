@@ -1,0 +1,83 @@
+import test_tabs { css, open_tab }
+import ../browsing { conditions_of, open_station, outline_of, pick, shelf_of }
+import ../rules/helpers { station_of }
+
+with test_tabs
+
+fn truck() -> Station {
+  station_of([("A", "Engine (100 min)\n  Pump (10 min)\nFan (missing)")])
+}
+
+test "a position of a new type is added inside a part, and its time is used by the plan" {
+  tab = open_station(station_of([("A", "Engine")]))
+  pick(tab, 1, "Add a position inside…")
+  expect tab.is_disabled("Add")
+  tab.type("Name", " Belt ")
+  tab.type("Minutes to remove this new type", "12")
+  tab.type("It now holds", "A failed part")
+  tab.click("Add")
+  expect outline_of(tab, "A") == ["Engine #1", "Belt failed #2"]
+
+  tab.click("Add a spare")
+  tab.type("Type of part", "belt")
+  tab.press("enter")
+  expect shelf_of(tab) == ["Belt #3"] and tab.texts(css(".step h4")) == ["Belt #3 24 min"]
+}
+
+test "a position can be renamed and made optional" {
+  tab = open_station(truck())
+  tab.click(css(".name", text: "Fan"))
+  tab.click("Edit the position…")
+  tab.type("Name", "Cab fan")
+  tab.click("Required for running")
+  tab.click("Save")
+  expect outline_of(tab, "A")[2] == "Cab fan (optional) missing"
+    and conditions_of(tab) == ["Running"]
+}
+
+test "a part can be recorded in an empty position, and one of the wrong type doesn't count" {
+  tab = open_station(truck())
+  tab.click(css(".name", text: "Fan"))
+  tab.click("Record a part here…")
+  tab.click("Add")
+  expect conditions_of(tab) == ["Running"]
+
+  pick(tab, 3, "Edit the part…")
+  tab.type("Type of part", "Pump")
+  tab.type("Note", "Not a fan at all")
+  tab.click("Save")
+  expect outline_of(tab, "A")[2] == "Fan wrong type #3" and conditions_of(tab) == ["Down, 1 fault"]
+  tab.click(css(".tag", text: "#3"))
+  expect tab.texts(css(".about > *")) == ["Pump #3", "10 min to remove", "Not a fan at all"]
+}
+
+test "a spare module comes with pieces like another's" {
+  tab = open_station(truck())
+  tab.click("Add a spare")
+  tab.type("Type of part", "Engine")
+  tab.press("enter")
+  expect shelf_of(tab) == ["Engine #3", "Pump #4"]
+}
+
+test "a form that's abandoned or has a bad time changes nothing, and starts afresh next time" {
+  tab = open_station(truck())
+  tab.click("Add a position to A")
+  tab.type("Name", "Horn")
+  tab.type("Minutes to remove this new type", "0")
+  expect tab.is_disabled("Add")
+  tab.press("enter")
+  tab.press("escape")
+  expect tab.is_disabled("Undo")
+  tab.click("Add a position to A")
+  expect tab.value("Name") == ""
+}
+
+test "a form closes if another tab removes what it's about" {
+  tab = open_station(truck())
+  pick(tab, 2, "Edit the part…")
+  expect tab.count(css("dialog")) == 1
+  other = open_tab("/")
+  pick(other, 1, "Strike off the records")
+  other.click("Undo")
+  expect tab.count(css("dialog")) == 0
+}

@@ -1,0 +1,63 @@
+// Records a part that's on the shelf or in an empty position, or corrects one.
+import unicode
+import ../records
+import ../rules/layout { PartId, Place }
+import ../rules/outline
+import ../rules/station { Part, Station }
+import ../words
+import ./forms { Frame }
+import ./kind_field { KindEntry, KindField, find_or_add }
+
+pub view PartForm(place: Place, id: PartId?) {
+  live saved = records.current.parts.get(try id)
+
+  var entry = KindEntry { name: likely_kind(records.current, place, id) }
+  var note: Text = @saved?.note else ""
+  var is_failed = @saved?.is_failed else false
+  var has_pieces = true
+
+  live valid_kind = @entry.read(records.current)
+  live model = if id is none { outline.model_of(records.current, @entry.name) } else { none }
+
+  fn save() {
+    entered = @valid_kind else return
+    records.change((edit station) => {
+      part = Part {
+        kind: find_or_add(edit station, entered),
+        is_failed: @is_failed,
+        note: unicode.trim(@note),
+      }
+
+      if id is some(existing) { return station.set_part(existing, part) }
+
+      added = station.add_part(part, place)
+      if @has_pieces and @model is some(like) {
+        outline.copy_pieces(records.current, like, edit station, added)
+      }
+    })
+  }
+
+  <Frame
+    title={if id is some(part) { "Edit part {words.tag(part)}" } else { "Record a part" }}
+    detail={words.path(records.current, place)}
+    accept={if id is none { "Add" } else { "Save" }}
+    is_valid={@valid_kind is not none}
+    on.submit={save()}
+  >
+    <KindField entry={edit @entry} autofocus={true}/>
+    <label>"Note" <input placeholder="A serial number, or what's wrong" value={edit @note}/></label>
+    <label><input type="checkbox" checked={edit @is_failed}/>"It has failed"</label>
+    if @model is some(like) {
+      <label>
+        <input type="checkbox" checked={edit @has_pieces}/>
+        "It has sound pieces, outlined as in {words.tag(like)}"
+      </label>
+    }
+  </Frame>
+}
+
+fn likely_kind(station: Station, place: Place, id: PartId?) -> Text {
+  if id is some(part) { return station.kind_of(part).name }
+  :fitted(slot) = place else return ""
+  station.kinds[station.positions[slot].kind].name
+}
