@@ -1,12 +1,19 @@
 // Which form is open, and the dialog that every form is drawn in.
 import widgets/dialog
 import ../records
-import ../rules/layout { Holder, PartId, Place, Slot }
+import ../rules/layout { Holder, MachineId, PartId, Place, Slot }
 import ../rules/station { Station }
+import ./machine_form { MachineForm, NewMachineForm }
 import ./part_form { PartForm }
 import ./position_form { PositionForm }
 
-pub type Form = new_position(Holder) | position(Slot) | new_part(Place) | part(PartId)
+pub type Form =
+  | new_machine
+  | machine(MachineId)
+  | new_position(Holder)
+  | position(Slot)
+  | new_part(Place)
+  | part(PartId)
 
 var opened: Form? = none
 
@@ -16,6 +23,8 @@ pub fn close() { @opened = none }
 // Another tab may remove what a form is about, or fill the position that it was going to.
 fn still_applies(form: Form, station: Station) -> Bool {
   match form {
+    :new_machine => true
+    :machine(machine) => station.machines.has(machine)
     :new_position(holder) => station.has_holder(holder)
     :position(slot) => station.positions.has(slot)
     :new_part(:shelf) => true
@@ -37,6 +46,8 @@ pub view OpenForm() {
 
   if @is_stale { return }
   match form {
+    :new_machine => <NewMachineForm/>
+    :machine(machine) => <MachineForm id={machine}/>
     :new_position(holder) => <PositionForm holder={holder} slot={none}/>
     :position(slot) => <PositionForm holder={slot.holder} slot={slot}/>
     :new_part(place) => <PartForm place={place} id={none}/>

@@ -3,6 +3,7 @@ h2 { margin: 0; font-size: 0.98rem }
 
 header { display: flex; align-items: center; gap: 12px }
 header p { flex: 1; margin: 0; color: var(--muted-foreground); font-size: 0.82rem }
+.guide { padding: 10px 14px 6px }
 .shelf header { margin-bottom: 8px }
 
 .yard { flex: 0 1 auto; min-height: 0; padding: 0 14px 14px; overflow: auto }
@@ -13,7 +14,7 @@ header p { flex: 1; margin: 0; color: var(--muted-foreground); font-size: 0.82re
   grid-auto-columns: minmax(200px, 300px);
   gap: 10px;
   margin: 0;
-  padding: 14px 0 0;
+  padding: 4px 0 0;
   align-items: stretch;
 }
 

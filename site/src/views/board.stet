@@ -13,7 +13,21 @@ import ./spotlight
 
 pub view Board() {
   <div class="board" on.touchmove={if carrying.drag.is_lifted { event.prevent_default() }}>
+    <header class="guide">
+      <p>
+        "Drag a part to move it, with everything inside. Click one to mark it as failed. Machines on the left come first."
+      </p>
+      <button class="small" on.click={forms.open(:new_machine)}>
+        <Icon name={icons.plus}/>"Add a machine"
+      </button>
+    </header>
     <div class="yard">
+      if records.current.machines.is_empty() {
+        <div class="empty">
+          <h2>"No machines yet"</h2>
+          <p>"Add each one that's broken, and any that could lend its parts."</p>
+        </div>
+      }
       <Sortable
         class="machines"
         label="Machines, with the most important first"

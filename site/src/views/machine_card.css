@@ -11,8 +11,9 @@
   box-shadow: 0 1px 3px #0b183018;
 }
 
-header { margin-bottom: 4px; padding: 10px 12px; border-bottom: 1px solid var(--border) }
-h2 { margin: 0; overflow: hidden; font-size: 1rem; text-overflow: ellipsis; white-space: nowrap }
+header { position: relative; margin-bottom: 4px; padding: 10px 12px; border-bottom: 1px solid var(--border) }
+h2 { margin: 0 22px 0 0; font-size: 1rem; overflow-wrap: anywhere }
+.rename { position: absolute; top: 6px; right: 4px; color: var(--muted-foreground) }
 header p { margin: 2px 0 0; font-size: 0.82rem }
 .outlook { color: var(--muted-foreground) }
 

@@ -22,6 +22,14 @@ pub view MachineCard(id: MachineId) {
     </div>
     <header>
       <h2>{machine.name}</h2>
+      <button
+        class="rename ghost icon small"
+        aria-label="Edit {machine.name}"
+        data-tip="Rename or remove"
+        on.click={forms.open(:machine(id))}
+      >
+        <Icon name={icons.pencil}/>
+      </button>
       <Condition id={id}/>
       <p class="outlook">{forecast(outlook_for(station, records.proposal, id))}</p>
     </header>

@@ -1,0 +1,46 @@
+import test_tabs { css }
+import ../browsing { conditions_of, open_station, outline_of, shelf_of }
+import ../rules/helpers { station_of }
+
+with test_tabs
+
+fn truck() -> Station {
+  station_of([("A", "Engine (100 min)\n  Pump (10 min, failed)")])
+}
+
+test "the first machine is typed as an outline" {
+  tab = open_station(Station())
+  expect tab.is_visible("No machines yet") and tab.is_visible("Nothing to plan yet")
+  tab.click("Add a machine")
+  tab.type("Name", "Boiler")
+  tab.type("Outline", "Burner (20 min)\n  Jet (broken)")
+  expect tab.is_disabled("Add") and tab.has_text(css(".verdict"), "Line 2: “broken” isn't")
+  tab.type("Outline", "Burner (20 min)\n  Jet (failed)")
+  expect tab.texts(css(".verdict")) == ["2 positions. New types: Burner (20 min), Jet (30 min)."]
+  tab.click("Add")
+  expect outline_of(tab, "Boiler") == ["Burner #1", "Jet failed #2"]
+}
+
+test "a second machine of the same make shares its types, so its parts can be borrowed" {
+  tab = open_station(truck())
+  tab.click("Add a machine")
+  tab.click(css(".models button", text: "A"))
+  expect tab.value("Outline") == "Engine\n  Pump\n" and tab.is_disabled("Add")
+  tab.type("Name", "B")
+  tab.type("Outline", "Engine\n  Pump (15 min)")
+  expect tab.texts(css(".verdict")) == ["2 positions. New times, for every machine: Pump (15 min)."]
+  tab.click("Add")
+  expect conditions_of(tab) == ["Down, 1 fault", "Running"]
+  expect tab.texts(css(".step h4")) == ["Pump #4 45 min"]
+}
+
+test "a machine can be renamed, and removed without losing its parts" {
+  tab = open_station(truck())
+  tab.click("Edit A")
+  tab.type("Name", "Tractor")
+  tab.press("enter")
+  tab.click("Edit Tractor")
+  tab.click("Remove it, and shelve its parts")
+  expect tab.count(css(".machine, dialog")) == 0
+    and shelf_of(tab) == ["Engine #1", "Pump failed #2"]
+}
