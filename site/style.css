@@ -27,3 +27,18 @@ body { background: var(--snowfield) }
   font-weight: 700;
   line-height: 1;
 }
+
+/* A screen that's read from top to bottom. */
+.sheet {
+  display: grid;
+  grid-template-columns: minmax(0, 1fr);
+  gap: 16px;
+  max-width: 56rem;
+  margin: clamp(0px, 3vw - 12px, 24px) auto;
+  padding: clamp(14px, 3vw, 28px);
+  border-radius: 12px;
+  background: var(--card);
+}
+
+.sheet h2 { font-size: 1.35rem }
+.sheet hgroup p { max-width: 44rem }

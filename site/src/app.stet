@@ -1,9 +1,12 @@
 import widgets/dialog
 import widgets/shortcuts { Command }
+import widgets/tabs
 import widgets/toasts
 import widgets/tooltips
 import ./forms/forms { OpenForm }
 import ./records
+import ./screens
+import ./views/catalog { Catalog }
 import ./views/masthead { Masthead }
 import ./views/workshop { Workshop }
 
@@ -27,7 +30,14 @@ view Page() {
 
   <div class="page" on.keydown={press(event)}>
     <Masthead/>
-    <main><Workshop/></main>
+    <main>
+      <tabs.Panel id="screens" class="screen">
+        match screens.shown {
+          :workshop => <Workshop/>
+          :kinds => <Catalog/>
+        }
+      </tabs.Panel>
+    </main>
     <OpenForm/>
     <dialog.ConfirmDialog/>
     <toasts.ToastList/>

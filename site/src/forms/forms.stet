@@ -2,7 +2,8 @@
 import widgets/dialog
 import ../records
 import ../rules/layout { Holder, MachineId, PartId, Place, Slot }
-import ../rules/station { Station }
+import ../rules/station { KindId, Station }
+import ./kind_form { KindForm }
 import ./machine_form { MachineForm, NewMachineForm }
 import ./part_form { PartForm }
 import ./position_form { PositionForm }
@@ -14,6 +15,7 @@ pub type Form =
   | position(Slot)
   | new_part(Place)
   | part(PartId)
+  | kind(KindId)
 
 var opened: Form? = none
 
@@ -30,6 +32,7 @@ fn still_applies(form: Form, station: Station) -> Bool {
     :new_part(:shelf) => true
     :new_part(:fitted(slot)) => station.positions.has(slot) and station.now.occupant(slot) is none
     :part(part) => station.parts.has(part)
+    :kind(kind) => station.kinds.has(kind)
   }
 }
 
@@ -52,6 +55,7 @@ pub view OpenForm() {
     :position(slot) => <PositionForm holder={slot.holder} slot={slot}/>
     :new_part(place) => <PartForm place={place} id={none}/>
     :part(part) => <PartForm place={records.current.place_of(part)} id={part}/>
+    :kind(kind) => <KindForm id={kind}/>
   }
 }
 

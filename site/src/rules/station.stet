@@ -107,6 +107,11 @@ pub fn Station.are_interchangeable(self, a: KindId, b: KindId) -> Bool {
   a == b or @interchanges.has((a, b)) or @interchanges.has((b, a))
 }
 
+// The other types that can be exchanged with this one.
+pub fn Station.stand_ins(self, kind: KindId) -> List<KindId> {
+  @kinds.keys().filter(other => other != kind and @are_interchangeable(kind, other))
+}
+
 pub fn Station.fits(self, part: PartId, slot: Slot) -> Bool {
   @are_interchangeable(@parts[part].kind, @positions[slot].kind)
 }

@@ -1,11 +1,23 @@
 // The bar along the top of the page.
 import icons { Icon }
+import widgets/tabs
 import ../records
 import ../rules/condition
+import ../screens { Screen }
 
 pub view Masthead() {
   <header class="masthead dark">
     <h1>"One Good Machine"</h1>
+    <tabs.Tabs
+      id="screens"
+      class="screens"
+      aria-label="Screens"
+      items={Screen.all}
+      selected={screens.shown}
+      on.select={screens.show(value)}
+    >
+      view label(screen) { {screen.label} }
+    </tabs.Tabs>
     <Tally/>
     <div class="tools">
       <button

@@ -1,0 +1,69 @@
+// Changes a type of part: its name, its time, and which other types can stand in for it.
+import text_search
+import unicode
+import widgets/combobox { MultiSelect, Option }
+import ../records
+import ../rules/outline
+import ../rules/station { Kind, KindId, Minutes, Name }
+import ./forms { Frame }
+
+pub view KindForm(id: KindId) {
+  var name: Text = records.current.kinds[id].name
+  var minutes: Minutes? = records.current.kinds[id].minutes
+  var chosen = records.current.stand_ins(id).map(option_for)
+  var search = ""
+
+  live is_taken = outline.find_kind(records.current, @name) is some(other) and other != id
+  live valid_kind: Kind? = if @is_taken {
+    none
+  } else {
+    Kind { name: try Name.of(unicode.trim(@name)), minutes: try @minutes }
+  }
+
+  live others = records.current.kinds.keys().filter(other => other != id)
+
+  fn save() {
+    kind = @valid_kind else return
+    picked = @others.filter(other => @chosen.any(option => option.value == option_for(other).value))
+    records.change((edit station) => {
+      station.set_kind(id, kind)
+      station.set_interchanges(id, picked)
+    })
+  }
+
+  <Frame title="Edit the type" accept="Save" is_valid={@valid_kind is not none} on.submit={save()}>
+    <label>"Name" <input value={edit @name}/></label>
+    if @is_taken {
+      <small class="danger" role="alert">"Another type has that name."</small>
+    }
+    <label>
+      "Minutes to remove" <input autofocus required inputmode="numeric" value={edit @minutes}/>
+    </label>
+    <div class="stack" style.gap="6px">
+      <label for="stand-ins">"Interchangeable with"</label>
+      <MultiSelect
+        id="stand-ins"
+        chosen={@chosen}
+        options={@others.map(option_for)
+          .filter(option => text_search.contains(option.label, @search))}
+        on.search={@search = value}
+        on.change={@chosen = value}
+      />
+    </div>
+    if not records.current.uses_kind(id) {
+      <div>
+        <button
+          type="button"
+          class="danger small"
+          on.click={records.change((edit station) => station.remove_kind(id))}
+        >
+          "Remove this unused type"
+        </button>
+      </div>
+    }
+  </Frame>
+}
+
+fn option_for(kind: KindId) -> Option {
+  Option { value: "{Int(kind)}", label: records.current.kinds[kind].name }
+}

@@ -1,0 +1,9 @@
+// The page's tabs.
+pub table Screen | label: Str {
+  workshop       | "Workshop"
+  kinds          | "Part types"
+}
+
+pub var shown = Screen.workshop
+
+pub fn show(screen: Screen) { @shown = screen }

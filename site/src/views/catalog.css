@@ -1,0 +1,1 @@
+.link { color: var(--primary-text); font-weight: 500 }
