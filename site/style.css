@@ -37,7 +37,7 @@ body { background: var(--snowfield) }
   margin: clamp(0px, 3vw - 12px, 24px) auto;
   padding: clamp(14px, 3vw, 28px);
   border-radius: 12px;
-  background: var(--card);
+  background: var(--background);
 }
 
 .sheet h2 { font-size: 1.35rem }

@@ -8,6 +8,7 @@ import ./records
 import ./screens
 import ./views/catalog { Catalog }
 import ./views/masthead { Masthead }
+import ./views/spring_list { SpringList }
 import ./views/workshop { Workshop }
 
 type Shortcut = undo | redo
@@ -34,6 +35,7 @@ view Page() {
       <tabs.Panel id="screens" class="screen">
         match screens.shown {
           :workshop => <Workshop/>
+          :spring => <SpringList/>
           :kinds => <Catalog/>
         }
       </tabs.Panel>

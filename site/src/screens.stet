@@ -1,6 +1,7 @@
 // The page's tabs.
 pub table Screen | label: Str {
   workshop       | "Workshop"
+  spring         | "Spring"
   kinds          | "Part types"
 }
 

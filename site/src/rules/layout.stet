@@ -108,6 +108,14 @@ pub fn Layout.spot_at(self, place: Place) -> Spot {
   }
 }
 
+// In both layouts, this move would be from the same spot to the same spot, and shelve the same
+// part.
+pub fn Layout.agrees_on_move(self, other: Layout, part: PartId, to: Place) -> Bool {
+  @spots[part] == other.spots[part]
+    and @spot_at(to) == other.spot_at(to)
+    and @displaced(part, to) == other.displaced(part, to)
+}
+
 // `after` is `before` with the part at `to` and whatever was there on the shelf. No part appears or
 // vanishes, and every other part is attached to what it was.
 pub spec fn is_move(before: Layout, part: PartId, to: Place, after: Layout) -> Bool {

@@ -49,8 +49,5 @@ pub fn propose(station: Station, part: PartId, to: Place) -> Swap? {
 // one.
 pub fn Swap.ready_in(self, station: Station) -> Swap? {
   again = try propose(station, @part, @to)
-  is_same = station.now.spots[@part] == @before.now.spots[@part]
-    and station.now.spot_at(@to) == @before.now.spot_at(@to)
-    and station.now.displaced(@part, @to) == @before.now.displaced(@part, @to)
-  if is_same { again } else { none }
+  if station.now.agrees_on_move(@before.now, @part, @to) { again } else { none }
 }

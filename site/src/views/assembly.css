@@ -5,6 +5,7 @@
 .line[aria-expanded] .name { font-weight: 600 }
 .optional .name { color: var(--muted-foreground); font-style: italic }
 .tag { color: var(--muted-foreground); font-size: 0.72rem; font-variant-numeric: tabular-nums }
+.tag.away { margin-right: -4px; padding: 0 4px; border-radius: 4px; background: var(--lamplight); color: var(--night) }
 .fault { color: var(--destructive); font-size: 0.7rem; font-weight: 600 }
 .optional .fault { color: var(--muted-foreground) }
 
@@ -13,6 +14,11 @@
 .line[data-state=empty]:not(:has(.optional)) {
   background: repeating-linear-gradient(-45deg, var(--destructive-soft) 0 6px, transparent 6px 12px);
 }
+
+.line:is([data-state=lent], [data-state=shelved]) {
+  background: repeating-linear-gradient(-45deg, var(--warning-soft) 0 6px, transparent 6px 12px);
+}
+.line:is([data-state=lent], [data-state=shelved]) .fault { color: var(--warning) }
 
 /* A folded assembly still shows that something inside it is wrong. */
 .line[data-state=ailing][aria-expanded=false] .name { color: var(--destructive) }
@@ -25,7 +31,7 @@
 .line.spotlit { box-shadow: inset 0 0 0 2px var(--primary-text) }
 
 .line { user-select: none; -webkit-user-select: none; -webkit-touch-callout: none }
-.line:not([data-state=empty]) { cursor: grab }
+.line:has(.tag) { cursor: grab }
 .line.carried { opacity: 0.35 }
 .line.opening { outline: 1.5px dashed var(--success-mark); outline-offset: -2px }
 .line.landing[data-state] { outline: 2px solid var(--success-mark); background: var(--success-soft) }

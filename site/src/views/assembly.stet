@@ -4,6 +4,7 @@ import extra/viewers/trees
 import ../lines { Line }
 import ../records
 import ../rules/condition
+import ../rules/layout { PartId, Place }
 import ../rules/station { Station }
 import ../words
 import ./carrying
@@ -58,16 +59,25 @@ table State | label: Str {
   sound     | ""
   failed    | "failed"
   empty     | "missing"
+  lent      | "lent"
+  shelved   | "on shelf"
   misfit    | "wrong type"
   // The part itself is sound, but not all of its pieces are.
   ailing    | ""
 }
 
 fn state_of(station: Station, line: Line) -> State {
-  part = line.part else return :empty
+  part = line.part else return state_of_gap(station, line.place)
   if station.parts[part].is_failed { return :failed }
   if line.place is :fitted(slot) and not station.fits(part, slot) { return :misfit }
   if condition.faults(station, :part(part)).is_empty() { :sound } else { :ailing }
+}
+
+// An empty position says where its own part has gone.
+fn state_of_gap(station: Station, place: Place) -> State {
+  :fitted(slot) = place else return :empty
+  own = station.home.occupant(slot) else return :empty
+  if station.site_of(own) == :shelf { :shelved } else { :lent }
 }
 
 view LineText(line: Line) {
@@ -79,7 +89,24 @@ view LineText(line: Line) {
     if is_optional { <span class="sr-only">" (optional)"</span> }
     if state.label != "" { " " <span class="fault">{state.label}</span> }
     <SwapMarks line={line}/>
-    if line.part is some(part) { " " <span class="tag">{words.tag(part)}</span> }
+    if line.part is some(part) { " " <Tag part={part}/> }
+  </span>
+}
+
+view Tag(part: PartId) {
+  station = records.current
+  is_away = station.is_away(part)
+
+  <span
+    class="tag"
+    class.away={is_away}
+    data-tip={
+      if is_away {
+        "Home: {words.path(station.restored(), station.home.spots[part].place)}"
+      }
+    }
+  >
+    {words.tag(part)}
   </span>
 }
 

@@ -26,7 +26,7 @@ test "a dragged part carries everything inside it, and what was there goes to th
   expect tab.texts(css(".landing .tag")) == ["#1"]
   tab.pointer_up()
   expect outline_of(tab, "A") == ["Engine #3", "Pump #4", "Seal #5"]
-  expect outline_of(tab, "B") == ["Engine missing", "Fan #6"]
+  expect outline_of(tab, "B") == ["Engine lent", "Fan #6"]
   expect shelf_of(tab) == ["Engine failed #1", "Pump #2"]
   expect conditions_of(tab) == ["Running", "Down, 1 fault"]
   expect tab.is_visible("Engine #1 went to the shelf.")
@@ -35,7 +35,7 @@ test "a dragged part carries everything inside it, and what was there goes to th
 test "a piece can be dragged to the shelf and back" {
   tab = open_station(pair())
   tab.drag(part(4), machine("Shelf"))
-  expect shelf_of(tab) == ["Pump #4", "Seal #5"]
+  expect shelf_of(tab) == ["Pump #4", "Seal #5"] and outline_of(tab, "B")[1] == "Pump on shelf"
   tab.drag(part(4), machine("B"))
   expect shelf_of(tab).is_empty() and conditions_of(tab)[1] == "Running"
 }

@@ -6,6 +6,8 @@ import ../rules/condition
 import ../screens { Screen }
 
 pub view Masthead() {
+  live away = records.current.parts.count((part, _) => records.current.is_away(part))
+
   <header class="masthead dark">
     <h1>"One Good Machine"</h1>
     <tabs.Tabs
@@ -16,7 +18,10 @@ pub view Masthead() {
       selected={screens.shown}
       on.select={screens.show(value)}
     >
-      view label(screen) { {screen.label} }
+      view label(screen) {
+        {screen.label}
+        if screen == :spring and @away > 0 { " " <span class="badge warning">{@away}</span> }
+      }
     </tabs.Tabs>
     <Tally/>
     <div class="tools">

@@ -1,0 +1,95 @@
+import test_tabs { BrowserTab, css }
+import ../browsing { open_example, open_station, outline_of, shelf_of }
+import ../rules/helpers { home_of, station_of }
+import ../rules/layout { PartId }
+
+with test_tabs
+
+fn after_the_plan() -> BrowserTab {
+  tab = open_example()
+  for _ in 0..5 { tab.click("Done with swap 1") }
+  tab
+}
+
+test "the board marks what's borrowed and what's lent" {
+  tab = after_the_plan()
+  expect tab.texts(css(".tag.away")) == ["#48", "#42", "#7", "#46", "#30", "#3", "#5", "#21", "#44"]
+  expect tab.texts(css("[aria-label='Generator 3'] .fault"))
+    == ["failed", "missing", "lent", "lent"]
+}
+
+test "the list undoes the winter's swaps, and asks before it takes from a protected machine" {
+  tab = after_the_plan()
+  tab.click(css("[role=tab]", showing: "Spring"))
+  expect tab.texts(css(".summary")) == ["9 moves, 7 h 55 min of work"]
+  expect tab.texts(css(".errand h3")) == [
+    "Alternator #42 2 h",
+    "Battery #46 20 min",
+    "Starter #48 35 min",
+    "Alternator #5 1 h",
+    "Regulator #7 30 min",
+    "FP-5 pump #30 1 h 50 min",
+    "Starter #3 35 min",
+    "FP-4 pump #21 50 min",
+    "Regulator #44 15 min",
+  ]
+  expect tab.texts(css(".errand:first-child dd"))
+    == ["Generator 1 › Alternator", "Generator 3 › Alternator"]
+  expect tab.texts(css(".errand .badge.warning")) == ["Snowcat Petrel is protected"]
+  expect tab.count(css(".badge.danger")) == 3 and tab.is_disabled("Done with Alternator #5")
+
+  for number in 1..=9 {
+    tab.click(css(".errand .primary"))
+    if number == 2 { tab.click("Take it") }
+  }
+
+  expect tab.has_text(css(".summary"), "Every part is where it belongs.")
+  tab.click("Workshop")
+  expect outline_of(tab, "Generator 1")[2..7]
+    == ["Starter failed #3", "Water pump #4", "Alternator #5", "Rotor failed #6", "Regulator #7"]
+  expect shelf_of(tab) == ["Starter #48", "Water pump failed #49"]
+    and tab.count(css(".tag.away")) == 0
+}
+
+test "the order is for what has failed or was never there, and not for what's lent" {
+  tab = after_the_plan()
+  tab.click(css("[role=tab]", showing: "Spring"))
+  expect tab.texts(css("tbody td")) == [
+    "Battery",
+    "1",
+    "Snowcat Petrel › Battery",
+    "Block heater",
+    "1",
+    "Generator 2 › Block heater",
+    "FP-4 pump",
+    "2",
+    "Generator 2 › Engine › Fuel pump; Generator 3 › Engine › Fuel pump",
+    "K3 diesel",
+    "1",
+    "Generator 3 › Engine",
+    "Regulator",
+    "1",
+    "Generator 3 › Alternator › Regulator",
+    "Rotor",
+    "1",
+    "Generator 1 › Alternator › Rotor",
+    "Starter",
+    "1",
+    "Generator 1 › Engine › Starter",
+    "Track",
+    "1",
+    "Snowcat Skua › Left track",
+    "Water pump",
+    "1",
+    "Shelf",
+  ]
+}
+
+test "a spare can be left where it is, and the failed part then stays on the shelf" {
+  var built = station_of([("A", "Pump (failed)")], shelf: "Pump")
+  built.move(PartId(2), :fitted(home_of(built, 1)))
+  tab = open_station(built)
+  tab.click("Spring 2")
+  tab.click("Leave Pump #2 where it is")
+  expect tab.count(css(".errand")) == 0 and tab.texts(css("tbody td")) == ["Pump", "1", "Shelf"]
+}
