@@ -13,6 +13,8 @@ var history = undo.History<Station>.new(max_steps: 100)
 live saved = storage.slot("station", example.midwinter, on.outside_change: @history.clear())
 
 pub live current = @saved.value
+pub live is_unreadable = @saved.is_unreadable
+pub live is_example = @current.kinds == example.midwinter.kinds
 pub live proposal = plan_for(@current)
 pub live planned_moves = @proposal.steps().map(step => (step.swap.part, step.swap.to))
 pub live can_undo = @history.can_undo()

@@ -26,15 +26,15 @@ pub data Position { name: Name, kind: KindId, is_required: Bool = true }
 pub data Part { kind: KindId, is_failed: Bool = false, note: Text = "" }
 
 pub type Station {
-  pub readonly machines: Map<MachineId, Machine> = Map(),
-  pub readonly kinds: Map<KindId, Kind> = Map(),
+  pub readonly machines: Map<MachineId, Machine>,
+  pub readonly kinds: Map<KindId, Kind>,
   // The two types in each pair can stand in for each other.
-  pub readonly interchanges: List<(KindId, KindId)> = [],
-  pub readonly positions: Map<Slot, Position> = Map(),
-  pub readonly parts: Map<PartId, Part> = Map(),
+  pub readonly interchanges: List<(KindId, KindId)>,
+  pub readonly positions: Map<Slot, Position>,
+  pub readonly parts: Map<PartId, Part>,
   // Where the parts are, and where they should be again in spring.
-  pub readonly now: Layout = Layout(),
-  pub readonly home: Layout = Layout(),
+  pub readonly now: Layout,
+  pub readonly home: Layout,
 }
   // Every part has a place now and a place in spring, and those places exist.
   claim every id, part in @parts { @now.has(id) and @home.has(id) and @kinds.has(part.kind) }
@@ -66,7 +66,9 @@ pub proof fn is_in_one_machine_or_on_the_shelf(station: Station, part: PartId) {
   }
 }
 
-pub fn Station.new() -> Station { Station {} }
+pub fn Station.new() -> Station {
+  Station { machines: Map(), kinds: Map(), interchanges: [], positions: Map(), parts: Map(), now: Layout(), home: Layout() }
+}
 
 pub fn Station.has_holder(self, holder: Holder) -> Bool {
   match holder {

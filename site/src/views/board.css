@@ -4,6 +4,7 @@ h2 { margin: 0; font-size: 0.98rem }
 header { display: flex; align-items: center; gap: 12px }
 header p { flex: 1; margin: 0; color: var(--muted-foreground); font-size: 0.82rem }
 .guide { padding: 10px 14px 6px }
+.guide button:last-child { background: var(--card); box-shadow: 0 0 0 1px var(--border) }
 .shelf header { margin-bottom: 8px }
 
 .yard { flex: 0 1 auto; min-height: 0; padding: 0 14px 14px; overflow: auto }

@@ -5,9 +5,11 @@ import ../forms/forms
 import ../lines
 import ../records
 import ../rules/layout { MachineId, Place }
+import ../rules/station { Station }
 import ../words
 import ./assembly { Assembly }
 import ./carrying
+import ./file_menu
 import ./machine_card { MachineCard }
 import ./spotlight
 
@@ -17,6 +19,9 @@ pub view Board() {
       <p>
         "Drag a part to move it, with everything inside. Click one to mark it as failed. Machines on the left come first."
       </p>
+      if records.is_example {
+        <button class="ghost small" on.click={file_menu.switch_to(Station(), "an empty station")}>"Start your own"</button>
+      }
       <button class="small" on.click={forms.open(:new_machine)}>
         <Icon name={icons.plus}/>"Add a machine"
       </button>

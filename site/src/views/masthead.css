@@ -15,7 +15,7 @@
 h1 { margin: 0; font-size: 1.2rem; white-space: nowrap }
 .tally { display: flex; align-items: center; gap: 10px; margin: 0 0 0 auto; white-space: nowrap }
 .tools { display: flex; gap: 2px }
-.tools :global(button) { color: inherit }
+.tools > :global(button) { color: inherit }
 .screens { margin: 0; border: 0; box-shadow: none }
 .lamps { display: flex; flex-wrap: wrap; gap: 5px }
 .lamps i { width: 10px; height: 10px; border: 1.5px solid #7f95b5; border-radius: 50%; transition: all 0.8s }

@@ -4,6 +4,7 @@ import widgets/tabs
 import ../records
 import ../rules/condition
 import ../screens { Screen }
+import ./file_menu { FileMenu }
 
 pub view Masthead() {
   live away = records.current.parts.count((part, _) => records.current.is_away(part))
@@ -43,6 +44,7 @@ pub view Masthead() {
       >
         <Icon name={icons.redo_2}/>
       </button>
+      <FileMenu/>
     </div>
   </header>
 }

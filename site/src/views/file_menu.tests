@@ -1,0 +1,63 @@
+import test_tabs { BrowserTab, css, open_tab }
+import ../browsing { open_example, open_station }
+import ../rules/helpers { station_of }
+
+with test_tabs
+
+fn names(tab: BrowserTab) -> List<Text> { tab.texts(css(".machine h2")) }
+
+fn choose(tab: BrowserTab, item: Str) {
+  tab.click("Station file")
+  tab.click(item)
+}
+
+fn open_copy(tab: BrowserTab, text: Str) {
+  tab.add_file("copy.json", "application/json", text.bytes)
+  tab.click("Station file")
+  tab.type("Open a copy…", "copy.json")
+}
+
+test "a downloaded copy opens in another browser, with its spring list" {
+  tab = open_example()
+  tab.click("Done with swap 4")
+  choose(tab, "Download a copy")
+  other = open_tab("/", browser: "laptop")
+  open_copy(other, tab.downloads()[0].text())
+  expect other.texts(css(".tag.away")) == ["#46"]
+}
+
+test "a file that's something else, or that puts a part in no machine, is refused" {
+  tab = open_station(station_of([("A", "Pump")]))
+  saved = json.encode(station_of([("B", "Pump")]))
+  stranded = saved.replace(`"site":{"machine":1}`, `"site":{"machine":7}`)
+  for text in ["hello", "\{}", `{"name":"x"}`, stranded] {
+    open_copy(tab, text)
+    expect tab.count(css(".toast[data-kind=error]")) > 0 and tab.count(css("dialog")) == 0
+    expect names(tab) == ["A"]
+    tab.reload()
+  }
+}
+
+test "the example gives way at once, but someone's own station needs a yes" {
+  tab = open_example()
+  tab.click("Start your own")
+  expect names(tab).is_empty() and not tab.is_visible("Start your own")
+
+  tab.store(:local, "station", json.encode(station_of([("A", "Pump")])))
+  choose(tab, "Load the example")
+  tab.click("Cancel")
+  expect names(tab) == ["A"]
+  choose(tab, "Start empty")
+  tab.click("Replace")
+  expect names(tab).is_empty()
+  tab.click("Undo")
+  expect names(tab) == ["A"]
+}
+
+test "the page says so if what was saved can't be read" {
+  tab = open_example()
+  expect tab.count(css(".alert")) == 0
+  tab.store(:local, "station", "damaged")
+  tab.reload()
+  expect tab.has_text(css(".alert"), "couldn't be read")
+}
