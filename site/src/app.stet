@@ -32,7 +32,9 @@ view Page() {
   <div class="page" on.keydown={press(event)}>
     <Masthead/>
     if records.is_unreadable {
-      <p class="alert danger" role="alert">"The station that was saved in this browser couldn't be read, so this is the example. If you downloaded a copy, open that."</p>
+      <p class="alert danger" role="alert">
+        "The station that was saved in this browser couldn't be read, so this is the example. If you downloaded a copy, open that."
+      </p>
     }
     <main>
       <tabs.Panel id="screens" class="screen">

@@ -4,7 +4,7 @@
 // ignores the pieces, which gives a lower bound on the time. If that uses a module which lacks
 // something, it tries both ways out: mend the module, or do without it.
 import ../rules/layout { PartId, Slot }
-import ./matching { Offer }
+import ./matching
 import ./stock { Stock }
 
 // How many matchings to try for one group of positions, so that the page never hangs.
@@ -47,7 +47,7 @@ fn Search.explore(edit self, stock: Stock, branch: Branch) {
   }
 
   @tries_left -= 1
-  chosen = matching.cheapest(branch.offers(stock)) else return
+  chosen = matching.cheapest(stock.offers(branch.open, branch.rejected)) else return
   minutes = chosen.sum(offer => offer.cost)
   if @best is some(best) and best.minutes <= minutes { return }
 
@@ -68,15 +68,6 @@ fn Search.explore(edit self, stock: Stock, branch: Branch) {
   rejecting.rejected.push(module)
   @explore(stock, mending)
   @explore(stock, rejecting)
-}
-
-fn Branch.offers(self, stock: Stock) -> List<List<Offer>> {
-  open = Set.of(@open)
-  @open.map(
-    slot => stock.candidates_of(slot)
-      .filter(part => not @rejected.has(part))
-      .map(part => Offer { part, cost: stock.cost(slot, part, open) })
-  )
 }
 
 // Whether a part can be used as it is, given that the parts in `taken` are wanted elsewhere.

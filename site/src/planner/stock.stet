@@ -1,12 +1,13 @@
 // A station as the search sees it: what each position could hold, and what a change would cost.
 import ../rules/layout { Holder, PartId, Slot }
 import ../rules/station { Station }
+import ./matching { Offer }
 
 pub type Stock {
   needs: Map<Holder, List<Slot>> = Map(),
   occupants: Map<Slot, PartId> = Map(),
   candidates: Map<Slot, List<PartId>> = Map(),
-  fitted_in: Map<PartId, Slot> = Map(),
+  fitted: Set<PartId> = Set(),
   minutes: Map<PartId, Int> = Map(),
 }
 
@@ -16,7 +17,7 @@ pub fn Stock.new(station: Station) -> Stock {
     stock.minutes[part] = station.kind_of(part).minutes
     :fitted(slot) = spot.place else continue
     stock.occupants[slot] = part
-    stock.fitted_in[part] = slot
+    stock.fitted.add(part)
   }
 
   lendable = lendable_parts(station)
@@ -63,21 +64,19 @@ pub fn Stock.occupant(self, slot: Slot) -> PartId? { @occupants.get(slot) }
 // The parts that are sound, fit the position and may be put there.
 pub fn Stock.candidates_of(self, slot: Slot) -> [PartId] { @candidates[slot] }
 
-// The minutes that it takes to have `part` in this position. Fitting a part takes as long as
-// removing it. `open` has all the positions that are being decided, and each of those pays for
-// taking out its own part, so that no removal is counted twice.
-pub fn Stock.cost(self, slot: Slot, part: PartId, open: Set<Slot>) -> Int {
-  occupant = @occupant(slot)
-  if occupant == part { return 0 }
-
-  clearing = if occupant is some(outgoing) { @minutes[outgoing] } else { 0 }
-  fetching = if @fitted_in.get(part) is some(from) and not open.has(from) {
-    @minutes[part]
-  } else {
-    0
-  }
-
-  clearing + fetching + @minutes[part]
+// For each open position, the minutes that it would take to have each candidate there. Fitting a
+// part takes as long as removing it. An open position pays for taking out its own part, so whoever
+// gets that part doesn't pay again.
+pub fn Stock.offers(self, open: [Slot], rejected: [PartId]) -> List<List<Offer>> {
+  paid_for = Set.of(open.filter_map(slot => @occupant(slot)))
+  open.map(slot => {
+    occupant = @occupant(slot)
+    clearing = occupant.map(outgoing => @minutes[outgoing]) else 0
+    @candidates[slot].filter(part => not rejected.has(part)).map(part => {
+      handlings = if @fitted.has(part) and not paid_for.has(part) { 2 } else { 1 }
+      Offer { part, cost: if part == occupant { 0 } else { clearing + handlings * @minutes[part] } }
+    })
+  })
 }
 
 // The same stock, in which a position has to have this part.

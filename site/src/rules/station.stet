@@ -67,7 +67,15 @@ pub proof fn is_in_one_machine_or_on_the_shelf(station: Station, part: PartId) {
 }
 
 pub fn Station.new() -> Station {
-  Station { machines: Map(), kinds: Map(), interchanges: [], positions: Map(), parts: Map(), now: Layout(), home: Layout() }
+  Station {
+    machines: Map(),
+    kinds: Map(),
+    interchanges: [],
+    positions: Map(),
+    parts: Map(),
+    now: Layout(),
+    home: Layout(),
+  }
 }
 
 pub fn Station.has_holder(self, holder: Holder) -> Bool {

@@ -20,7 +20,9 @@ pub view Board() {
         "Drag a part to move it, with everything inside. Click one to mark it as failed. Machines on the left come first."
       </p>
       if records.is_example {
-        <button class="ghost small" on.click={file_menu.switch_to(Station(), "an empty station")}>"Start your own"</button>
+        <button class="ghost small" on.click={file_menu.switch_to(Station(), "an empty station")}>
+          "Start your own"
+        </button>
       }
       <button class="small" on.click={forms.open(:new_machine)}>
         <Icon name={icons.plus}/>"Add a machine"
