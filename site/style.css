@@ -9,7 +9,7 @@
   --lamplight: #ffe08a;
 }
 
-body { background: var(--snowfield) }
+@media screen { body { background: var(--snowfield) } }
 :root:has(:modal) { overflow: hidden }
 
 /* A swap has the same numbered disc in the plan and on the board. */

@@ -1,5 +1,5 @@
-import test_tabs { css, open_tab }
-import ./browsing { conditions_of, open_station, outline_of, shelf_of }
+import test_tabs { css, open_tab, wait }
+import ./browsing { conditions_of, open_example, open_station, outline_of, shelf_of }
 import ./rules/helpers { station_of }
 
 with test_tabs
@@ -23,4 +23,34 @@ test "the board shows each position, and lights only the machines that work" {
   expect tab.count(css(".portrait.lit")) == 1
     and tab.count(css("[aria-label=B] .portrait.lit")) == 1
   expect tab.texts(css(".tally")) == ["1 of 3 running"]
+}
+
+test "all five machines are in view on a small laptop, and no screen is too wide for a phone" {
+  tab = open_example()
+  tab.resize(1280, 720)
+  expect not tab.overflows_horizontally(css(".yard"))
+  tab.resize(360, 740)
+  tab.click("Done with swap 1")
+  for screen in ["Spring 2", "Part types", "Workshop"] {
+    tab.click(screen)
+    expect not tab.overflows_horizontally(css("html"))
+      and not tab.overflows_horizontally(css(".screen"))
+  }
+}
+
+test "the end of a long outline can be reached, and a long order is printed whole" {
+  long = List.filled_by(90, at => "Bolt {at + 1} (failed)").join("\n")
+  tab = open_station(station_of([("A", long)]))
+  tab.scroll_by(css(".yard"), 0.0, 5000.0)
+  wait(1s)
+  expect outline_of(tab, "A").last() == "Bolt 90 failed #90"
+  tab.click("Spring")
+  tab.set_printing(true)
+  expect tab.count(css("tbody tr", showing: "Bolt")) == 90
+}
+
+test "random use never breaks the page" {
+  set_time_limit(120s)
+  tab = open_example()
+  tab.run_random_steps(120)
 }

@@ -35,3 +35,8 @@
 .line.carried { opacity: 0.35 }
 .line.opening { outline: 1.5px dashed var(--success-mark); outline-offset: -2px }
 .line.landing[data-state] { outline: 2px solid var(--success-mark); background: var(--success-soft) }
+
+/* In a narrow card, a failed part's name is struck through, and only a screen reader gets the word. */
+@container (width < 190px) {
+  .line[data-state=failed] .fault { position: absolute; width: 1px; height: 1px; overflow: hidden; clip-path: inset(50%) }
+}

@@ -1,4 +1,5 @@
 .machine {
+  container-type: inline-size;
   position: relative;
   display: flex;
   flex-direction: column;
@@ -32,3 +33,7 @@ header p { margin: 2px 0 0; font-size: 0.82rem }
 .protect[aria-pressed=true] { background: var(--lamplight); color: var(--night); font-weight: 600 }
 
 .add { justify-content: start; margin: auto 6px 0; color: var(--muted-foreground); font-weight: normal }
+
+@container (width < 190px) {
+  .protect span { display: none }
+}

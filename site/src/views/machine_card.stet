@@ -64,7 +64,7 @@ view ProtectButton(id: MachineId, machine: Machine) {
     on.click={toggle()}
   >
     if machine.is_protected {
-      <Icon name={icons.lock}/>"Protected"
+      <Icon name={icons.lock}/><span>"Protected"</span>
     } else {
       <Icon name={icons.lock_open}/>
     }

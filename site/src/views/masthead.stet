@@ -24,7 +24,7 @@ pub view Masthead() {
         if screen == :spring and @away > 0 { " " <span class="badge warning">{@away}</span> }
       }
     </tabs.Tabs>
-    <Tally/>
+    if not records.current.machines.is_empty() { <Tally/> }
     <div class="tools">
       <button
         class="ghost icon"

@@ -1,4 +1,5 @@
 .plan { height: 100%; padding: 16px; overflow: auto; outline: 0; background: var(--card) }
+.eyebrow { margin: 0; color: var(--primary-text); font-size: 0.72rem; font-weight: 700; letter-spacing: 0.08em; text-transform: uppercase }
 h2 { margin: 0; font-size: 1.35rem }
 header p { margin: 2px 0 0; color: var(--muted-foreground) }
 section { margin-top: 18px }

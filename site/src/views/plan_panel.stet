@@ -13,6 +13,7 @@ pub view PlanPanel() {
   jobs = records.proposal.jobs
 
   <aside class="plan" aria-label="Plan" tabindex="-1">
+    <p class="eyebrow">"The plan"</p>
     <Summary/>
     for at, job in jobs {
       <JobSteps job={job} first_number={jobs[..at].sum(earlier => earlier.steps.size) + 1}/>

@@ -8,7 +8,7 @@ const wide_window = "(min-width: 900px)"
 
 const side_by_side = [
   Pane { label: "Machines", least: 440 },
-  Pane { label: "Plan", size: 350, least: 280 },
+  Pane { label: "Plan", size: 340, least: 280 },
 ]
 
 pub view Workshop() {
