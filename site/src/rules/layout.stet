@@ -83,6 +83,11 @@ pub fn Layout.is_within(self, part: PartId, outer: PartId) -> Bool {
   @is_within(next, outer)
 }
 
+// The part itself, and all that's inside it.
+pub fn Layout.contents(self, outer: PartId) -> List<PartId> {
+  @spots.keys().filter(part => @is_within(part, outer))
+}
+
 // A part can go anywhere that exists, other than inside itself.
 pub fn Layout.can_move(self, part: PartId, to: Place) -> Bool {
   if not @has(part) { return false }
@@ -108,11 +113,12 @@ pub fn Layout.spot_at(self, place: Place) -> Spot {
   }
 }
 
-// In both layouts, this move would be from the same spot to the same spot, and shelve the same
+// In both layouts, this move would carry the same parts between the same spots, and shelve the same
 // part.
 pub fn Layout.agrees_on_move(self, other: Layout, part: PartId, to: Place) -> Bool {
   @spots[part] == other.spots[part]
     and @spot_at(to) == other.spot_at(to)
+    and @contents(part) == other.contents(part)
     and @displaced(part, to) == other.displaced(part, to)
 }
 

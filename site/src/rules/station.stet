@@ -107,10 +107,7 @@ pub fn Station.shelf(self) -> List<PartId> {
   @parts.keys().filter(part => @place_of(part) == :shelf)
 }
 
-// The part itself, and all that's inside it.
-pub fn Station.contents(self, outer: PartId) -> List<PartId> {
-  @parts.keys().filter(part => @now.is_within(part, outer))
-}
+pub fn Station.contents(self, outer: PartId) -> List<PartId> { @now.contents(outer) }
 
 // A fit is never inferred: that A fits B, and B fits C, says nothing about A and C.
 pub fn Station.are_interchangeable(self, a: KindId, b: KindId) -> Bool {

@@ -35,3 +35,9 @@ test "a swap isn't ready until the one that it follows has been made" {
   expect second.ready_in(pair()) is none
   expect second.ready_in(first.after) == second
 }
+
+test "a module isn't ready to go in until the piece that has to come out of it is out" {
+  first = propose(pair(), PartId(2), :shelf) else panic("allowed")
+  second = propose(first.after, PartId(1), slot_of(3)) else panic("allowed")
+  expect second.ready_in(pair()) is none and second.ready_in(first.after) == second
+}

@@ -36,7 +36,7 @@ view Summary() {
         if running == total {
           "Nothing needs borrowing."
         } else if made.undecided.is_empty() {
-          "No swap would get another one going."
+          "No more can run, as priorities and protection stand."
         } else {
           "No swaps were found."
         }
@@ -86,7 +86,10 @@ view StepCard(step: Step, number: Int) {
       aria-label="Done with swap {number}"
       disabled={not is_ready}
       data-tip={if not is_ready { "An earlier swap comes first." }}
-      on.click={records.make_swap(swap)}
+      on.click={
+        spotlight.hide()
+        records.make_swap(swap)
+      }
     >
       "Done"
     </button>

@@ -46,7 +46,7 @@ test "following the plan gets three machines running, and that lasts through a r
   tab.reload()
   expect conditions_of(tab) == ["Running", "Running", "Running", "Down, 2 faults", "Down, 4 faults"]
   expect tab.texts(css(".plan header > *"))
-    == ["3 of 5 running", "No swap would get another one going."]
+    == ["3 of 5 running", "No more can run, as priorities and protection stand."]
   expect outline_of(tab, "Generator 1")[4..7] == ["Alternator #42", "Rotor #43", "Regulator #7"]
   expect shelf_of(tab).size == 7
 }
