@@ -139,7 +139,7 @@ pub fn Layout.moved(self, part: PartId, to: Place) -> Layout {
 
   // All that's inside the part arrives with it.
   claim every other, _ in @spots {
-    if @is_within(other, part) { result.spots[other].site == @spot_at(to).site }
+    if @is_within(other, part) { result.spots[other].site == result.spots[part].site }
   }
 
   // Nothing else is disturbed, apart from what was in the way.

@@ -38,6 +38,12 @@ pub fn returns(now: Layout, home: Layout) -> List<Return> {
 
     to = home.spots[part].place
     if state.spots[part].place == to { continue }
+
+    // The move is always possible, since all that's round the part's home is already in place.
+    prove state.can_move(part, to) by {
+      if to.outer_part() is some(outer) { is_outside(state, home, outer, part) }
+    }
+
     after = state.moved(part, to)
     steps.push(Return { part, to, before: state, after })
     state = after
@@ -48,4 +54,18 @@ pub fn returns(now: Layout, home: Layout) -> List<Return> {
 
 spec fn reached(start: Layout, steps: [Return]) -> Layout {
   if steps.is_empty() { start } else { steps[steps.size - 1].after }
+}
+
+// Once the levels above a part's home are back in place, none of their parts is inside it.
+proof fn is_outside(state: Layout, home: Layout, outer: PartId, part: PartId) {
+  require home.has(outer) and home.has(part) and home.spots[outer].depth < home.spots[part].depth
+  require every other, spot in home.spots {
+    state.has(other)
+      and if spot.depth < home.spots[part].depth { state.spots[other].place == spot.place }
+  }
+
+  decreases home.spots[outer].depth
+  claim not state.is_within(outer, part)
+
+  if home.spots[outer].place.outer_part() is some(next) { is_outside(state, home, next, part) }
 }

@@ -46,6 +46,10 @@ pub type Station {
       :part(part) => @parts.has(part)
     }
   }
+  // No part drops out of the records unless it's struck off.
+  claim every method except [remove_part, forget] {
+    every id, _ in old @parts { @parts.has(id) }
+  }
 
 pub Station is Json
 

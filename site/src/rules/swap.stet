@@ -1,6 +1,7 @@
 // One proposed move. This file keeps the third rule: no proposal takes anything from a machine
 // marked as protected. Other files can only get a Swap from `propose`, so a plan can't break the
 // rule however it was found.
+import ./condition
 import ./layout { PartId, Place }
 import ./station { Station }
 
@@ -22,18 +23,20 @@ pub type Swap {
     }
   }
   // Only a sound part is fitted, and only where it's compatible.
-  claim if @to is :fitted(slot) {
-    @before.parts.has(@part)
-      and @before.positions.has(slot)
-      and not @before.parts[@part].is_failed
-      and @before.fits(@part, slot)
-  }
+  claim if @to is :fitted(slot) { condition.holds_good_part(@after, slot) }
 
 // Returns none if the move is impossible, or isn't one that may be proposed.
 pub fn propose(station: Station, part: PartId, to: Place) -> Swap? {
   claim if result is some(swap) {
     swap.part == part and swap.to == to and identical(swap.before, station)
   }
+
+  // It isn't refused without one of these reasons.
+  claim result is not none
+    or not station.can_move(part, to)
+    or station.is_protected(station.now.spots[part].site)
+    or (any _, spot in station.now.spots { spot.place == to and station.is_protected(spot.site) })
+    or (to is :fitted(slot) and (station.parts[part].is_failed or not station.fits(part, slot)))
 
   if not station.can_move(part, to) or station.protector(part, to) is not none { return none }
   if to is :fitted(slot) and (station.parts[part].is_failed or not station.fits(part, slot)) {
