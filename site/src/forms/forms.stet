@@ -67,9 +67,8 @@ pub view Frame(
   is_valid: Bool,
   children: view(),
   on.submit,
-  ...dialog,
 ) {
-  <dialog.AlertDialog aria-label={title} on.close={close()} ...>
+  <dialog.AlertDialog aria-label={title} on.close={close()}>
     <form
       on.submit={
         if is_valid {
