@@ -89,7 +89,6 @@ proof fn required_is_depended_on(station: Station, machine: MachineId, slot: Slo
   claim depends_on(station, :machine(machine), slot)
 
   if slot.holder is :part(part) and station.now.spots[part].place is :fitted(outer) {
-    prove station.now.is_within(part, part)
     required_is_depended_on(station, machine, outer)
   }
 }
