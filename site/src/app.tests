@@ -23,6 +23,8 @@ test "the board shows each position, and lights only the machines that work" {
   expect tab.count(css(".portrait.lit")) == 1
     and tab.count(css("[aria-label=B] .portrait.lit")) == 1
   expect tab.texts(css(".tally")) == ["1 of 3 running"]
+  expect tab.count(css(".lamps .lit")) == 1 and tab.count(css(".lamps .lit:nth-child(2)")) == 1
+  expect tab.texts(css("[data-state=ailing] .tag")) == ["#1"]
 }
 
 test "all five machines are in view on a small laptop, and no screen is too wide for a phone" {

@@ -81,3 +81,16 @@ test "a form closes if another tab removes what it's about" {
   other.click("Undo")
   expect tab.count(css("dialog")) == 0
 }
+
+test "editing a failed part's note leaves it failed, until the box is cleared" {
+  tab = open_station(station_of([("A", "Pump (failed)")]))
+  pick(tab, 1, "Edit the part…")
+  tab.type("Note", "Cracked")
+  tab.click("Save")
+  expect outline_of(tab, "A") == ["Pump failed #1"]
+  pick(tab, 1, "Edit the part…")
+  expect tab.value("Note") == "Cracked"
+  tab.click("It has failed")
+  tab.click("Save")
+  expect conditions_of(tab) == ["Running"]
+}

@@ -1,5 +1,5 @@
 import test_tabs { css }
-import ../browsing { conditions_of, open_station, outline_of, shelf_of }
+import ../browsing { conditions_of, open_example, open_station, outline_of, shelf_of }
 import ../rules/helpers { station_of }
 
 with test_tabs
@@ -43,4 +43,11 @@ test "a machine can be renamed, and removed without losing its parts" {
   tab.click("Remove it, and shelve its parts")
   expect tab.count(css(".machine, dialog")) == 0
     and shelf_of(tab) == ["Engine #1", "Pump failed #2"]
+}
+
+test "copying a vehicle's outline also takes its picture" {
+  tab = open_example()
+  tab.click("Add a machine")
+  tab.click(css(".models button", text: "Snowcat Skua"))
+  expect tab.value("Picture") == "vehicle" and tab.texts(css(".verdict")) == ["10 positions."]
 }

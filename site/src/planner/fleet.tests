@@ -34,7 +34,7 @@ const generator = """
   """
 
 // Identical generators of 25 parts each, in which about one part in `one_in` has failed.
-fn fleet(size: Int, one_in: Int, seed: Int) -> Station {
+pub fn fleet(size: Int, one_in: Int, seed: Int) -> Station {
   var rng = random.new(u64(seed))
   names = List.filled_by(size, at => "Generator {at + 1}")
   outlines = names.map(

@@ -1,5 +1,5 @@
-import test_tabs { BrowserTab, css, wait }
-import ../browsing { conditions_of, open_example, open_station, outline_of, shelf_of }
+import test_tabs { BrowserTab, css, open_tab, wait }
+import ../browsing { conditions_of, open_example, open_station, outline_of, pick, shelf_of }
 import ../rules/helpers { protect, station_of }
 import ../rules/station { Station }
 
@@ -84,4 +84,14 @@ test "holding a part at the edge scrolls to the machines that are out of sight" 
   tab.point_at(css(".yard"), tab.bounding_box(css(".yard")).width - 30.0, 200.0)
   wait(4s)
   expect tab.texts(css(".load .to")) == ["→ Generator 3 › Battery"]
+}
+
+test "a yes does nothing if another tab has struck the part off meanwhile" {
+  var built = pair()
+  protect(edit built, 2)
+  tab = open_station(built)
+  tab.drag(part(3), machine("A"))
+  pick(open_tab("/"), 3, "Strike off the records")
+  tab.click("Take it")
+  expect outline_of(tab, "A") == ["Engine failed #1", "Pump #2"]
 }

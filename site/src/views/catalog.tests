@@ -1,5 +1,5 @@
 import test_tabs { css, role }
-import ../browsing { open_station }
+import ../browsing { open_example, open_station }
 import ../rules/helpers { station_of }
 
 with test_tabs
@@ -35,4 +35,21 @@ test "two types can't share a name, and only an unused one can be removed" {
   tab.click("Horn")
   tab.click("Remove this unused type")
   expect tab.texts(css("tbody button")) == ["P4", "P5"]
+}
+
+test "a match outlasts a change of time, and the plan does without it once it's withdrawn" {
+  tab = open_example()
+  tab.click("Part types")
+  tab.click("FP-5 pump")
+  tab.type("Minutes to remove", "5")
+  tab.press("enter")
+  tab.click("Workshop")
+  expect tab.texts(css(".step h4")).last() == "FP-5 pump #30 1 h"
+
+  tab.click("Part types")
+  tab.click("FP-4 pump")
+  tab.click(css(".chip-remove"))
+  tab.click("Save")
+  tab.click("Workshop")
+  expect tab.texts(css(".plan h2")) == ["2 of 5 can run"]
 }

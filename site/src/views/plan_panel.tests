@@ -1,5 +1,6 @@
 import test_tabs { css }
 import ../browsing { conditions_of, open_example, open_station, outline_of, shelf_of }
+import ../planner/fleet { fleet }
 import ../rules/helpers { protect, station_of }
 
 with test_tabs
@@ -72,4 +73,11 @@ test "the plan says when it stops a machine, and when protection is in the way" 
     "B It runs now, but a more important machine needs its parts.",
     "C It's protected, so no swap takes out its Fan. Move that to the shelf yourself, or lift the protection.",
   ]
+}
+
+test "the page says which machines the search couldn't settle" {
+  set_time_limit(120s)
+  tab = open_station(fleet(12, 5, 1))
+  expect tab.count(css(".outlook", text: "Not settled by the plan")) > 0
+  expect tab.has_text(css(".stranded"), "the search stopped before settling this one")
 }
