@@ -4,7 +4,7 @@ import random
 import ../rules/helpers { interchange, protect, station_of }
 import ../rules/layout { Holder, MachineId, PartId, Place, Slot }
 import ../rules/station { Station }
-import ./plan
+import ./plan { Plan }
 
 // The types that a position may be for, by its depth. A pump may also be directly in a machine.
 const kinds_by_depth: List<List<Text>> = [["E1", "E2", "P1"], ["P1", "P2", "P3"], ["Seal"]]
@@ -24,9 +24,10 @@ fn random_outline(edit rng: random.Rng, depth: Int, most: Int) -> Text {
   text
 }
 
-pub fn random_station(seed: u32) -> Station {
+// `width` is the most positions that a machine has directly.
+pub fn random_station(seed: u32, width: Int = 2) -> Station {
   var rng = random.new(seed)
-  outlines = List.filled_by(4, _ => random_outline(edit rng, 0, 2))
+  outlines = List.filled_by(4, _ => random_outline(edit rng, 0, width))
   every_kind = "E1 (missing)\nE2 (missing)\nP1 (missing)\nP2 (missing)\nP3 (missing)\n"
   var built = station_of(
     [("A", outlines[0]), ("B", outlines[1]), ("C", outlines[2])],
@@ -107,9 +108,10 @@ fn least_minutes(built: Station, open: [Slot], chosen: [(Slot, PartId)]) -> Int?
     .min()
 }
 
-fn check_plan(built: Station) {
+// The machines that should run, with the most important first, and the least time that takes.
+fn best_for(built: Station, order: [MachineId]) -> (List<MachineId>, Int) {
   var running = List<MachineId>(), slots = List<Slot>(), minutes = 0
-  for machine, _ in built.machines {
+  for machine in order {
     own = required(built, :machine(machine))
     if own.is_empty() { continue }
     minutes = least_minutes(built, slots + own, []) else continue
@@ -117,6 +119,12 @@ fn check_plan(built: Station) {
     slots.extend(own)
   }
 
+  (running, minutes)
+}
+
+// `order` is the priorities as they were given, so the model doesn't depend on how they're kept.
+fn checked_plan(built: Station, order: [MachineId]) -> Plan {
+  (running, minutes) = best_for(built, order)
   made = plan.plan_for(built)
   expect made.is_quickest and made.undecided.is_empty()
   expect made.minutes() == minutes
@@ -131,27 +139,100 @@ fn check_plan(built: Station) {
       state.move(step.swap.part, step.swap.to)
     }
 
-    for machine in running.filter(other => Int(other) <= Int(job.machine)) {
-      expect is_complete(state, :machine(machine))
-    }
+    at = running.find(job.machine) else panic("only a machine that can run has a job")
+    expect running[..at + 1].all(machine => is_complete(state, :machine(machine)))
   }
 
   expect state == made.after and running.all(machine => is_complete(state, :machine(machine)))
   for part, spot in built.now.spots {
     if is_guarded(built, part) { expect state.now.spots[part] == spot }
   }
+
+  made
 }
+
+const orders: List<List<MachineId>> = [
+  [1, 2, 3],
+  [1, 3, 2],
+  [2, 1, 3],
+  [2, 3, 1],
+  [3, 1, 2],
+  [3, 2, 1],
+].map(numbers => numbers.map(number => MachineId(number)))
+
+// The model would take too long with more.
+const most_parts = 14
 
 test "a plan runs the most important machines that can run, in the least time" {
   set_time_limit(120s)
-  var with_work = 0
+  var with_work = 0, with_a_choice = 0
   for seed in 0..1500 {
-    built = random_station(u32(seed))
-    if built.parts.size > 14 { continue }  // The model would take too long.
-    check_plan(built)
-    if not plan.plan_for(built).jobs.is_empty() { with_work += 1 }
+    var built = random_station(u32(seed))
+    if built.parts.size > most_parts { continue }
+    as_added = checked_plan(built, orders[0])
+    if not as_added.jobs.is_empty() { with_work += 1 }
+
+    var does_order_matter = false
+    for order in orders[1..] {
+      built.set_priorities(order)
+      if checked_plan(built, order).minutes() != as_added.minutes() { does_order_matter = true }
+    }
+
+    if does_order_matter { with_a_choice += 1 }
   }
 
   // Most random stations could be trivial, and then this would show little.
-  expect with_work > 250
+  expect with_work > 250 and with_a_choice > 100
+}
+
+fn running_after(made: Plan) -> List<MachineId> {
+  made.after.machines.keys().filter(machine => is_complete(made.after, :machine(machine)))
+}
+
+// Follows a plan to its end, pressing any Done that's enabled. The page plans afresh after each,
+// which must not cost a machine, or waste any of the work so far. It returns how many were pressed
+// out of turn.
+fn follow_plan(start: Station, seed: Int, plan_for: fn(Station) -> Plan) -> Int {
+  var rng = random.new(seed), built = copy start, made = plan_for(start), out_of_turn = 0
+  while made.steps().first() is some(first) {
+    expect first.swap.ready_in(built) is not none
+    pressed = rng.choice(made.steps().filter(step => step.swap.ready_in(built) is not none))
+      else panic("the first is ready")
+    if pressed != first { out_of_turn += 1 }
+    built = (pressed.swap.ready_in(built) else panic("it's ready")).after
+
+    next = plan_for(built)
+    expect running_after(next) == running_after(made)
+    expect next.minutes() == made.minutes() - pressed.minutes
+    made = next
+  }
+
+  expect made.after == built
+  out_of_turn
+}
+
+test "a plan that's worked out again after each Done is still the best, and loses no time" {
+  set_time_limit(120s)
+  var out_of_turn = 0
+  for seed in 0..1500 {
+    var built = random_station(u32(seed))
+    if built.parts.size > most_parts { continue }
+    order = orders[seed % orders.size]
+    built.set_priorities(order)
+    out_of_turn += follow_plan(built, seed, now => checked_plan(now, order))
+  }
+
+  expect out_of_turn > 100
+}
+
+test "planning again after each Done loses nothing on stations too large for the model either" {
+  set_time_limit(120s)
+  var out_of_turn = 0
+  for seed in 0..600 {
+    var built = random_station(u32(seed), width: 4)
+    built.set_priorities(orders[seed % orders.size])
+    out_of_turn += follow_plan(built, seed, now => plan.plan_for(now))
+  }
+
+  expect out_of_turn > 100
 }
