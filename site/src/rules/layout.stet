@@ -85,6 +85,16 @@ pub fn Layout.is_within(self, part: PartId, outer: PartId) -> Bool {
 
 // The part itself, and all that's inside it.
 pub fn Layout.contents(self, outer: PartId) -> List<PartId> {
+  claim every part in result { @has(part) }
+  claim every part, _ in @spots { result.has(part) == @is_within(part, outer) }
+
+  // No part is inside itself, so this leaves only one answer, here and for `is_within`.
+  claim every part, spot in @spots {
+    result.has(part)
+      == (part == outer
+        or (spot.place is :fitted(Slot { holder: :part(holder), .. }) and result.has(holder)))
+  }
+
   @spots.keys().filter(part => @is_within(part, outer))
 }
 
@@ -218,25 +228,23 @@ spec fn Layout.ends_at(
   new == @spots[other]
 }
 
+// `after` is `before` with whatever these positions held on the shelf. No part appears or vanishes,
+// and every other part is attached to what it was.
+pub spec fn is_emptying(before: Layout, slots: [Slot], after: Layout) -> Bool {
+  (every part, _ in after.spots { before.has(part) }) and every part, spot in before.spots {
+    after.has(part)
+      and after.spots[part].place
+        == if spot.place is :fitted(slot) and slots.has(slot) { Place.shelf } else { spot.place }
+  }
+}
+
 // Sends whatever is in these positions to the shelf.
 pub fn Layout.emptied(self, slots: [Slot]) -> Layout {
-  claim every part, _ in @spots { result.has(part) }
-  claim every part, spot in result.spots {
-    @has(part)
-      and if spot.place is :fitted(slot) {
-        spot.place == @spots[part].place and not slots.has(slot)
-      }
-  }
+  claim is_emptying(self, slots, result)
 
   var layout = copy self
   for at, slot in slots {
-    invariant every part, _ in @spots { layout.has(part) }
-    invariant every part, spot in layout.spots {
-      @has(part)
-        and if spot.place is :fitted(held) {
-          spot.place == @spots[part].place and not slots[..at].has(held)
-        }
-    }
+    invariant is_emptying(self, slots[..at], layout)
 
     if layout.occupant(slot) is some(part) { layout = layout.moved(part, :shelf) }
   }

@@ -28,9 +28,13 @@ data Level { indent: Int, holder: Holder? }
 
 // Returns the station with the outline's positions and parts added to `root`.
 pub fn with_outline(station: Station, root: Holder, text: Str) -> Station {
+  claim if succeeds { leaves_parts_alone(station, result) }
+
   var changed = copy station
   var levels = [Level { indent: -1, holder: root }].list()
   for index, written in text.lines() {
+    invariant leaves_parts_alone(station, changed)
+
     if written.is_blank() { continue }
     line_number = index + 1
     line = read_line(written, line_number)
@@ -43,7 +47,18 @@ pub fn with_outline(station: Station, root: Holder, text: Str) -> Station {
   changed
 }
 
+// Every part that was there before has the record, the place and the home that it had.
+pub spec fn leaves_parts_alone(before: Station, after: Station) -> Bool {
+  every id, part in before.parts {
+    after.parts.get(id) == part
+      and after.now.spots[id].place == before.now.spots[id].place
+      and after.home.spots[id].place == before.home.spots[id].place
+  }
+}
+
 fn add_line(edit station: Station, holder: Holder, line: Line) -> Holder? {
+  claim leaves_parts_alone(old station, station)
+
   kind = find_kind(station, line.kind)
     else station.add_kind(Kind { name: line.kind, minutes: default_minutes })
   if line.minutes is some(minutes) {
@@ -137,7 +152,11 @@ pub fn model_of(station: Station, kind_name: Str) -> PartId? {
 
 // Gives `part` the positions that `model` has in `source`, with a sound part in each.
 pub fn copy_pieces(source: Station, model: PartId, edit station: Station, part: PartId) {
+  claim leaves_parts_alone(old station, station)
+
   for slot in source.slots_of(:part(model)) {
+    invariant leaves_parts_alone(old station, station)
+
     position = source.positions[slot]
     piece = station.add_part(
       Part { kind: position.kind },

@@ -52,6 +52,32 @@ pub type Station {
   claim every method except [remove_part, forget] {
     every id, _ in old @parts { @parts.has(id) }
   }
+  // Only these edits move a part or change its home, and each says just what it does to them.
+  claim every method except [
+    move,
+    add_part,
+    remove_positions,
+    remove_machine,
+    remove_part,
+    forget,
+  ] { identical(@now, old @now) }
+  claim every method except [
+    settle,
+    add_part,
+    remove_positions,
+    remove_machine,
+    remove_part,
+    forget,
+  ] { identical(@home, old @home) }
+  // No part is marked as sound, and no machine loses its protection, as a side effect.
+  claim every method except [set_part] {
+    every id, part in old @parts {
+      if @parts.has(id) { @parts[id] == part }
+    }
+  }
+  claim every method except [set_machine, remove_machine] {
+    every id, machine in old @machines { @machines.get(id)?.is_protected == machine.is_protected }
+  }
 
 pub Station is Json
 
@@ -93,6 +119,13 @@ pub fn Station.has_holder(self, holder: Holder) -> Bool {
 
 // The machines, with the most important first.
 pub fn Station.by_priority(self) -> List<MachineId> {
+  claim is_permutation(result, @machines.keys())
+  claim every later in 0..result.size {
+    every earlier in 0..later {
+      @machines[result[earlier]].rank <= @machines[result[later]].rank
+    }
+  }
+
   @machines.keys().sorted_by(machine => @machines[machine].rank)
 }
 
@@ -178,6 +211,8 @@ pub fn Station.can_settle(self, part: PartId) -> Bool {
 // Makes a part's present place its home. Any part that belonged there now belongs on the shelf.
 pub fn Station.settle(edit self, part: PartId) {
   require @can_settle(part)
+  claim layout.is_move(old @home, part, @now.spots[part].place, @home)
+  claim identical(self, Station { ..old self, home: @home })
 
   @home = @home.moved(part, @place_of(part))
 }

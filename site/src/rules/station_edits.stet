@@ -17,6 +17,9 @@ pub fn Station.add_machine(edit self, name: Name, shape: Shape) -> MachineId {
 
 pub fn Station.set_machine(edit self, id: MachineId, machine: Machine) {
   require @machines.has(id)
+  claim every other: MachineId {
+    @machines.get(other) == if other == id { some(machine) } else { (old @machines).get(other) }
+  }
 
   @machines[id] = machine
 }
@@ -47,6 +50,11 @@ pub fn Station.set_interchanges(edit self, kind: KindId, others: [KindId]) {
 
 pub fn Station.add_position(edit self, holder: Holder, position: Position) -> Slot {
   require @has_holder(holder) and @kinds.has(position.kind)
+  claim result.holder == holder and not (old @positions).has(result)
+  claim every other: Slot {
+    @positions.get(other)
+      == if other == result { some(position) } else { (old @positions).get(other) }
+  }
 
   slot = Slot { holder, number: unused_number(@slots_of(holder).map(other => other.number)) }
   @positions[slot] = position
@@ -63,6 +71,18 @@ pub fn Station.set_position(edit self, slot: Slot, position: Position) {
 // part has to come back there.
 pub fn Station.add_part(edit self, part: Part, place: Place) -> PartId {
   require @kinds.has(part.kind) and is_among(place, @positions)
+  claim identical(self, Station { ..old self, parts: @parts, now: @now, home: @home })
+  claim not (old @parts).has(result) and @parts.get(result) == part
+  claim every id, _ in @parts { id == result or (old @parts).has(id) }
+  claim @now.spots[result].place == place
+  spec is_spoken_for = any _, spot in (old @home).spots { spot.place == place }
+  claim @home.spots[result].place == if is_spoken_for { Place.shelf } else { place }
+
+  // Every other part keeps its home, and its place too, unless it was in the way.
+  claim every id, spot in (old @home).spots { @home.spots[id].place == spot.place }
+  claim every id, spot in (old @now).spots {
+    @now.spots[id].place == if spot.place == place { Place.shelf } else { spot.place }
+  }
 
   id = PartId(unused_number(@parts.keys().map(other => Int(other))))
   var now = copy @now, home = copy @home
@@ -76,6 +96,9 @@ pub fn Station.add_part(edit self, part: Part, place: Place) -> PartId {
 
 pub fn Station.set_part(edit self, id: PartId, part: Part) {
   require @parts.has(id) and @kinds.has(part.kind)
+  claim every other: PartId {
+    @parts.get(other) == if other == id { some(part) } else { (old @parts).get(other) }
+  }
 
   @parts[id] = part
 }
@@ -83,16 +106,43 @@ pub fn Station.set_part(edit self, id: PartId, part: Part) {
 // Whatever these positions hold goes to the shelf, and so does the home of whatever belongs there.
 pub fn Station.remove_positions(edit self, slots: [Slot]) {
   claim identical(self, Station { ..old self, positions: @positions, now: @now, home: @home })
-  claim every slot, _ in @positions { (old @positions).has(slot) and not slots.has(slot) }
+  claim every slot: Slot {
+    @positions.get(slot) == if slots.has(slot) { none } else { (old @positions).get(slot) }
+  }
+
+  claim layout.is_emptying(old @now, slots, @now) and layout.is_emptying(old @home, slots, @home)
 
   @now = @now.emptied(slots)
   @home = @home.emptied(slots)
   @positions.retain((slot, _) => not slots.has(slot))
 }
 
+// Every part that's left has the place and the home that it had, unless that was directly in
+// something that has gone. Then it has the shelf. What's left keeps all of its positions.
+spec fn Station.is_remainder_of(self, before: Station) -> Bool {
+  (every id, _ in @parts {
+    before.parts.has(id)
+      and @now.spots[id].place == @what_is_left_of(before.now.spots[id].place)
+      and @home.spots[id].place == @what_is_left_of(before.home.spots[id].place)
+  })
+    and every slot: Slot {
+      @positions.get(slot)
+        == if @has_holder(slot.holder) { before.positions.get(slot) } else { none }
+    }
+}
+
+spec fn Station.what_is_left_of(self, place: Place) -> Place {
+  if place is :fitted(slot) and not @has_holder(slot.holder) { Place.shelf } else { place }
+}
+
 // Its parts go to the shelf.
 pub fn Station.remove_machine(edit self, id: MachineId) {
   claim identical(@parts, old @parts)
+  claim every other: MachineId {
+    @machines.get(other) == if other == id { none } else { (old @machines).get(other) }
+  }
+
+  claim @is_remainder_of(old self)
 
   @remove_positions(@slots_of(:machine(id)))
   @machines.retain((other, _) => other != id)
@@ -100,10 +150,32 @@ pub fn Station.remove_machine(edit self, id: MachineId) {
 
 // Strikes a part from the records, with all that's inside it.
 pub fn Station.remove_part(edit self, id: PartId) {
-  for part in @contents(id) { @forget(part) }
+  claim identical(@machines, old @machines)
+  claim every other, _ in old @parts { @parts.has(other) == not (old @now).is_within(other, id) }
+  claim @is_remainder_of(old self)
+
+  // No part that's left has moved. One that was borrowed from it only loses its home.
+  claim every other, spot in @now.spots { spot.place == (old @now).spots[other].place }
+
+  struck = @contents(id)
+  for at, part in struck {
+    invariant identical(@machines, old @machines) and @is_remainder_of(old self)
+    invariant every other, it in old @parts {
+      @parts.get(other) == if struck[..at].has(other) { none } else { some(it) }
+    }
+
+    @forget(part)
+  }
 }
 
 fn Station.forget(edit self, id: PartId) {
+  claim identical(@machines, old @machines)
+  claim every other: PartId {
+    @parts.get(other) == if other == id { none } else { (old @parts).get(other) }
+  }
+
+  claim @is_remainder_of(old self)
+
   @remove_positions(@slots_of(:part(id)))
   var now = copy @now, home = copy @home
   now.remove(id)
