@@ -1,6 +1,7 @@
 // Compares plans for small random stations with a model that tries every arrangement of the parts.
 // The model reads only the station's records, and shares no code with the planner or the rules.
 import random
+import ../rules/condition
 import ../rules/helpers { interchange, protect, station_of }
 import ../rules/layout { Holder, MachineId, PartId, Place, Slot }
 import ../rules/station { Station }
@@ -71,6 +72,22 @@ fn is_complete(built: Station, holder: Holder) -> Bool {
         and is_complete(built, :part(part))
     )
   )
+}
+
+// The rule that's proved goes outward from each position, and this model goes inward.
+test "a machine counts as working just when the model finds it complete" {
+  var working = 0
+  for seed in 0..1500 {
+    built = random_station(u32(seed), width: 3)
+    for machine, _ in built.machines {
+      holder = Holder.machine(machine)
+      works = not required(built, holder).is_empty() and is_complete(built, holder)
+      expect condition.is_working(built, machine) == works
+      working += Int(works)
+    }
+  }
+
+  expect working > 500
 }
 
 fn is_guarded(built: Station, part: PartId) -> Bool {

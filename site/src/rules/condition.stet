@@ -31,22 +31,50 @@ pub fn depends_on(station: Station, holder: Holder, slot: Slot) -> Bool {
 
 // The positions that keep a machine or an assembly from working.
 pub fn faults(station: Station, holder: Holder) -> List<Slot> {
+  claim if holder is :machine(machine) {
+    every slot: Slot {
+      result.has(slot)
+        == (is_required_in(station, machine, slot) and not holds_good_part(station, slot))
+    }
+  }
+
+  if holder is :machine(machine) {
+    prove every slot, _ in station.positions {
+      depends_on(station, holder, slot) == is_required_in(station, machine, slot)
+    } by {
+      depends_just_on_required(station, machine, slot)
+    }
+  }
+
   station.positions.keys()
     .filter(slot => depends_on(station, holder, slot) and fault_at(station, slot) is not none)
 }
 
 // Nothing is known of a machine until it has a required position, so it doesn't count as working.
 pub fn is_outlined(station: Station, machine: MachineId) -> Bool {
+  claim result == any slot, _ in station.positions { is_required_in(station, machine, slot) }
+
+  prove every slot, _ in station.positions {
+    if is_required_in(station, machine, slot) { has_own_required(station, machine) }
+  } by {
+    required_starts_at_the_machine(station, machine, slot)
+  }
+
   station.positions.any((slot, it) => slot.holder == :machine(machine) and it.is_required)
 }
 
 pub fn is_working(station: Station, machine: MachineId) -> Bool {
-  claim result
-    == (is_outlined(station, machine) and every slot, _ in station.positions {
-      if depends_on(station, :machine(machine), slot) { holds_good_part(station, slot) }
-    })
+  claim result == works(station, machine)
 
   is_outlined(station, machine) and faults(station, :machine(machine)).is_empty()
+}
+
+// The rule itself. It uses none of the code above.
+pub spec fn works(station: Station, machine: MachineId) -> Bool {
+  (any slot, _ in station.positions { is_required_in(station, machine, slot) })
+    and every slot, _ in station.positions {
+      if is_required_in(station, machine, slot) { holds_good_part(station, slot) }
+    }
 }
 
 // The position holds a part that's sound, and is of its type or one that's recorded as a match.
@@ -62,7 +90,7 @@ pub spec fn holds_good_part(station: Station, slot: Slot) -> Bool {
 }
 
 // The position is somewhere in the machine, and neither it nor any position round it is optional.
-spec fn is_required_in(station: Station, machine: MachineId, slot: Slot) -> Bool {
+pub spec fn is_required_in(station: Station, machine: MachineId, slot: Slot) -> Bool {
   position = station.positions.get(slot) else return false
   position.is_required and match slot.holder {
     :machine(owner) => owner == machine
@@ -79,16 +107,31 @@ spec fn is_required_in(station: Station, machine: MachineId, slot: Slot) -> Bool
 pub proof fn working_means_all_is_good(station: Station, machine: MachineId, slot: Slot) {
   require is_required_in(station, machine, slot)
   claim if is_working(station, machine) { holds_good_part(station, slot) }
-
-  required_is_depended_on(station, machine, slot)
 }
 
-proof fn required_is_depended_on(station: Station, machine: MachineId, slot: Slot) {
-  require is_required_in(station, machine, slot)
+// Each of these lemmas goes outward, a level at a time, from the position to its machine.
+proof fn depends_just_on_required(station: Station, machine: MachineId, slot: Slot) {
+  require station.positions.has(slot)
   decreases if slot.holder is :part(part) { station.now.spots[part].depth + 1 } else { 0 }
-  claim depends_on(station, :machine(machine), slot)
+  claim depends_on(station, :machine(machine), slot) == is_required_in(station, machine, slot)
 
   if slot.holder is :part(part) and station.now.spots[part].place is :fitted(outer) {
-    required_is_depended_on(station, machine, outer)
+    depends_just_on_required(station, machine, outer)
+  }
+}
+
+spec fn has_own_required(station: Station, machine: MachineId) -> Bool {
+  any slot, position in station.positions {
+    slot.holder == :machine(machine) and position.is_required
+  }
+}
+
+proof fn required_starts_at_the_machine(station: Station, machine: MachineId, slot: Slot) {
+  require is_required_in(station, machine, slot)
+  decreases if slot.holder is :part(part) { station.now.spots[part].depth + 1 } else { 0 }
+  claim has_own_required(station, machine)
+
+  if slot.holder is :part(part) and station.now.spots[part].place is :fitted(outer) {
+    required_starts_at_the_machine(station, machine, outer)
   }
 }
