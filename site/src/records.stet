@@ -43,8 +43,4 @@ pub fn running_count(station: Station) -> Int {
   station.machines.count((id, _) => condition.is_working(station, id))
 }
 
-// The swap is proposed afresh, in case the station has changed since it was drawn.
-pub fn make_swap(planned: Swap) {
-  ready = planned.ready_in(@current) else return
-  change((edit station) => station = ready.after)
-}
+pub fn make_swap(planned: Swap) { change((edit station) => planned.make_in(edit station)) }

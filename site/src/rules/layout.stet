@@ -123,13 +123,28 @@ pub fn Layout.spot_at(self, place: Place) -> Spot {
   }
 }
 
-// In both layouts, this move would carry the same parts between the same spots, and shelve the same
-// part.
+// Whether a move that was listed for `other` still reads true here.
 pub fn Layout.agrees_on_move(self, other: Layout, part: PartId, to: Place) -> Bool {
+  claim if result { is_same_move(self, other, part, to) }
+  claim if identical(self, other) { result }
+
   @spots[part] == other.spots[part]
     and @spot_at(to) == other.spot_at(to)
     and @contents(part) == other.contents(part)
     and @displaced(part, to) == other.displaced(part, to)
+}
+
+// In both layouts, this move would carry the same parts from the same spot to the same site, and
+// shelve the same part.
+pub spec fn is_same_move(a: Layout, b: Layout, part: PartId, to: Place) -> Bool {
+  a.spots.get(part) == b.spots.get(part)
+    and (if to is :fitted(Slot { holder: :part(outer), .. }) {
+      a.spots.get(outer)?.site == b.spots.get(outer)?.site
+    })
+    and every id: PartId {
+      (a.has(id) and a.is_within(id, part)) == (b.has(id) and b.is_within(id, part))
+        and (to == :shelf or (a.spots.get(id)?.place == to) == (b.spots.get(id)?.place == to))
+    }
 }
 
 // `after` is `before` with the part at `to` and whatever was there on the shelf. No part appears or

@@ -14,29 +14,41 @@ pub type Swap {
   // The part moves, what was in its way goes to the shelf, and no other record changes.
   claim layout.is_move(@before.now, @part, @to, @after.now)
   claim @after.has_records_of(@before)
-  // Every part of a protected machine stays just where it is, even one that has failed.
-  claim every id, spot in @before.now.spots {
-    if spot.site is :machine(machine)
-        and @before.machines.get(machine) is some(owner)
-        and owner.is_protected {
-      @after.now.spots.get(id) == spot
-    }
-  }
+  claim keeps_protected(@before, @after)
   // Only a sound part is fitted, and only where it's compatible.
   claim if @to is :fitted(slot) { condition.holds_good_part(@after, slot) }
+  claim may_be_proposed(@before, @part, @to)
+
+// Every part of a protected machine stays just where it is, even one that has failed.
+pub spec fn keeps_protected(before: Station, after: Station) -> Bool {
+  every id, spot in before.now.spots {
+    if spot.site is :machine(machine)
+        and before.machines.get(machine) is some(owner)
+        and owner.is_protected {
+      after.now.spots.get(id) == spot
+    }
+  }
+}
+
+// These are the only reasons to refuse a move.
+spec fn may_be_proposed(station: Station, part: PartId, to: Place) -> Bool {
+  station.can_move(part, to)
+    and not station.is_protected(station.now.spots[part].site)
+    and not (any _, spot in station.now.spots {
+      spot.place == to and station.is_protected(spot.site)
+    })
+    and if to is :fitted(slot) {
+      not station.parts[part].is_failed
+        and station.are_interchangeable(station.parts[part].kind, station.positions[slot].kind)
+    }
+}
 
 // Returns none if the move is impossible, or isn't one that may be proposed.
 pub fn propose(station: Station, part: PartId, to: Place) -> Swap? {
+  claim (result is not none) == may_be_proposed(station, part, to)
   claim if result is some(swap) {
     swap.part == part and swap.to == to and identical(swap.before, station)
   }
-
-  // It isn't refused without one of these reasons.
-  claim result is not none
-    or not station.can_move(part, to)
-    or station.is_protected(station.now.spots[part].site)
-    or (any _, spot in station.now.spots { spot.place == to and station.is_protected(spot.site) })
-    or (to is :fitted(slot) and (station.parts[part].is_failed or not station.fits(part, slot)))
 
   if not station.can_move(part, to) or station.protector(part, to) is not none { return none }
   if to is :fitted(slot) and (station.parts[part].is_failed or not station.fits(part, slot)) {
@@ -51,6 +63,31 @@ pub fn propose(station: Station, part: PartId, to: Place) -> Swap? {
 // The same swap, if it can be made now just as it reads. It can't while it waits for an earlier
 // one.
 pub fn Swap.ready_in(self, station: Station) -> Swap? {
+  claim if result is some(ready) {
+    identical(ready.before, station)
+      and ready.part == @part
+      and ready.to == @to
+      and layout.is_same_move(station.now, @before.now, @part, @to)
+  }
+
+  // So a plan's first swap is always ready.
+  claim if identical(station, @before) { result is not none }
+
   again = try propose(station, @part, @to)
   if station.now.agrees_on_move(@before.now, @part, @to) { again } else { none }
+}
+
+// What Done does. The station may have changed since the swap was planned, so this starts from the
+// station as it is, and does nothing unless the swap is ready there.
+pub fn Swap.make_in(self, edit station: Station) {
+  claim if @ready_in(old station) is none {
+    identical(station, old station)
+  } else {
+    layout.is_move(old station.now, @part, @to, station.now)
+  }
+
+  // Whenever it was planned, it undoes no later edit, and heeds the protection that's set now.
+  claim station.has_records_of(old station) and keeps_protected(old station, station)
+
+  if @ready_in(station) is some(ready) { station = ready.after }
 }
