@@ -5,6 +5,7 @@ import ../rules/condition
 import ../rules/helpers { interchange, protect, station_of }
 import ../rules/layout { Holder, MachineId, PartId, Place, Slot }
 import ../rules/station { Station }
+import ./outlook { outlook_for }
 import ./plan { Plan }
 
 // The types that a position may be for, by its depth. A pump may also be directly in a machine.
@@ -143,7 +144,7 @@ fn best_for(built: Station, order: [MachineId]) -> (List<MachineId>, Int) {
 fn checked_plan(built: Station, order: [MachineId]) -> Plan {
   (running, minutes) = best_for(built, order)
   made = plan.plan_for(built)
-  expect made.is_quickest and made.undecided.is_empty()
+  expect made.is_quickest and made.undecided.is_empty() and not made.is_withheld
   expect made.minutes() == minutes
   expect made.jobs.map(job => job.machine)
     == running.filter(machine => made.jobs.any(job => job.machine == machine))
@@ -163,6 +164,12 @@ fn checked_plan(built: Station, order: [MachineId]) -> Plan {
   expect state == made.after and running.all(machine => is_complete(state, :machine(machine)))
   for part, spot in built.now.spots {
     if is_guarded(built, part) { expect state.now.spots[part] == spot }
+  }
+
+  // Each machine's card says whether it will run.
+  for machine in order {
+    expect (outlook_for(built, made, machine) is :keeps_running | :repaired(_))
+      == running.has(machine)
   }
 
   made
@@ -211,6 +218,7 @@ fn running_after(made: Plan) -> List<MachineId> {
 // out of turn.
 fn follow_plan(start: Station, seed: Int, plan_for: fn(Station) -> Plan) -> Int {
   var rng = random.new(seed), built = copy start, made = plan_for(start), out_of_turn = 0
+  expect not made.is_withheld
   while made.steps().first() is some(first) {
     expect first.swap.ready_in(built) is not none
     pressed = rng.choice(made.steps().filter(step => step.swap.ready_in(built) is not none))
@@ -219,6 +227,7 @@ fn follow_plan(start: Station, seed: Int, plan_for: fn(Station) -> Plan) -> Int 
     built = (pressed.swap.ready_in(built) else panic("it's ready")).after
 
     next = plan_for(built)
+    expect not next.is_withheld
     expect running_after(next) == running_after(made)
     expect next.minutes() == made.minutes() - pressed.minutes
     made = next
@@ -252,4 +261,18 @@ test "planning again after each Done loses nothing on stations too large for the
   }
 
   expect out_of_turn > 100
+}
+
+test "no plan is withheld, however early the search is cut short" {
+  set_time_limit(120s)
+  var cut_short = 0
+  for seed in 0..1500 {
+    var built = random_station(u32(seed), width: 4)
+    built.set_priorities(orders[seed % orders.size])
+    made = plan.plan_for(built, patience: 1 + seed / 6 % 8)
+    expect not made.is_withheld
+    if not made.is_quickest and not made.jobs.is_empty() { cut_short += 1 }
+  }
+
+  expect cut_short > 50
 }

@@ -15,8 +15,12 @@ pub type Outlook =
   // No part is left for these positions. If there are none, the parts just don't go round.
   | short_of(List<Slot>)
   | undecided
+  // The whole plan failed its check.
+  | withheld
 
 pub fn outlook_for(station: Station, plan: Plan, machine: MachineId) -> Outlook {
+  claim if result is :keeps_running | :repaired(_) { condition.works(plan.after, machine) }
+
   if not condition.is_outlined(station, machine) { return :not_outlined }
   if plan.jobs.first_where(job => job.machine == machine) is some(job) {
     return :repaired(job.steps.size)
@@ -24,6 +28,7 @@ pub fn outlook_for(station: Station, plan: Plan, machine: MachineId) -> Outlook 
 
   if condition.is_working(plan.after, machine) { return :keeps_running }
   if condition.is_working(station, machine) { return :sacrificed }
+  if plan.is_withheld { return :withheld }
   if plan.undecided.has(machine) { return :undecided }
 
   faults = condition.faults(station, :machine(machine))

@@ -1,5 +1,6 @@
-import ../rules/helpers { protect, station_of }
-import ../rules/layout { Site }
+import ../rules/helpers { home_of, protect, station_of }
+import ../rules/layout { PartId, Site }
+import ./outlook { Outlook, outlook_for }
 
 fn running(built: Station) -> List<Text> {
   built.by_priority()
@@ -49,4 +50,32 @@ test "if the search gives up on a machine, nothing is planned for lesser ones" {
   built = station_of([("A", "Engine\n  Pump (failed)"), ("B", "Fan (failed)")], shelf: "Pump\nFan")
   made = plan_for(built, patience: 1)
   expect made.jobs.is_empty() and made.undecided == [MachineId(1), MachineId(2)]
+}
+
+// The plan that would follow if the search chose these parts, each for another part's position.
+fn plan_after_choosing(built: Station, chosen: [(Int, Int)]) -> Plan {
+  parts = Map.of(chosen, ((was, part)) => (home_of(built, was), PartId(part)))
+  plan_from(built, Stock(built), Choice {
+    running: [MachineId(1), MachineId(2)],
+    fitting: Fitting { parts },
+  })
+}
+
+test "if the search were ever wrong, the whole plan would be withheld" {
+  // A has 1, and B has 2 with 3 inside. C has 4, and the shelf has 5 to 8.
+  var built = station_of(
+    [("A", "Fan (failed)"), ("B", "Box\n  Box (failed)"), ("C", "Box")],
+    shelf: "Fan\nBox\nBox (failed)\nBox\n  Box (missing)",
+  )
+  protect(edit built, 3)
+  sound = plan_after_choosing(built, [(1, 5), (3, 6)])
+  expect not sound.is_withheld and running(sound.after) == ["A", "B", "C"]
+
+  // B's inner box is protected, failed, incomplete, the outer box, a fan, or the one that it has.
+  for part in [4, 7, 8, 2, 5, 3] {
+    made = plan_after_choosing(built, [(1, 5), (3, part)])
+    expect made.is_withheld and made.jobs.is_empty() and made.after == built
+    expect built.by_priority().map(machine => outlook_for(built, made, machine))
+      == [Outlook.withheld, :withheld, :keeps_running]
+  }
 }

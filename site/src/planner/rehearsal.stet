@@ -1,7 +1,7 @@
 // Turns what the search found into swaps, in an order that someone can follow.
 import ../rules/layout { Holder, MachineId, PartId, Place, Slot }
 import ../rules/station { Station }
-import ../rules/swap { Swap }
+import ../rules/swap { Swap, follow_on }
 import ./search { Fitting }
 import ./stock { Stock }
 
@@ -17,31 +17,45 @@ pub fn Rehearsal.new(
   fitting: Fitting,
   running: [MachineId],
 ) -> Rehearsal {
-  targets = Map.of(running, machine => (machine, targets_in(:machine(machine), stock, fitting)))
+  targets = Map.of(running, machine => (machine, targets_in(:machine(machine), stock, fitting, [])))
   Rehearsal { station, targets }
 }
 
-fn targets_in(holder: Holder, stock: Stock, fitting: Fitting) -> List<(Slot, PartId)> {
+// `around` is the parts that `holder` is to be within. A sound search leaves no gap, and puts no
+// part inside itself. If it did, the plan's check would find that its machine doesn't run.
+fn targets_in(
+  holder: Holder,
+  stock: Stock,
+  fitting: Fitting,
+  around: [PartId],
+) -> List<(Slot, PartId)> {
   stock.needs_of(holder).flat_map(slot => {
-    part = fitting.parts.get(slot) else stock.occupant(slot) else panic("the search left no gaps")
-    [(slot, part)] + targets_in(:part(part), stock, fitting)
+    part = fitting.parts.get(slot) else stock.occupant(slot) else return []
+    if around.has(part) { return [] }
+    [(slot, part)] + targets_in(:part(part), stock, fitting, around + [part])
   })
 }
 
-// Makes the swaps that get one machine running, and returns them.
-pub fn Rehearsal.repair(edit self, machine: MachineId) -> List<Swap> {
+// Makes the swaps that get one machine running, and returns them. It's none if one is refused.
+pub fn Rehearsal.repair(edit self, machine: MachineId) -> List<Swap>? {
+  claim if result is some(swaps) { follow_on(old @station, swaps, @station) }
+
   var swaps = List<Swap>()
   for (slot, part) in copy @targets[machine] {
+    invariant follow_on(old @station, swaps, @station)
+
     if @station.place_of(part) == :fitted(slot) { continue }
 
     // Once a module is in a protected machine, it's too late to take anything out of it.
     if @station.is_protected(:machine(machine)) {
       for piece in @station.contents(part) {
-        if piece != part and @has_to_leave(piece) { swaps.push(@make(piece, :shelf)) }
+        invariant follow_on(old @station, swaps, @station)
+
+        if piece != part and @has_to_leave(piece) { swaps.push(try @make(piece, :shelf)) }
       }
     }
 
-    swaps.push(@make(part, :fitted(slot)))
+    swaps.push(try @make(part, :fitted(slot)))
   }
 
   swaps
@@ -55,8 +69,8 @@ fn Rehearsal.has_to_leave(self, piece: PartId) -> Bool {
   )
 }
 
-fn Rehearsal.make(edit self, part: PartId, to: Place) -> Swap {
-  made = swap.propose(@station, part, to) else panic("the search keeps to the rules")
+fn Rehearsal.make(edit self, part: PartId, to: Place) -> Swap? {
+  made = try swap.propose(@station, part, to)
   @station = made.after
   made
 }

@@ -91,3 +91,37 @@ pub fn Swap.make_in(self, edit station: Station) {
 
   if @ready_in(station) is some(ready) { station = ready.after }
 }
+
+// The first swap starts from `start`, each of the others from where the one before it ended, and
+// the last ends at `end`.
+pub spec fn follow_on(start: Station, swaps: [Swap], end: Station) -> Bool {
+  (every at, swap in swaps { identical(swap.before, reached(start, swaps[..at])) })
+    and identical(end, reached(start, swaps))
+}
+
+spec fn reached(start: Station, swaps: [Swap]) -> Station {
+  if swaps.is_empty() { start } else { swaps[swaps.size - 1].after }
+}
+
+// Nothing leaves a protected machine at any point in such a series, even to come back later.
+pub proof fn series_keeps_protected(start: Station, swaps: [Swap], end: Station) {
+  require follow_on(start, swaps, end)
+  decreases swaps.size
+  claim every swap in swaps { keeps_protected(start, swap.after) }
+  claim keeps_protected(start, end) and end.has_records_of(start)
+
+  if swaps.last() is some(last) {
+    series_keeps_protected(start, swaps[..swaps.size - 1], last.before)
+  }
+}
+
+pub proof fn series_join(
+  start: Station,
+  first: [Swap],
+  middle: Station,
+  second: [Swap],
+  end: Station,
+) {
+  require follow_on(start, first, middle) and follow_on(middle, second, end)
+  claim follow_on(start, first + second, end)
+}

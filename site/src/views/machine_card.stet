@@ -93,6 +93,6 @@ fn forecast(outlook: Outlook) -> Text {
     :sacrificed => "Stops, to lend its parts"
     :blocked(_) => "Held up by its protection"
     :short_of(_) => "Waits for the ship"
-    :undecided => "Not settled by the plan"
+    :undecided | :withheld => "Not settled by the plan"
   }
 }

@@ -35,7 +35,7 @@ view Summary() {
       <p>
         if running == total {
           "Nothing needs borrowing."
-        } else if made.undecided.is_empty() {
+        } else if made.undecided.is_empty() and not made.is_withheld {
           "No more can run, as priorities and protection stand."
         } else {
           "No swaps were found."
@@ -160,6 +160,7 @@ fn explain(station: Station, outlook: Outlook) -> Text? {
     :short_of([]) => "There aren't enough sound parts to mend all of it."
     :short_of(slots) => "Nothing can be spared for its {names(station, slots)}."
     :undecided => "There were too many ways to try, so the search stopped before settling this one."
+    :withheld => "The plan failed its own check, which is a fault in this page. You can still move parts by hand."
   }
 }
 
