@@ -1,27 +1,84 @@
 // What spring brings: the moves that put everything back, and the parts to order for them.
 import ../rules/condition
-import ../rules/layout { PartId, Place }
+import ../rules/layout { Layout, PartId, Place }
 import ../rules/spring
 import ../rules/station { KindId, Station }
 
 // A move on the spring list, with how things stand just before it.
-pub data Errand { key part: PartId, to: Place, before: Station }
+pub type Errand {
+  pub readonly key part: PartId,
+  pub readonly to: Place,
+  pub readonly before: Station,
+}
+  // It's possible, and sends a stray part to its own home.
+  claim @before.can_move(@part, @to)
+  claim @to == @before.home.spots[@part].place and @to != @before.now.spots[@part].place
+
+spec fn Errand.leads_to(self, after: Layout) -> Bool {
+  layout.is_move(@before.now, @part, @to, after)
+}
 
 pub fn Errand.minutes(self) -> Int { @before.minutes_to_move(@part, @to) }
 
 // It isn't ready while an earlier errand has yet to make it read true.
 pub fn Errand.is_ready_in(self, station: Station) -> Bool {
+  claim if result {
+    station.can_move(@part, @to) and layout.is_same_move(station.now, @before.now, @part, @to)
+  }
+
+  // So the first on the list is always ready.
+  claim if identical(station, @before) { result }
+
   station.can_move(@part, @to) and station.now.agrees_on_move(@before.now, @part, @to)
 }
 
 pub fn errands(station: Station) -> List<Errand> {
+  // The list starts from this station, and each errand from where the one before it ended.
+  claim if result.first() is some(first) { identical(first.before, station) }
+  claim every at in 1..result.size { result[at - 1].leads_to(result[at].before.now) }
+  claim every errand in result { errand.before.has_records_of(station) }
+
+  // After the last, every part is home.
+  claim if result.last() is some(last) {
+    last.leads_to(station.home)
+  } else {
+    every id, spot in station.now.spots { spot.place == station.home.spots[id].place }
+  }
+
+  // No part is on it twice.
+  claim every later in 0..result.size {
+    every earlier in 0..later { result[earlier].part != result[later].part }
+  }
+
   var found = List<Errand>(), state = copy station
-  for step in spring.returns(station.now, station.home) {
+  steps = spring.returns(station.now, station.home)
+  for at, step in steps {
+    invariant found.size == at and state.has_records_of(station)
+    invariant if at == 0 { identical(state, station) } else { identical(found[0].before, station) }
+    invariant identical(state.now, spring.reached(station.now, steps[..at]))
+    invariant every done, errand in found {
+      errand.part == steps[done].part
+        and errand.to == steps[done].to
+        and identical(errand.before.now, steps[done].before)
+        and errand.before.has_records_of(station)
+    }
+
     found.push(Errand { part: step.part, to: step.to, before: state })
     state.move(step.part, step.to)
   }
 
   found
+}
+
+// The page lists the errands afresh after each Done, and they may be done out of turn. That still
+// comes to an end, since each gets one more part home, and takes none from its home.
+pub proof fn errand_only_helps(errand: Errand, after: Layout) {
+  require errand.leads_to(after)
+  claim every id, spot in errand.before.home.spots {
+    if id == errand.part or errand.before.now.spots[id].place == spot.place {
+      after.spots[id].place == spot.place
+    }
+  }
 }
 
 // For each type, the places that will lack a good part once everything is home. A failed spare is

@@ -10,6 +10,7 @@ pub type Return {
   pub readonly after: Layout,
 }
   claim layout.is_move(@before, @part, @to, @after)
+  claim @before.can_move(@part, @to) and identical(@after, @before.moved(@part, @to))
 
 // Outer parts go home before the pieces inside them, so no step undoes an earlier one. Within a
 // level, parts that are in use come out before those from the shelf go back in their place.
@@ -28,6 +29,11 @@ pub fn returns(now: Layout, home: Layout) -> List<Return> {
   // At the end, every part is home.
   claim every part, spot in home.spots { reached(now, result).spots.get(part)?.place == spot.place }
 
+  // No part is moved twice.
+  claim every later in 0..result.size {
+    every earlier in 0..later { result[earlier].part != result[later].part }
+  }
+
   order =
     home.spots.keys().sorted_by(part => (home.spots[part].depth, now.spots[part].place == :shelf))
   var steps = List<Return>(), state = copy now
@@ -35,6 +41,7 @@ pub fn returns(now: Layout, home: Layout) -> List<Return> {
     invariant identical(state, reached(now, steps))
     invariant every other, _ in home.spots { state.has(other) }
     invariant every done in order[..at] { state.spots[done].place == home.spots[done].place }
+    invariant every step in steps { order[..at].has(step.part) }
 
     to = home.spots[part].place
     if state.spots[part].place == to { continue }
@@ -52,7 +59,7 @@ pub fn returns(now: Layout, home: Layout) -> List<Return> {
   steps
 }
 
-spec fn reached(start: Layout, steps: [Return]) -> Layout {
+pub spec fn reached(start: Layout, steps: [Return]) -> Layout {
   if steps.is_empty() { start } else { steps[steps.size - 1].after }
 }
 

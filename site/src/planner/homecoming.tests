@@ -1,0 +1,56 @@
+// Compares spring's lists with models that read only the station's records.
+import random
+import ../rules/station { Part }
+import ./model { random_station }
+
+// A random station after a winter of moves, failures, spares and parts that were left where they
+// are.
+fn wintered(seed: Int) -> Station {
+  var built = random_station(u32(seed), width: 3), rng = random.new(seed)
+  for _ in 0..rng.below(12) {
+    part = rng.choice(built.parts.keys()) else break
+    place = rng.choice(built.positions.keys()).map(slot => Place.fitted(slot)) else Place.shelf
+    match rng.below(8) {
+      0 => built.set_part(part, Part { ..built.parts[part], is_failed: true })
+      1 => if built.can_settle(part) { built.settle(part) }
+      2 => _ = built.add_part(Part { kind: built.parts[part].kind }, :shelf)
+      3 => built.move(part, :shelf)
+      else => if built.can_move(part, place) { built.move(part, place) }
+    }
+  }
+
+  built
+}
+
+// Each part is handled once as it comes out of a position, and once as it goes into another.
+fn minutes_between(before: Station, after: Station) -> Int {
+  before.parts.keys().sum(part => {
+    (from, to) = (before.now.spots[part].place, after.now.spots[part].place)
+    handlings = if from == to { 0 } else { Int(from != :shelf) + Int(to != :shelf) }
+    handlings * before.kinds[before.parts[part].kind].minutes
+  })
+}
+
+test "the list is made afresh after each Done, and in any order it takes the time that it first said" {
+  set_time_limit(120s)
+  var out_of_turn = 0
+  for seed in 0..500 {
+    start = wintered(seed)
+    var built = copy start, rng = random.new(seed), spent = 0
+    while errands(built).first() is some(first) {
+      pressed = rng.choice(errands(built).filter(errand => errand.is_ready_in(built)))
+        else panic("the first is ready")
+      if pressed != first { out_of_turn += 1 }
+      before = copy built
+      built.move(pressed.part, pressed.to)
+      expect pressed.minutes() == minutes_between(before, built)
+      spent += pressed.minutes()
+    }
+
+    expect built.now == start.home
+    expect spent == minutes_between(start, built)
+    expect spent == errands(start).sum(errand => errand.minutes())
+  }
+
+  expect out_of_turn > 200
+}
