@@ -1,6 +1,6 @@
 // What spring brings: the moves that put everything back, and the parts to order for them.
 import ../rules/condition
-import ../rules/layout { Layout, PartId, Place }
+import ../rules/layout { Layout, PartId, Place, Slot }
 import ../rules/spring
 import ../rules/station { KindId, Station }
 
@@ -84,17 +84,67 @@ pub proof fn errand_only_helps(errand: Errand, after: Layout) {
 // For each type, the places that will lack a good part once everything is home. A failed spare is
 // among them, so that the shelf is restocked.
 pub fn shortages(station: Station) -> Map<KindId, List<Place>> {
+  // Each such position is listed once, under the type that it's for, and no other is.
+  claim every kind: KindId {
+    every slot: Slot {
+      times_listed(result, kind, :fitted(slot))
+        == Int(station.positions.get(slot)?.kind == kind and lacks_good_part_at_home(station, slot))
+    }
+  }
+
+  claim every kind: KindId {
+    times_listed(result, kind, :shelf)
+      == station.parts.keys().count(id => is_failed_spare(station, id, kind))
+  }
+
   home = station.restored()
   var wanted = Map<KindId, List<Place>>()
   for slot, position in home.positions {
+    invariant every kind: KindId {
+      times_listed(wanted, kind, :shelf) == 0 and every other: Slot {
+        times_listed(wanted, kind, :fitted(other)) == Int(
+          not _rest.has(other)
+            and station.positions.get(other)?.kind == kind
+            and lacks_good_part_at_home(station, other)
+        )
+      }
+    }
+
     if condition.fault_at(home, slot) is not none {
       wanted.get_or_insert(position.kind, []).push(:fitted(slot))
     }
   }
 
-  for part in home.shelf() {
+  spares = home.shelf()
+  spec for_positions = wanted
+  for at, part in spares {
+    invariant every kind: KindId {
+      times_listed(wanted, kind, :shelf)
+          == spares[..at].count(id => is_failed_spare(station, id, kind))
+        and every slot: Slot {
+          times_listed(wanted, kind, :fitted(slot))
+            == times_listed(for_positions, kind, :fitted(slot))
+        }
+    }
+
     if home.parts[part].is_failed { wanted.get_or_insert(home.parts[part].kind, []).push(:shelf) }
   }
 
   wanted
+}
+
+spec fn times_listed(wanted: Map<KindId, List<Place>>, kind: KindId, place: Place) -> Int {
+  places = wanted.get(kind) else return 0
+  places.count(other => other == place)
+}
+
+spec fn lacks_good_part_at_home(station: Station, slot: Slot) -> Bool {
+  not condition.holds_good_part(station.restored(), slot)
+}
+
+spec fn is_failed_spare(station: Station, id: PartId, kind: KindId) -> Bool {
+  station.parts.get(id) is some(part)
+    and part.kind == kind
+    and part.is_failed
+    and station.home.spots[id].place == :shelf
 }

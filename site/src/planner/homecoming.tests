@@ -54,3 +54,51 @@ test "the list is made afresh after each Done, and in any order it takes the tim
 
   expect out_of_turn > 200
 }
+
+// A line for each part to order, in no particular order.
+fn order_by_model(built: Station) -> List<(KindId, Place)> {
+  var lines = List<(KindId, Place)>()
+  var served = List<Place>()
+  for id, part in built.parts {
+    home = built.home.spots[id].place
+    match home {
+      :shelf => if part.is_failed { lines.push((part.kind, home)) }
+      :fitted(slot) => if model.is_good(built, id, slot) { served.push(home) }
+    }
+  }
+
+  for slot, position in built.positions {
+    if not served.has(:fitted(slot)) { lines.push((position.kind, :fitted(slot))) }
+  }
+
+  lines
+}
+
+fn order_of(built: Station) -> List<(KindId, Place)> {
+  shortages(built)
+    .map((kind, places) => places.map(place => (kind, place)))
+    .flat_map(lines => lines)
+}
+
+test "the order for the ship agrees with a model, wherever the parts are for now" {
+  for seed in 0..500 {
+    built = wintered(seed)
+    (order, expected) = (order_of(built), order_by_model(built))
+    expect order.size == expected.size
+    for line in expected {
+      expect order.count(other => other == line) == expected.count(other => other == line)
+    }
+
+    expect shortages(built).all((_, places) => not places.is_empty())
+  }
+}
+
+test "once everything is home and the order has been fitted, every machine runs" {
+  for seed in 0..500 {
+    var built = wintered(seed)
+    order = order_of(built)
+    for errand in errands(built) { built.move(errand.part, errand.to) }
+    for (kind, place) in order { _ = built.add_part(Part { kind }, place) }
+    for machine, _ in built.machines { expect model.is_complete(built, :machine(machine)) }
+  }
+}

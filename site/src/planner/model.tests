@@ -58,14 +58,14 @@ fn required(built: Station, holder: Holder) -> List<Slot> {
   built.positions.filter((slot, position) => slot.holder == holder and position.is_required).keys()
 }
 
-fn is_good(built: Station, part: PartId, slot: Slot) -> Bool {
+pub fn is_good(built: Station, part: PartId, slot: Slot) -> Bool {
   (has, wants) = (built.parts[part].kind, built.positions[slot].kind)
   not built.parts[part].is_failed
     and (has == wants
       or built.interchanges.any(pair => pair == (has, wants) or pair == (wants, has)))
 }
 
-fn is_complete(built: Station, holder: Holder) -> Bool {
+pub fn is_complete(built: Station, holder: Holder) -> Bool {
   required(built, holder).all(
     slot => built.now.spots.any(
       (part, spot) => spot.place == :fitted(slot)

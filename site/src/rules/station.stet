@@ -202,7 +202,11 @@ pub fn Station.move(edit self, part: PartId, to: Place) {
 pub fn Station.is_away(self, part: PartId) -> Bool { @place_of(part) != @home.spots[part].place }
 
 // The station as it will be once every part is home.
-pub fn Station.restored(self) -> Station { Station { ..self, now: @home } }
+pub fn Station.restored(self) -> Station {
+  claim identical(result.now, @home) and result.has_records_of(self)
+
+  Station { ..self, now: @home }
+}
 
 pub fn Station.can_settle(self, part: PartId) -> Bool {
   @now.has(part) and @home.can_move(part, @place_of(part))

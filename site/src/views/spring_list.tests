@@ -93,3 +93,14 @@ test "a spare can be left where it is, and the failed part then stays on the she
   tab.click("Leave Pump #2 where it is")
   expect tab.count(css(".errand")) == 0 and tab.texts(css("tbody td")) == ["Pump", "1", "Shelf"]
 }
+
+test "the order has the right type for a misfit, and the failed piece of a spare" {
+  var built = station_of([("A", "Pump: P4")], shelf: "P5\nEngine\n  Starter (failed)")
+  built.move(PartId(2), :fitted(home_of(built, 1)))
+  tab = open_station(built)
+  tab.click("Spring 2")
+  expect tab.texts(css("tbody td")) == ["Starter", "1", "Shelf › Engine #3 › Starter"]
+  tab.click("Leave P5 #2 where it is")
+  expect tab.texts(css("tbody td"))
+    == ["P4", "1", "A › Pump", "Starter", "1", "Shelf › Engine #3 › Starter"]
+}
