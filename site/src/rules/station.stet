@@ -163,6 +163,13 @@ pub fn Station.fits(self, part: PartId, slot: Slot) -> Bool {
 }
 
 pub fn Station.can_move(self, part: PartId, to: Place) -> Bool {
+  // A part can go to the shelf, or to any position that isn't inside it.
+  claim result
+    == (@parts.has(part)
+      and if to is :fitted(slot) {
+        @positions.has(slot) and not (slot.holder is :part(outer) and @now.is_within(outer, part))
+      })
+
   is_among(to, @positions) and @now.can_move(part, to)
 }
 

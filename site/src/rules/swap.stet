@@ -30,6 +30,18 @@ pub spec fn keeps_protected(before: Station, after: Station) -> Bool {
   }
 }
 
+// A move by hand asks first if it has a protector, so one that doesn't ask is harmless.
+pub proof fn unasked_move_keeps_protected(
+  station: Station,
+  part: PartId,
+  to: Place,
+  after: Station,
+) {
+  require station.can_move(part, to) and station.protector(part, to) is none
+  require identical(after.now, station.now.moved(part, to))
+  claim keeps_protected(station, after)
+}
+
 // These are the only reasons to refuse a move.
 spec fn may_be_proposed(station: Station, part: PartId, to: Place) -> Bool {
   station.can_move(part, to)
