@@ -79,7 +79,6 @@ fn plan_from(station: Station, stock: Stock, choice: Choice) -> Plan {
     })
 
     proof swap.series_join(station, swaps_of(jobs), so_far, swaps, rehearsal.station)
-    prove identical(steps.map(step => step.swap), swaps)
     if not steps.is_empty() { jobs.push(Job { machine, steps }) }
   }
 

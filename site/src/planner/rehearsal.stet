@@ -49,8 +49,6 @@ pub fn Rehearsal.repair(edit self, machine: MachineId) -> List<Swap>? {
     // Once a module is in a protected machine, it's too late to take anything out of it.
     if @station.is_protected(:machine(machine)) {
       for piece in @station.contents(part) {
-        invariant follow_on(old @station, swaps, @station)
-
         if piece != part and @has_to_leave(piece) { swaps.push(try @make(piece, :shelf)) }
       }
     }

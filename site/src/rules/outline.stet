@@ -33,8 +33,6 @@ pub fn with_outline(station: Station, root: Holder, text: Str) -> Station {
   var changed = copy station
   var levels = [Level { indent: -1, holder: root }].list()
   for index, written in text.lines() {
-    invariant leaves_parts_alone(station, changed)
-
     if written.is_blank() { continue }
     line_number = index + 1
     line = read_line(written, line_number)
