@@ -1,5 +1,6 @@
 import ../rules/helpers { home_of, protect, station_of }
 import ../rules/layout { PartId, Site }
+import ../rules/station { Machine }
 import ./outlook { Outlook, outlook_for }
 
 fn running(built: Station) -> List<Text> {
@@ -37,6 +38,19 @@ test "a tie goes to the machine that matters least" {
   wreck = "Pump\nTrack (failed)"
   expect moves(plan_for(station_of([("A", "Pump (failed)"), ("B", wreck), ("C", wreck)])))
     == [(4, first)]
+}
+
+test "a tie follows the priorities, and not the order in which machines were added" {
+  wreck = "Pump\nTrack (failed)"
+  var built = station_of([("A", "Pump (failed)"), ("B", wreck), ("C", wreck)])
+  built.set_priorities([MachineId(1), MachineId(3), MachineId(2)])
+  expect moves(plan_for(built)) == [(2, first)]
+}
+
+test "an opened file may give a machine any rank" {
+  var built = station_of([("A", "Pump"), ("B", "Pump (failed)")])
+  built.set_machine(MachineId(2), Machine { ..built.machines[MachineId(2)], rank: Int.min_value() })
+  expect moves(plan_for(built)) == [(1, second)]
 }
 
 test "a module is stripped before it goes into a protected machine" {

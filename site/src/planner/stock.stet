@@ -32,11 +32,12 @@ pub fn Stock.new(station: Station) -> Stock {
 
 // Ties go to the earlier part, so the shelf comes first, and then the machine that matters least.
 fn lendable_parts(station: Station) -> List<PartId> {
+  order = station.by_priority()
   station.parts.keys()
     .filter(part => not station.is_protected(station.site_of(part)))
     .sorted_by(part => match station.site_of(part) {
       :shelf => (false, 0)
-      :machine(machine) => (true, -station.machines[machine].rank)
+      :machine(machine) => (true, -(order.find(machine) else panic("every machine has a priority")))
     })
 }
 
