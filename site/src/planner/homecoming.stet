@@ -70,12 +70,13 @@ pub fn errands(station: Station) -> List<Errand> {
   found
 }
 
-// The page lists the errands afresh after each Done, and they may be done out of turn. That still
-// comes to an end, since each gets one more part home, and takes none from its home.
-pub proof fn errand_only_helps(errand: Errand, after: Layout) {
-  require errand.leads_to(after)
-  claim every id, spot in errand.before.home.spots {
-    if id == errand.part or errand.before.now.spots[id].place == spot.place {
+// The page lists the errands afresh after each Done, and they may be done out of turn. Wherever
+// the parts are by then, an errand gets its own part home, and takes none from its home.
+pub proof fn errand_only_helps(errand: Errand, station: Station, after: Layout) {
+  require errand.before.has_records_of(station)
+  require layout.is_move(station.now, errand.part, errand.to, after)
+  claim every id, spot in station.home.spots {
+    if id == errand.part or station.now.spots[id].place == spot.place {
       after.spots[id].place == spot.place
     }
   }
