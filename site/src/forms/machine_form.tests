@@ -1,6 +1,6 @@
 import test_tabs { css }
 import ../browsing { conditions_of, open_example, open_station, outline_of, shelf_of }
-import ../rules/helpers { station_of }
+import ../rules/helpers { protect, station_of }
 
 with test_tabs
 
@@ -50,4 +50,15 @@ test "copying a vehicle's outline also takes its picture" {
   tab.click("Add a machine")
   tab.click(css(".models button", text: "Snowcat Skua"))
   expect tab.value("Picture") == "vehicle" and tab.texts(css(".verdict")) == ["10 positions."]
+}
+
+test "removing a protected machine needs a yes" {
+  var built = truck()
+  protect(edit built, 1)
+  tab = open_station(built)
+  tab.click("Edit A")
+  tab.click("Remove it, and shelve its parts")
+  expect tab.is_visible("Take a part from A?") and shelf_of(tab).is_empty()
+  tab.click("Take it")
+  expect tab.count(css(".machine, dialog")) == 0 and shelf_of(tab).size == 2
 }

@@ -95,3 +95,12 @@ test "a yes does nothing if another tab has struck the part off meanwhile" {
   tab.click("Take it")
   expect outline_of(tab, "A") == ["Engine failed #1", "Pump #2"]
 }
+
+test "a move that takes from two protected machines names both" {
+  var built = pair()
+  protect(edit built, 1)
+  protect(edit built, 2)
+  tab = open_station(built)
+  tab.drag(part(3), machine("A"))
+  expect tab.is_visible("Take a part from A and B?")
+}

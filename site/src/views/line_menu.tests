@@ -1,6 +1,6 @@
 import test_tabs { css }
 import ../browsing { conditions_of, open_station, outline_of, pick, shelf_of }
-import ../rules/helpers { station_of }
+import ../rules/helpers { protect, station_of }
 import ../rules/station { Station }
 
 with test_tabs
@@ -41,4 +41,18 @@ test "an assembly can be folded, which opens no menu" {
   tab = open_station(pair())
   tab.click(css("[data-line=machine-1-1] .tree-arrow"))
   expect outline_of(tab, "A") == ["Engine #1"] and tab.count(css("[role=menu]")) == 0
+}
+
+test "removing a protected machine's position, or striking off its part, needs a yes" {
+  item = each("Remove the position", "Strike off the records")
+  var built = pair()
+  protect(edit built, 1)
+  tab = open_station(built)
+  pick(tab, 2, item)
+  expect tab.is_visible("Take a part from A?")
+  tab.click("Cancel")
+  expect outline_of(tab, "A") == ["Engine #1", "Pump #2"] and tab.count(css(".toast")) == 0
+  pick(tab, 2, item)
+  tab.click("Take it")
+  expect not outline_of(tab, "A").has("Pump #2") and tab.count(css(".toast")) == 1
 }
