@@ -7,9 +7,13 @@ import ./forms/forms { OpenForm }
 import ./records
 import ./screens
 import ./views/catalog { Catalog }
+import ./views/file_menu
 import ./views/masthead { Masthead }
 import ./views/spring_list { SpringList }
 import ./views/workshop { Workshop }
+
+// Every edit goes through the check for protection. Only opening a file and starting over don't.
+claim never uses records.replace_with except [records.apply, file_menu.switch_to]
 
 type Shortcut = undo | redo
 

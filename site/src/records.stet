@@ -1,11 +1,12 @@
 // The station as it's saved in this browser, and the plan that follows from it.
 import storage
 import extra/undo
+import widgets/dialog
 import ./example
 import ./planner/plan { plan_for }
 import ./rules/condition
 import ./rules/station { Station }
-import ./rules/swap { Swap }
+import ./rules/swap { Swap, keeps_protected }
 
 var history = undo.History<Station>.new(max_steps: 100)
 
@@ -24,6 +25,20 @@ pub live can_redo = @history.can_redo()
 pub fn change(make_change: fn(edit Station)) {
   var next = copy @current
   make_change(edit next)
+  apply(@current, next)
+}
+
+// Protection binds the plan. The technician may overrule it, but not by accident.
+action apply(shown: Station, next: Station) {
+  overlap if running
+
+  claim before replace_with(kept) { keeps_protected(shown, kept) or dialog.confirm returned true }
+
+  replace_with(next)
+}
+
+// Takes another station in place of this one, as a step that Undo takes back.
+pub fn replace_with(next: Station) {
   if next == @current { return }
   @history.record(@current)
   @saved.set(next)

@@ -79,5 +79,5 @@ pub action switch_to(station: Station, description: Text) {
     }
   }
 
-  records.change((edit it) => it = copy station)
+  records.replace_with(station)
 }
