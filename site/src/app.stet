@@ -13,7 +13,8 @@ import ./views/spring_list { SpringList }
 import ./views/workshop { Workshop }
 
 // Every edit goes through the check for protection. Only opening a file and starting over don't.
-claim never uses records.replace_with except [records.apply, file_menu.switch_to]
+claim before records.keep_edit(next) { records.is_allowed(_, next) returned true }
+claim never uses records.replace_with except [records.keep_edit, file_menu.switch_to]
 
 type Shortcut = undo | redo
 

@@ -2,11 +2,13 @@
 import storage
 import extra/undo
 import widgets/dialog
+import widgets/toasts
 import ./example
 import ./planner/plan { plan_for }
 import ./rules/condition
 import ./rules/station { Station }
 import ./rules/swap { Swap, keeps_protected }
+import ./words
 
 var history = undo.History<Station>.new(max_steps: 100)
 
@@ -21,20 +23,46 @@ pub live planned_moves = @proposal.steps().map(step => (step.swap.part, step.swa
 pub live can_undo = @history.can_undo()
 pub live can_redo = @history.can_redo()
 
-// Makes a change that one Undo takes back.
-pub fn change(make_change: fn(edit Station)) {
+// Makes a change that one Undo takes back, and then shows the notice. It may have to ask first.
+pub fn change(make_change: fn(edit Station), notice: Str = "") {
   var next = copy @current
   make_change(edit next)
-  apply(@current, next)
+  apply(next, notice)
 }
 
-// Protection binds the plan. The technician may overrule it, but not by accident.
-action apply(shown: Station, next: Station) {
+action apply(next: Station, notice: Text) {
   overlap if running
 
-  claim before replace_with(kept) { keeps_protected(shown, kept) or dialog.confirm returned true }
+  shown = copy @current
+  if not await is_allowed(shown, next) { return }
+  if @current != shown {
+    toasts.show("Another tab changed the station meanwhile, so nothing was taken.", kind: :error)
+    return
+  }
 
-  replace_with(next)
+  keep_edit(next)
+  if notice != "" { toasts.show(notice) }
+}
+
+// This has a name of its own, so that the page's claims can tell an edit from a replacement.
+fn keep_edit(next: Station) { replace_with(next) }
+
+// Protection binds the plan. The technician may overrule it, but not by accident.
+fn is_allowed(shown: Station, next: Station) -> Bool {
+  claim if result { keeps_protected(shown, next) or dialog.confirm returned true }
+
+  names = swap.robbed_machines(shown, next).map(machine => shown.machines[machine].name)
+  if names.is_empty() { return true }
+  await dialog.confirm(
+    "Take a part from {words.listed(names)}?",
+    detail: if names.size == 1 {
+      "It's marked as protected."
+    } else {
+      "They're marked as protected."
+    },
+    accept: "Take it",
+    is_destructive: true,
+  )
 }
 
 // Takes another station in place of this one, as a step that Undo takes back.

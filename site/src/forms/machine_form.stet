@@ -1,6 +1,5 @@
 // Adds a machine with its whole outline, or renames or removes one.
 import unicode
-import widgets/toasts
 import ../records
 import ../rules/layout { MachineId }
 import ../rules/outline { Mistake }
@@ -121,8 +120,8 @@ pub view MachineForm(id: MachineId) {
   }
 
   fn remove() {
-    toasts.show("Removed {records.current.machines[id].name}. Its parts are on the shelf.")
-    records.change((edit station) => station.remove_machine(id))
+    notice = "Removed {records.current.machines[id].name}. Its parts are on the shelf."
+    records.change((edit station) => station.remove_machine(id), notice: notice)
   }
 
   <Frame

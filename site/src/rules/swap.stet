@@ -2,7 +2,7 @@
 // marked as protected. Other files can only get a Swap from `propose`, so a plan can't break the
 // rule however it was found.
 import ./condition
-import ./layout { PartId, Place }
+import ./layout { MachineId, PartId, Place }
 import ./station { Station }
 
 pub type Swap {
@@ -30,8 +30,20 @@ pub spec fn keeps_protected(before: Station, after: Station) -> Bool {
   }
 }
 
-// A move by hand asks first if it has a protector, so one that doesn't ask is harmless.
-pub proof fn unasked_move_keeps_protected(
+// The protected machines that a change would take a part from, whatever kind of change it is.
+pub fn robbed_machines(before: Station, after: Station) -> List<MachineId> {
+  claim result.is_empty() == keeps_protected(before, after)
+
+  before.machines.keys().filter(
+    machine => before.machines[machine].is_protected
+      and before.now.spots.any(
+        (id, spot) => spot.site == :machine(machine) and after.now.spots.get(id) != spot
+      )
+  )
+}
+
+// The spring list flags a move that has a protector, so one that it doesn't flag is harmless.
+pub proof fn unflagged_move_keeps_protected(
   station: Station,
   part: PartId,
   to: Place,

@@ -1,8 +1,6 @@
 // Moving a part by hand, with everything that's inside it.
 import browser
 import extra/sortable/dragging
-import widgets/dialog
-import widgets/toasts
 import ../lines
 import ../records
 import ../rules/dropping
@@ -59,26 +57,14 @@ fn put_down() {
   (@lifted, @site) = (none, none)
 }
 
-// Protection binds the plan. The technician may overrule it, but not by accident.
-pub action move(part: PartId, to: Place) {
-  skip if running
+pub fn move(part: PartId, to: Place) {
+  notice = shelving_notice(records.current.now.displaced(part, to))
+  records.change((edit station) => station.move(part, to), notice: notice)
+}
 
-  if records.current.protector(part, to) is some(machine) {
-    name = records.current.machines[machine].name
-    is_sure = await dialog.confirm(
-      "Take a part from {name}?",
-      detail: "It's marked as protected.",
-      accept: "Take it",
-      is_destructive: true,
-    )
-    if not is_sure or not records.current.can_move(part, to) { return }
-  }
-
-  outgoing = records.current.now.displaced(part, to)
-  records.change((edit station) => station.move(part, to))
-  if outgoing is some(shelved) {
-    toasts.show("{words.part_name(records.current, shelved)} went to the shelf.")
-  }
+pub fn shelving_notice(outgoing: PartId?) -> Text {
+  part = outgoing else return ""
+  "{words.part_name(records.current, part)} went to the shelf."
 }
 
 // The label that follows the pointer, and says what a drop would do.

@@ -91,9 +91,13 @@ test "a yes does nothing if another tab has struck the part off meanwhile" {
   protect(edit built, 2)
   tab = open_station(built)
   tab.drag(part(3), machine("A"))
-  pick(open_tab("/"), 3, "Strike off the records")
+  other = open_tab("/")
+  pick(other, 3, "Strike off the records")
+  other.click("Take it")
   tab.click("Take it")
   expect outline_of(tab, "A") == ["Engine failed #1", "Pump #2"]
+  expect outline_of(tab, "B") == ["Engine missing", "Fan #6"]
+  expect tab.has_text(css(".toast"), "Another tab changed the station")
 }
 
 test "a move that takes from two protected machines names both" {

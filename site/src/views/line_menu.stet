@@ -1,7 +1,6 @@
 // What can be done with one line of an outline. It's also how a part is moved without dragging.
 import icons { Icon }
 import widgets/menus { ContextMenu, MenuItem, Submenu }
-import widgets/toasts
 import ../forms/forms
 import ../lines { Line }
 import ../records
@@ -104,20 +103,16 @@ fn toggle_failed(id: PartId) {
 fn strike_off(part: PartId) {
   name = words.part_name(records.current, part)
   inside = records.current.contents(part).size - 1
-  records.change((edit station) => station.remove_part(part))
-  toasts.show(
-    if inside == 0 {
-      "Struck off {name}."
-    } else {
-      "Struck off {name}, with {inside.with_noun("part", "parts")} inside."
-    }
-  )
+  notice = if inside == 0 {
+    "Struck off {name}."
+  } else {
+    "Struck off {name}, with {inside.with_noun("part", "parts")} inside."
+  }
+
+  records.change((edit station) => station.remove_part(part), notice: notice)
 }
 
 fn remove_position(slot: Slot) {
-  outgoing = records.current.now.occupant(slot)
-  records.change((edit station) => station.remove_positions([slot]))
-  if outgoing is some(part) {
-    toasts.show("{words.part_name(records.current, part)} went to the shelf.")
-  }
+  notice = carrying.shelving_notice(records.current.now.occupant(slot))
+  records.change((edit station) => station.remove_positions([slot]), notice: notice)
 }
