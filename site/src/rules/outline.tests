@@ -34,6 +34,11 @@ test "a mistake is reported with its line" {
   expect read("Engine (missing)\n  Pump") fails Mistake { line_number: 2, .. }
 }
 
+test "a mark that isn't in the line's last brackets is a mistake" {
+  line = each("Pump (failed) (45 min)", "Left (missing): Track", "Fan (failed).", "Fan (failed")
+  expect read("Engine\n{line}") fails Mistake { line_number: 2, .. }
+}
+
 test "no text makes the reader panic" (text: Text) {
   _ = read(text) catch _ { return }
 }
