@@ -39,6 +39,31 @@ test "a mark that isn't in the line's last brackets is a mistake" {
   expect read("Engine\n{line}") fails Mistake { line_number: 2, .. }
 }
 
+test "however a line says that its part is failed, missing or optional, it's recorded or refused" {
+  word = each("failed", "MISSING", "Optional")
+  mark = each("(_)", "(_, 5 min)", "(_", "[_]", "- _", "_", "(_).").replace("_", word)
+  line = each("Pump _", "_ Pump", "Pump _: P4", "Pump: P4 _", "Pump _ (9 min)", "Pump (12 V) _")
+  outlined = read(line.replace("_", mark)) catch mistake {
+    expect mistake.line_number == 1 and not (line.ends_with("_") and mark.ends_with(")"))
+    return
+  }
+
+  match word {
+    "failed" => expect outlined.parts.values()[0].is_failed
+    "MISSING" => expect outlined.parts.is_empty()
+    else => expect not outlined.positions.values()[0].is_required
+  }
+}
+
+test "a copied outline reads back the same, whatever brackets and words its names have" {
+  names = ["Pump", "Lamp (12 V)", "Mains failed lamp", "Fan (optional)", "Odd ()", "Gear 3:1"]
+  var built = read("")
+  kind = built.add_kind(Kind { name: names[each(0..6)], minutes: default_minutes })
+  position = Position { name: names[each(0..6)], kind, is_required: each(true, false) }
+  _ = built.add_part(Part { kind }, :fitted(built.add_position(truck, position)))
+  expect read(write(built, truck)) == built
+}
+
 test "no text makes the reader panic" (text: Text) {
   _ = read(text) catch _ { return }
 }
