@@ -4,7 +4,8 @@
 //       Fuel pump (45 min, failed)
 //     Cab heater (optional, missing)
 //
-// A line names a position, and then its type of part if that has another name.
+// A line names a position, and then its type of part if that has another name. Empty brackets after
+// the names say that they're just as written, as in "Mains failed lamp () (10 min)".
 import unicode
 import ./layout { Holder, PartId, Slot }
 import ./station { Kind, KindId, Minutes, Name, Part, Position, Station }
@@ -75,7 +76,14 @@ pub fn find_kind(station: Station, name: Str) -> KindId? {
 }
 
 fn read_line(written: Str, line_number: Int) -> Line {
-  (names, marks) = split_marks(unicode.trim(written))
+  (names, marks, is_as_written) = split_marks(unicode.trim(written))
+  if not is_as_written and mark_among(names) is some(mark) {
+    fail Mistake {
+      line_number,
+      reason: "“{mark}” goes in one pair of brackets at the end, with any time. If it's part of the name, put () after the name.",
+    }
+  }
+
   (before, after) = names.cut_text(": ")
   position = Name.of(unicode.trim(before))
     else fail Mistake { line_number, reason: "The position needs a name." }
@@ -94,10 +102,25 @@ fn read_line(written: Str, line_number: Int) -> Line {
   line
 }
 
-// Separates what's in the last pair of brackets, if the line ends with one.
-fn split_marks(line: Str) -> (Str, List<Text>) {
-  (names, some(marks)) = (line.strip_suffix(")") else "").cut_last('(') else return (line, [])
-  (names, marks.split(',').list().map(mark => mark.trim().lower_ascii()).filter(mark => mark != ""))
+// Returns the names, what's in the last pair of brackets if the line ends with one, and whether
+// empty brackets follow the names.
+fn split_marks(line: Str) -> (Str, List<Text>, Bool) {
+  (front, some(inside)) =
+    (line.strip_suffix(")") else "").cut_last('(') else return (line, [], false)
+  marks = inside.split(',').list().map(mark => mark.trim().lower_ascii()).filter(mark => mark != "")
+  if inside == "" { return (front, marks, true) }
+  if front.trim().strip_suffix("()") is some(names) { return (names, marks, true) }
+  (front, marks, false)
+}
+
+// A mark that was taken for part of a name could make a broken machine count as working.
+fn mark_among(names: Str) -> Str? {
+  letters = names.lower_ascii().bytes.map(byte => if byte is 'a'..='z' { byte } else { ' ' })
+  for mark in ["failed", "missing", "optional"] {
+    if letters.words().list().has(mark.bytes) { return mark }
+  }
+
+  none
 }
 
 fn read_minutes(mark: Str, line_number: Int) -> Minutes {
@@ -134,10 +157,10 @@ fn write_line(station: Station, slot: Slot) -> Text {
   kind = station.kinds[position.kind].name
   name = position.name.replace(": ", " - ")  // The first colon ends the position's name.
   names = if kind == name { kind } else { "{name}: {kind}" }
-  if not position.is_required { return "{names} (optional)" }
 
-  // Empty brackets keep a name's own from being read as marks.
-  if names.ends_with(")") { "{names} ()" } else { names }
+  // Empty brackets keep a name's own, and its words, from being read as marks.
+  guarded = if names.ends_with(")") or mark_among(names) is not none { "{names} ()" } else { names }
+  if position.is_required { guarded } else { "{guarded} (optional)" }
 }
 
 // The first part of the named type that has pieces.
