@@ -13,6 +13,12 @@ test "indentation says what's inside what" {
   expect write(outlined, truck) == "Engine: V8\n  Pump\n    Seal\n  Starter\nTrack\n"
 }
 
+test "any kind of space indents a line, as in text that's pasted from a document" {
+  space = each("\u{a0}", "\u{2003}", "\u{3000}")
+  outlined = read("Engine\n{space}Pump\n{space}\n {space}Seal\n Starter\nTrack")
+  expect write(outlined, truck) == "Engine\n  Pump\n    Seal\n  Starter\nTrack\n"
+}
+
 test "marks say what's failed, missing or optional, and how long a type takes" {
   outlined = read("Left: Track (90 min, Failed)\nRight: track (missing)\nHeater (optional)")
   expect outlined.kinds.values()
