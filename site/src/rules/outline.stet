@@ -135,10 +135,14 @@ fn read_minutes(mark: Str, line_number: Int) -> Minutes {
   }
 }
 
-const indenting = ascii_set(" \t")
-
 fn indent_of(line: Str) -> Int {
-  line.bytes[..line.bytes.skip(0, indenting)].sum(byte => if byte == '\t' { 4 } else { 1 })
+  var indent = 0
+  for char in line.chars {
+    if not char.is_space() { break }
+    indent += if char == '\t' { 4 } else { 1 }
+  }
+
+  indent
 }
 
 // The outline of another machine of the same make. Faults aren't copied.
