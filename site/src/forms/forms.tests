@@ -59,6 +59,15 @@ test "a spare module comes with pieces like another's" {
   expect shelf_of(tab) == ["Engine #3", "Pump #4"]
 }
 
+test "a spare module has the pieces of a piece that the other has lent" {
+  tab = open_station(station_of([("A", "Engine\n  Pump\n    Seal")]))
+  tab.drag(css(".tag", text: "#2"), css("h2", text: "Shelf"))
+  tab.click("Add a spare")
+  tab.type("Type of part", "Engine")
+  tab.press("enter")
+  expect shelf_of(tab) == ["Pump #2", "Seal #3", "Engine #4", "Pump #5", "Seal #6"]
+}
+
 test "a form that's abandoned or has a bad time changes nothing, and starts afresh next time" {
   tab = open_station(truck())
   tab.click("Add a position to A")

@@ -62,3 +62,11 @@ test "removing a protected machine needs a yes" {
   tab.click("Take it")
   expect tab.count(css(".machine, dialog")) == 0 and shelf_of(tab).size == 2
 }
+
+test "a copied outline has the pieces of a module that its machine has lent" {
+  tab = open_example()
+  tab.click("Done with swap 2")
+  tab.click("Add a machine")
+  tab.click(css(".models button", text: "Generator 3"))
+  expect tab.value("Outline").contains("Alternator\n  Rotor\n  Regulator\n")
+}
