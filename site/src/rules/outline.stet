@@ -145,12 +145,21 @@ fn indent_of(line: Str) -> Int {
   indent
 }
 
-// The outline of another machine of the same make. Faults aren't copied.
-pub fn write(station: Station, holder: Holder, depth: Int = 0) -> Text {
+// The part whose pieces a copy of this position is to have. That's its own, even while it's lent,
+// or else one that's there now. `around` is the parts that are being copied already.
+fn pattern_for(station: Station, slot: Slot, around: [PartId]) -> PartId? {
+  [station.home.occupant(slot), station.now.occupant(slot)]
+    .filter_map(part => part)
+    .first_where(part => station.fits(part, slot) and not around.has(part))
+}
+
+// The outline of another machine of the same make. Faults and loans aren't copied.
+pub fn write(station: Station, holder: Holder, around: [PartId] = []) -> Text {
   var text = ""
   for slot in station.slots_of(holder) {
-    text.add("{"  ".repeat(depth)}{write_line(station, slot)}\n")
-    if station.now.occupant(slot) is some(part) { text.add(write(station, :part(part), depth + 1)) }
+    text.add("{"  ".repeat(around.size)}{write_line(station, slot)}\n")
+    part = pattern_for(station, slot, around) else continue
+    text.add(write(station, :part(part), around: around + [part]))
   }
 
   text
@@ -176,7 +185,13 @@ pub fn model_of(station: Station, kind_name: Str) -> PartId? {
 }
 
 // Gives `part` the positions that `model` has in `source`, with a sound part in each.
-pub fn copy_pieces(source: Station, model: PartId, edit station: Station, part: PartId) {
+pub fn copy_pieces(
+  source: Station,
+  model: PartId,
+  edit station: Station,
+  part: PartId,
+  around: [PartId] = [],
+) {
   claim leaves_parts_alone(old station, station)
 
   for slot in source.slots_of(:part(model)) {
@@ -187,6 +202,7 @@ pub fn copy_pieces(source: Station, model: PartId, edit station: Station, part: 
       Part { kind: position.kind },
       :fitted(station.add_position(:part(part), position)),
     )
-    if source.now.occupant(slot) is some(inner) { copy_pieces(source, inner, edit station, piece) }
+    inner = pattern_for(source, slot, around + [model]) else continue
+    copy_pieces(source, inner, edit station, piece, around: around + [model])
   }
 }
