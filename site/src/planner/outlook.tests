@@ -24,6 +24,18 @@ test "a protected machine is blocked by its own failed part" {
   expect outlooks(built) == [Outlook.blocked([home_of(built, 1)])]
 }
 
+test "protection isn't blamed if there's no part to mend the machine with" {
+  var built = station_of([("A", "Pump (failed)\nFan"), ("B", "Fan (failed)")])
+  protect(edit built, 1)
+  expect outlooks(built)[0] == :short_of([home_of(built, 1)])
+}
+
+test "protection is blamed if the machine has the part, but in another position" {
+  var built = station_of([("A", "Main: Battery (missing)\nReserve: Battery (optional)")])
+  protect(edit built, 1)
+  expect outlooks(built) == [Outlook.blocked([])]
+}
+
 test "a machine's right track is no spare for its left" {
   built = station_of([("A", "Left: Track (failed)\nRight: Track")])
   expect outlooks(built) == [Outlook.short_of([home_of(built, 1)])]
