@@ -4,7 +4,7 @@ import random
 import ../rules/condition
 import ../rules/helpers { interchange, protect, station_of }
 import ../rules/layout { Holder, MachineId, PartId, Place, Slot }
-import ../rules/station { Station }
+import ../rules/station { Machine, Station }
 import ./outlook { outlook_for }
 import ./plan { Plan }
 
@@ -166,10 +166,17 @@ fn checked_plan(built: Station, order: [MachineId]) -> Plan {
     if is_guarded(built, part) { expect state.now.spots[part] == spot }
   }
 
-  // Each machine's card says whether it will run.
-  for machine in order {
-    expect (outlook_for(built, made, machine) is :keeps_running | :repaired(_))
-      == running.has(machine)
+  // Each machine's card says whether it will run, and if not, whether its protection is to blame.
+  for at, machine in order {
+    outlook = outlook_for(built, made, machine)
+    expect (outlook is :keeps_running | :repaired(_)) == running.has(machine)
+    if running.has(machine) { continue }
+
+    var lifted = copy built
+    lifted.set_machine(machine, Machine { ..built.machines[machine], is_protected: false })
+    ahead = order[..at].filter(other => running.has(other))
+    could_run = lifted != built and best_for(lifted, ahead + [machine]).0.has(machine)
+    expect (outlook is :blocked(_)) == could_run
   }
 
   made
