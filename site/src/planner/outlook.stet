@@ -1,8 +1,10 @@
 // What a plan means for each machine.
 import ../rules/condition
 import ../rules/layout { MachineId, PartId, Slot }
-import ../rules/station { Station }
+import ../rules/station { Machine, Station }
 import ./plan { Plan }
+import ./search { Answer }
+import ./stock { Stock }
 
 pub type Outlook =
   | not_outlined
@@ -10,7 +12,8 @@ pub type Outlook =
   | repaired(swaps: Int)
   // It runs now, but a more important machine needs its parts.
   | sacrificed
-  // It's protected, and the parts in these positions would have to come out.
+  // It could run but for its protection. The faulty parts in these positions would have to come
+  // out.
   | blocked(List<Slot>)
   // No part is left for these positions. If there are none, the parts just don't go round.
   | short_of(List<Slot>)
@@ -32,13 +35,34 @@ pub fn outlook_for(station: Station, plan: Plan, machine: MachineId) -> Outlook 
   if plan.undecided.has(machine) { return :undecided }
 
   faults = condition.faults(station, :machine(machine))
-  occupied = faults.filter(slot => station.now.occupant(slot) is not none)
-  if station.is_protected(:machine(machine)) and not occupied.is_empty() {
-    return :blocked(occupied)
+  if station.is_protected(:machine(machine)) {
+    match without_protection(station, plan, machine) {
+      :found(_) => return :blocked(faults.filter(slot => station.now.occupant(slot) is not none))
+      :gave_up => return :undecided
+      :impossible => {}
+    }
   }
 
   spares = station.parts.keys().filter(part => is_spare(plan.after, part, machine))
   :short_of(faults.filter(slot => not spares.any(part => station.fits(part, slot))))
+}
+
+// Whether the machine could run along with the more important ones that will, if its parts were
+// free to move.
+fn without_protection(station: Station, plan: Plan, machine: MachineId) -> Answer {
+  var lifted = copy station
+  lifted.set_machine(machine, Machine { ..station.machines[machine], is_protected: false })
+  stock = Stock(lifted)
+  var slots = List<Slot>()
+  for other in station.by_priority() {
+    if other == machine or condition.is_working(plan.after, other) {
+      slots.extend(stock.needs_of(:machine(other)))
+    }
+
+    if other == machine { break }
+  }
+
+  search.quickest(stock, slots, search.usual_patience)
 }
 
 // The part is sound and may be taken, and neither a running machine nor `seeker` needs it where it

@@ -156,6 +156,7 @@ fn explain(station: Station, outlook: Outlook) -> Text? {
   match outlook {
     :not_outlined | :keeps_running | :repaired(_) => none
     :sacrificed => "It runs now, but a more important machine needs its parts."
+    :blocked([]) => "It's protected, so no swap moves a part that's in it. It could run if one did."
     :blocked(slots) => "It's protected, so no swap takes out its {names(station, slots)}. Move that to the shelf yourself, or lift the protection."
     :short_of([]) => "There aren't enough sound parts to mend all of it."
     :short_of(slots) => "Nothing can be spared for its {names(station, slots)}."
