@@ -66,6 +66,17 @@ test "if the search gives up on a machine, nothing is planned for lesser ones" {
   expect made.jobs.is_empty() and made.undecided == [MachineId(1), MachineId(2)]
 }
 
+test "a shortage of small pieces doesn't keep a lesser machine from its spare" {
+  worn = "Injector\n  Nozzle (failed)\n"
+  generator = worn + "Injector\n  Nozzle\n".repeat(3)
+  built = station_of(
+    [("A", generator[..]), ("B", generator[..]), ("C", generator[..]), ("D", "Track (failed)")],
+    shelf: worn.repeat(3) + "Track",
+  )
+  made = plan_for(built)
+  expect made.undecided.is_empty() and running(made.after) == ["A", "B", "D"]
+}
+
 // The plan that would follow if the search chose these parts, each for another part's position.
 fn plan_after_choosing(built: Station, chosen: [(Int, Int)]) -> Plan {
   parts = Map.of(chosen, ((was, part)) => (home_of(built, was), PartId(part)))
