@@ -53,6 +53,40 @@ test "the search is finished for eight badly broken generators" {
   }
 }
 
+// The brief's three generators and two vehicles, in which about one nozzle or tyre in `one_in` has
+// worn out. Some worn modules and a few nozzles are on the shelf.
+fn worn_station(one_in: Int, seed: Int) -> Station {
+  var rng = random.new(u64(seed))
+  engine = "Engine (300 min)\n" + "  Injector (25 min)\n    Nozzle (15 min, ?)\n".repeat(4)
+  track = "Track (120 min)\n" + "  Wheel (30 min)\n    Tyre (40 min, ?)\n    Bearing\n".repeat(4)
+  outlines = [engine, track.repeat(2), engine, track.repeat(2), engine].map(
+    text => text.lines()
+      .map(line => line.replace("?", if rng.below(one_in) == 0 { "failed" } else { "" }))
+      .join("\n")
+  )
+  shelf = "Injector\n  Nozzle (failed)\n".repeat(rng.below(4))
+    + "Wheel\n  Tyre (failed)\n  Bearing\n".repeat(rng.below(4))
+    + "Nozzle\n".repeat(rng.below(3))
+  station_of(outlines.map(text => ("Machine", text[..])), shelf: shelf)
+}
+
+fn sound_count(built: Station, name: Str) -> Int {
+  built.parts.count((_, part) => not part.is_failed and built.kinds[part.kind].name == name)
+}
+
+test "with five machines short of small pieces, as many run as there are pieces for" {
+  set_time_limit(120s)
+  for seed in 0..30 {
+    built = worn_station(3 + seed % 6, seed)
+    made = plan.plan_for(built)
+    expect made.undecided.is_empty()
+
+    (nozzles, tyres) = (sound_count(built, "Nozzle"), sound_count(built, "Tyre"))
+    expect built.by_priority().map(machine => condition.is_working(made.after, machine))
+      == [nozzles >= 4, tyres >= 8, nozzles >= 8, tyres >= 16, nozzles >= 12]
+  }
+}
+
 test "a search that's cut short still gives swaps that get their machines running" {
   set_time_limit(120s)
   made = plan.plan_for(fleet(12, 5, 1), patience: 60)
