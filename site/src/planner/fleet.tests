@@ -34,7 +34,7 @@ const generator = """
   """
 
 // Identical generators of 25 parts each, in which about one part in `one_in` has failed.
-pub fn fleet(size: Int, one_in: Int, seed: Int) -> Station {
+fn fleet(size: Int, one_in: Int, seed: Int) -> Station {
   var rng = random.new(u64(seed))
   names = List.filled_by(size, at => "Generator {at + 1}")
   outlines = names.map(
@@ -89,7 +89,7 @@ test "with five machines short of small pieces, as many run as there are pieces 
 
 test "a search that's cut short still gives swaps that get their machines running" {
   set_time_limit(120s)
-  made = plan.plan_for(fleet(12, 5, 1), patience: 60)
+  made = plan.plan_for(fleet(12, 5, 1), patience: 10)
   expect not made.undecided.is_empty() and not made.jobs.is_empty()
   expect made.jobs.all(job => condition.is_working(made.after, job.machine))
 }

@@ -16,6 +16,8 @@ pub data Fitting { parts: Map<Slot, PartId> = Map(), minutes: Int = 0, is_quicke
 pub type Answer = found(Fitting) | impossible | gave_up
 
 pub fn quickest(stock: Stock, slots: [Slot], patience: Int) -> Answer {
+  if not stock.may_suffice(slots) { return :impossible }
+
   var whole = Fitting {}, has_given_up = false
   for group in stock.independent_groups(slots) {
     var search = Search { tries_left: patience }

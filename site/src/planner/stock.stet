@@ -1,10 +1,11 @@
 // A station as the search sees it: what each position could hold, and what a change would cost.
 import ../rules/layout { Holder, PartId, Slot }
-import ../rules/station { Station }
+import ../rules/station { KindId, Station }
 import ./matching { Offer }
 
 pub type Stock {
   needs: Map<Holder, List<Slot>> = Map(),
+  kinds: Map<Slot, KindId> = Map(),
   occupants: Map<Slot, PartId> = Map(),
   candidates: Map<Slot, List<PartId>> = Map(),
   fitted: Set<PartId> = Set(),
@@ -24,6 +25,7 @@ pub fn Stock.new(station: Station) -> Stock {
   for slot, position in station.positions {
     if not position.is_required { continue }
     stock.needs.get_or_insert(slot.holder, []).push(slot)
+    stock.kinds[slot] = position.kind
     stock.candidates[slot] = candidates_for(station, slot, stock.occupant(slot), lendable)
   }
 
@@ -92,6 +94,37 @@ pub fn Stock.without(self, part: PartId) -> Stock {
   var stock = copy self
   for _, edit parts in stock.candidates { parts.retain(other => other != part) }
   stock
+}
+
+// False if there are too few sound parts for these positions, and for the pieces that they're sure
+// to need whichever modules they get. The search could only learn that by trying every module.
+pub fn Stock.may_suffice(self, slots: [Slot]) -> Bool {
+  // Each entry stands for one part that's needed, and has the positions that it might go in.
+  var waiting = slots.map(slot => [slot].list())
+  var offers = List<List<Offer>>()
+  while waiting.pop() is some(positions) {
+    if offers.size == @minutes.size { return false }
+    parts = Set.of(positions.flat_map(slot => @candidates[slot])).keys()
+    offers.push(parts.map(part => Offer { part, cost: 0 }))
+    waiting.extend(@common_needs(parts))
+  }
+
+  matching.cheapest(offers) is not none
+}
+
+// For each piece that all of these modules need, its position in each of them.
+fn Stock.common_needs(self, modules: [PartId]) -> List<List<Slot>> {
+  var needs = Map<(KindId, Int), List<Slot>>()
+  for module in modules {
+    var seen = Map<KindId, Int>()
+    for slot in @needs_of(:part(module)) {
+      kind = @kinds[slot]
+      seen.get_or_insert(kind, 0) += 1
+      needs.get_or_insert((kind, seen[kind]), []).push(slot)
+    }
+  }
+
+  needs.values().filter(slots => slots.size == modules.size)
 }
 
 data Group { slots: List<Slot>, parts: Set<PartId> }

@@ -1,6 +1,5 @@
 import test_tabs { css }
 import ../browsing { conditions_of, open_example, open_station, outline_of, shelf_of }
-import ../planner/fleet { fleet }
 import ../rules/helpers { protect, station_of }
 
 with test_tabs
@@ -77,7 +76,12 @@ test "the plan says when it stops a machine, and when protection is in the way" 
 
 test "the page says which machines the search couldn't settle" {
   set_time_limit(120s)
-  tab = open_station(fleet(12, 5, 1))
-  expect tab.count(css(".outlook", text: "Not settled by the plan")) > 0
+
+  // The spare with no outline needs no nozzle, so a count can't show that there are too few.
+  worn = "Injector\n  Nozzle (failed)\n"
+  generator = worn + "Injector\n  Nozzle\n".repeat(3)
+  machines = ["A", "B", "C"].map(name => (name, generator[..]))
+  tab = open_station(station_of(machines, shelf: worn.repeat(3) + "Injector"))
+  expect tab.count(css(".outlook", text: "Not settled by the plan")) == 1
   expect tab.has_text(css(".stranded"), "the search stopped before settling this one")
 }
