@@ -103,3 +103,12 @@ test "editing a failed part's note leaves it failed, until the box is cleared" {
   tab.click("Save")
   expect conditions_of(tab) == ["Running"]
 }
+
+test "saving a note leaves a part failed, if another tab has marked it so meanwhile" {
+  tab = open_station(station_of([("A", "Pump")]))
+  pick(tab, 1, "Edit the part…")
+  pick(open_tab("/"), 1, "Mark as failed")
+  tab.type("Note", "Serial 17")
+  tab.click("Save")
+  expect outline_of(tab, "A") == ["Pump failed #1"]
+}
