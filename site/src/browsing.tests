@@ -27,3 +27,7 @@ pub fn pick(tab: BrowserTab, number: Int, item: Str) {
   tab.click(css(".line .tag", text: "#{number}"))
   tab.click(item)
 }
+
+pub fn saved_in(tab: BrowserTab) -> Station {
+  json.try_decode<Station>(tab.stored(:local, "station") else "") else panic("nothing is saved")
+}

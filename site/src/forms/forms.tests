@@ -1,5 +1,6 @@
-import test_tabs { css, open_tab }
-import ../browsing { conditions_of, open_station, outline_of, pick, shelf_of }
+import json
+import test_tabs { BrowserTab, css, open_tab, role }
+import ../browsing { conditions_of, open_station, outline_of, pick, saved_in, shelf_of }
 import ../rules/helpers { station_of }
 
 with test_tabs
@@ -111,4 +112,67 @@ test "saving a note leaves a part failed, if another tab has marked it so meanwh
   tab.type("Note", "Serial 17")
   tab.click("Save")
   expect outline_of(tab, "A") == ["Pump failed #1"]
+}
+
+// Opens one of the four forms that edit a record.
+fn open_form(tab: BrowserTab, form: Str) {
+  match form {
+    "part" => pick(tab, 1, "Edit the part…")
+    "position" => pick(tab, 1, "Edit the position…")
+    "machine" => tab.click("Edit A")
+    else => {
+      tab.click("Part types")
+      tab.click("Engine")
+    }
+  }
+}
+
+fn edit_field(tab: BrowserTab, field: Str) {
+  match field {
+    "It has failed" | "Required for running" => tab.click(field)
+    "Pump" | "Fan" => {
+      tab.type("Interchangeable with", field)
+      tab.click(role(:option, field))
+    }
+    "Type of part" => {
+      tab.type(field, "Fan")
+      tab.press("tab")
+    }
+    "Picture" => tab.type(field, "Vehicle")
+    else => tab.type(field, "12")
+  }
+}
+
+// The station after each field has been edited in a tab of its own.
+fn after_edits(edits: [(Str, Str)], are_open_together: Bool) -> Station {
+  browser = "{edits.map(it => it.1).join(", ")}, {are_open_together}"
+  tabs = edits.map(_ => open_tab("/", browser: browser))
+  tabs[0].store(:local, "station", json.encode(truck()))
+  for at, (form, _) in edits {
+    tabs[at].reload()
+    if are_open_together { open_form(tabs[at], form) }
+  }
+
+  for at, (form, field) in edits {
+    if not are_open_together { open_form(tabs[at], form) }
+    edit_field(tabs[at], field)
+    tabs[at].click("Save")
+  }
+
+  saved = saved_in(tabs[0])
+  for tab in tabs { tab.close() }
+  saved
+}
+
+test "edits to different fields all last, whether or not their forms were open at the same time" {
+  set_time_limit(120s)
+  (form, fields) = each(
+    ("part", ["Type of part", "Note", "It has failed"].list()),
+    ("position", ["Name", "Type of part", "Required for running"].list()),
+    ("machine", ["Name", "Picture"].list()),
+    ("type", ["Minutes to remove", "Pump", "Fan", "Name"].list()),
+  )
+  edits = fields.map(field => (form, field))
+  in_turn = after_edits(edits, false)
+  expect after_edits(edits, true) == in_turn and after_edits(edits.reversed(), true) == in_turn
 }
