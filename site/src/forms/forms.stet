@@ -59,6 +59,12 @@ pub view OpenForm() {
   }
 }
 
+// What to save for one field. Another tab may have changed it since the form opened, and that
+// stands unless it was edited here too.
+pub fn merged<T: Equal + Copy>(at_opening: T, entered: T, now: T) -> T {
+  if entered == at_opening { now } else { entered }
+}
+
 // A click outside does nothing, so that it can't lose a half-filled form.
 pub view Frame(
   title: Str,

@@ -119,7 +119,7 @@ fn open_form(tab: BrowserTab, form: Str) {
   match form {
     "part" => pick(tab, 1, "Edit the part…")
     "position" => pick(tab, 1, "Edit the position…")
-    "machine" => tab.click("Edit A")
+    "machine" => tab.click(css(".rename"))
     else => {
       tab.click("Part types")
       tab.click("Engine")
@@ -143,25 +143,30 @@ fn edit_field(tab: BrowserTab, field: Str) {
   }
 }
 
-// The station after each field has been edited in a tab of its own.
-fn after_edits(edits: [(Str, Str)], are_open_together: Bool) -> Station {
-  browser = "{edits.map(it => it.1).join(", ")}, {are_open_together}"
-  tabs = edits.map(_ => open_tab("/", browser: browser))
-  tabs[0].store(:local, "station", json.encode(truck()))
-  for at, (form, _) in edits {
-    tabs[at].reload()
-    if are_open_together { open_form(tabs[at], form) }
+fn after_edits_in_turn(form: Str, fields: [Str]) -> Station {
+  tab = open_tab("/", browser: "alone")
+  tab.store(:local, "station", json.encode(truck()))
+  for field in fields {
+    open_form(tab, form)
+    edit_field(tab, field)
+    tab.click("Save")
   }
 
-  for at, (form, field) in edits {
-    if not are_open_together { open_form(tabs[at], form) }
+  saved_in(tab)
+}
+
+// The form is open in a tab for each field, and in one more that's saved last with no edit.
+fn after_edits_together(form: Str, fields: [Str]) -> Station {
+  idle = open_station(truck())
+  tabs = fields.map(_ => open_tab("/"))
+  for tab in tabs + [idle] { open_form(tab, form) }
+  for at, field in fields {
     edit_field(tabs[at], field)
     tabs[at].click("Save")
   }
 
-  saved = saved_in(tabs[0])
-  for tab in tabs { tab.close() }
-  saved
+  idle.click("Save")
+  saved_in(idle)
 }
 
 test "edits to different fields all last, whether or not their forms were open at the same time" {
@@ -172,7 +177,5 @@ test "edits to different fields all last, whether or not their forms were open a
     ("machine", ["Name", "Picture"].list()),
     ("type", ["Minutes to remove", "Pump", "Fan", "Name"].list()),
   )
-  edits = fields.map(field => (form, field))
-  in_turn = after_edits(edits, false)
-  expect after_edits(edits, true) == in_turn and after_edits(edits.reversed(), true) == in_turn
+  expect after_edits_together(form, fields) == after_edits_in_turn(form, fields)
 }

@@ -5,12 +5,14 @@ import widgets/combobox { MultiSelect, Option }
 import ../records
 import ../rules/outline
 import ../rules/station { Kind, KindId, Minutes, Name }
-import ./forms { Frame }
+import ./forms { Frame, merged }
 
 pub view KindForm(id: KindId) {
-  var name: Text = records.current.kinds[id].name
-  var minutes: Minutes? = records.current.kinds[id].minutes
-  var chosen = records.current.stand_ins(id).map(option_for)
+  var at_opening = records.current.kinds[id]
+  var first_stand_ins = records.current.stand_ins(id)
+  var name: Text = @at_opening.name
+  var minutes: Minutes? = @at_opening.minutes
+  var chosen = @first_stand_ins.map(option_for)
   var search = ""
 
   live is_taken = outline.find_kind(records.current, @name) is some(other) and other != id
@@ -23,8 +25,17 @@ pub view KindForm(id: KindId) {
   live others = records.current.kinds.keys().filter(other => other != id)
 
   fn save() {
-    kind = @valid_kind else return
-    picked = @others.filter(other => @chosen.any(option => option.value == option_for(other).value))
+    (entered, now) = (@valid_kind else return, records.current.kinds[id])
+    kind = Kind {
+      name: merged(@at_opening.name, entered.name, now.name),
+      minutes: merged(@at_opening.minutes, entered.minutes, now.minutes),
+    }
+
+    picked = @others.filter(other => merged(
+      @first_stand_ins.has(other),
+      @chosen.any(option => option.value == option_for(other).value),
+      records.current.are_interchangeable(id, other),
+    ))
     records.change((edit station) => {
       station.set_kind(id, kind)
       station.set_interchanges(id, picked)

@@ -4,7 +4,7 @@ import ../records
 import ../rules/layout { MachineId }
 import ../rules/outline { Mistake }
 import ../rules/station { Kind, Machine, Name, Shape, Station }
-import ./forms { Frame }
+import ./forms { Frame, merged }
 
 const example_outline = """
   Engine: K3 diesel (240 min)
@@ -104,16 +104,18 @@ fn described(kinds: [Kind]) -> Text {
 }
 
 pub view MachineForm(id: MachineId) {
-  var name: Text = records.current.machines[id].name
-  var shape = records.current.machines[id].shape
+  var at_opening = records.current.machines[id]
+  var name: Text = @at_opening.name
+  var shape = @at_opening.shape
 
   live valid_name = Name.of(unicode.trim(@name))
 
   fn save() {
+    now = records.current.machines[id]
     changed = Machine {
-      ..records.current.machines[id],
-      name: @valid_name else return,
-      shape: @shape,
+      ..now,
+      name: merged(@at_opening.name, @valid_name else return, now.name),
+      shape: merged(@at_opening.shape, @shape, now.shape),
     }
 
     records.change((edit station) => station.set_machine(id, changed))

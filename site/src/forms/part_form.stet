@@ -5,7 +5,7 @@ import ../rules/layout { PartId, Place }
 import ../rules/outline
 import ../rules/station { Part, Station }
 import ../words
-import ./forms { Frame }
+import ./forms { Frame, merged }
 import ./kind_field { KindEntry, KindField, find_or_add }
 
 pub view PartForm(place: Place, id: PartId?) {
@@ -15,6 +15,7 @@ pub view PartForm(place: Place, id: PartId?) {
   var note: Text = @saved?.note else ""
   var is_failed = @saved?.is_failed else false
   var has_pieces = true
+  var at_opening = (@entry.name, @note, @is_failed)
 
   live valid_kind = @entry.read(records.current)
   live model = if id is none { outline.model_of(records.current, @entry.name) } else { none }
@@ -22,15 +23,20 @@ pub view PartForm(place: Place, id: PartId?) {
   fn save() {
     entered = @valid_kind else return
     records.change((edit station) => {
-      part = Part {
-        kind: find_or_add(edit station, entered),
-        is_failed: @is_failed,
-        note: unicode.trim(@note),
+      if id is some(existing) {
+        (kind_name, first_note, was_failed) = @at_opening
+        now = station.parts[existing]
+        part = Part {
+          kind: if @entry.name == kind_name { now.kind } else { find_or_add(edit station, entered) },
+          is_failed: merged(was_failed, @is_failed, now.is_failed),
+          note: merged(first_note, unicode.trim(@note), now.note),
+        }
+
+        return station.set_part(existing, part)
       }
 
-      if id is some(existing) { return station.set_part(existing, part) }
-
-      added = station.add_part(part, place)
+      kind = find_or_add(edit station, entered)
+      added = station.add_part(Part { kind, is_failed: @is_failed, note: unicode.trim(@note) }, place)
       if @has_pieces and @model is some(like) {
         outline.copy_pieces(records.current, like, edit station, added)
       }

@@ -4,7 +4,7 @@ import ../records
 import ../rules/layout { Holder, Slot }
 import ../rules/station { Name, Part, Position }
 import ../words
-import ./forms { Frame }
+import ./forms { Frame, merged }
 import ./kind_field { KindEntry, KindField, find_or_add }
 
 table Holding | label: Str {
@@ -20,6 +20,7 @@ pub view PositionForm(holder: Holder, slot: Slot?) {
   var entry = KindEntry { name: @saved.map(it => records.current.kinds[it.kind].name) else "" }
   var is_required = @saved?.is_required else true
   var holding = Holding.sound
+  var at_opening = (@name, @entry.name, @is_required)
 
   live valid_name = Name.of(unicode.trim(@name))
   live valid_kind = @entry.read(records.current, usual_name: @name)
@@ -27,11 +28,20 @@ pub view PositionForm(holder: Holder, slot: Slot?) {
   fn save() {
     (some(title), some(entered)) = (@valid_name, @valid_kind) else return
     records.change((edit station) => {
-      kind = find_or_add(edit station, entered)
-      position = Position { name: title, kind, is_required: @is_required }
-      if slot is some(existing) { return station.set_position(existing, position) }
+      if slot is some(existing) {
+        (first_name, kind_name, was_required) = @at_opening
+        now = station.positions[existing]
+        position = Position {
+          name: merged(first_name, title, now.name),
+          kind: if @entry.name == kind_name { now.kind } else { find_or_add(edit station, entered) },
+          is_required: merged(was_required, @is_required, now.is_required),
+        }
 
-      added = station.add_position(holder, position)
+        return station.set_position(existing, position)
+      }
+
+      kind = find_or_add(edit station, entered)
+      added = station.add_position(holder, Position { name: title, kind, is_required: @is_required })
       if @holding != :nothing {
         _ = station.add_part(Part { kind, is_failed: @holding == :failed }, :fitted(added))
       }
