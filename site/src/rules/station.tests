@@ -75,3 +75,11 @@ test "only an unused type can be removed, and its interchanges go with it" {
   station.remove_kind(unused)
   expect station.kinds.keys() == [used] and station.interchanges.is_empty()
 }
+
+test "a machine can be added after one of the greatest possible rank, and comes last" {
+  var station = Station()
+  first = station.add_machine("First", :generator)
+  station.set_machine(first, Machine { ..station.machines[first], rank: Int.max_value() })
+  second = station.add_machine("Second", :vehicle)
+  expect station.by_priority() == [first, second]
+}
