@@ -83,3 +83,27 @@ test "a machine can be added after one of the greatest possible rank, and comes 
   second = station.add_machine("Second", :vehicle)
   expect station.by_priority() == [first, second]
 }
+
+test "whatever numbers an opened file uses, one of everything can be added, and nothing is replaced" {
+  number = each(Int.min_value(), -1, 0, 2, Int.max_value() - 1, Int.max_value())
+  var small = Station()
+  kind = small.add_kind(Kind { name: "Iron", minutes: 5 })
+  holder = Holder.machine(small.add_machine("Truck", :vehicle))
+  _ = small.add_part(Part { kind }, :fitted(small.add_position(holder, Position {
+    name: "Bay",
+    kind,
+  })))
+
+  // Each of its ids, its rank and its position's number is 1, and nothing else is.
+  var station = json.decode<Station>(json.encode(small).replace("1", "{number}"))
+  truck = MachineId(number)
+  var order = [truck].list()
+  for count in 2..=3 {
+    order.push(station.add_machine("Sledge", :other))
+    wood = station.add_kind(Kind { name: "Wood", minutes: 5 })
+    slot = station.add_position(:machine(truck), Position { name: "Seat", kind: wood })
+    _ = station.add_part(Part { kind: wood }, :fitted(slot))
+    expect station.by_priority() == order
+    expect [station.kinds.size, station.positions.size, station.parts.size] == [count; 3]
+  }
+}
