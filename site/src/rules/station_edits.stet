@@ -4,13 +4,21 @@ part of station
 fn unused_number(used: [Int]) -> Int {
   claim not used.has(result)
 
-  (used.max() else 0) + 1
+  if (used.max() else 0).checked_add(1) is some(next) { return next }
+
+  // An opened file may have the greatest number that there is.
+  var lowest = 1
+  while used.has(lowest) { lowest += 1 }
+  lowest
 }
 
 // A new machine matters least, until it's given another rank.
 pub fn Station.add_machine(edit self, name: Name, shape: Shape) -> MachineId {
   id = MachineId(unused_number(@machines.keys().map(machine => Int(machine))))
-  rank = unused_number(@machines.values().map(machine => machine.rank))
+
+  // Of two machines with the same rank, the newer matters less.
+  last = @machines.values().map(machine => machine.rank).max() else 0
+  rank = last.checked_add(1) else last
   @machines[id] = Machine { name, shape, rank }
   id
 }
