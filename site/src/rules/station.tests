@@ -107,3 +107,12 @@ test "whatever numbers an opened file uses, one of everything can be added, and 
     expect [station.kinds.size, station.positions.size, station.parts.size] == [count; 3]
   }
 }
+
+test "a new type matches nothing, even if an opened file had a match for a type that it lacked" {
+  (start, _, engine, _) = truck_with_engine()
+  text = json.encode(start).replace(`"interchanges":[]`, `"interchanges":[[1,2]]`)
+  var station = json.decode<Station>(text)
+  expect station.interchanges.size == 1
+  wood = station.add_kind(Kind { name: "Wood", minutes: 5 })
+  expect not station.are_interchangeable(wood, station.parts[engine].kind)
+}
