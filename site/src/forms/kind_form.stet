@@ -31,11 +31,13 @@ pub view KindForm(id: KindId) {
       minutes: merged(@at_opening.minutes, entered.minutes, now.minutes),
     }
 
-    picked = @others.filter(other => merged(
-      @first_stand_ins.has(other),
-      @chosen.any(option => option.value == option_for(other).value),
-      records.current.are_interchangeable(id, other),
-    ))
+    picked = @others.filter(
+      other => merged(
+        @first_stand_ins.has(other),
+        @chosen.any(option => option.value == option_for(other).value),
+        records.current.are_interchangeable(id, other),
+      )
+    )
     records.change((edit station) => {
       station.set_kind(id, kind)
       station.set_interchanges(id, picked)

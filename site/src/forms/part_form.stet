@@ -27,7 +27,11 @@ pub view PartForm(place: Place, id: PartId?) {
         (kind_name, first_note, was_failed) = @at_opening
         now = station.parts[existing]
         part = Part {
-          kind: if @entry.name == kind_name { now.kind } else { find_or_add(edit station, entered) },
+          kind: if @entry.name == kind_name {
+            now.kind
+          } else {
+            find_or_add(edit station, entered)
+          },
           is_failed: merged(was_failed, @is_failed, now.is_failed),
           note: merged(first_note, unicode.trim(@note), now.note),
         }
@@ -36,7 +40,8 @@ pub view PartForm(place: Place, id: PartId?) {
       }
 
       kind = find_or_add(edit station, entered)
-      added = station.add_part(Part { kind, is_failed: @is_failed, note: unicode.trim(@note) }, place)
+      added =
+        station.add_part(Part { kind, is_failed: @is_failed, note: unicode.trim(@note) }, place)
       if @has_pieces and @model is some(like) {
         outline.copy_pieces(records.current, like, edit station, added)
       }

@@ -33,7 +33,11 @@ pub view PositionForm(holder: Holder, slot: Slot?) {
         now = station.positions[existing]
         position = Position {
           name: merged(first_name, title, now.name),
-          kind: if @entry.name == kind_name { now.kind } else { find_or_add(edit station, entered) },
+          kind: if @entry.name == kind_name {
+            now.kind
+          } else {
+            find_or_add(edit station, entered)
+          },
           is_required: merged(was_required, @is_required, now.is_required),
         }
 
@@ -41,7 +45,8 @@ pub view PositionForm(holder: Holder, slot: Slot?) {
       }
 
       kind = find_or_add(edit station, entered)
-      added = station.add_position(holder, Position { name: title, kind, is_required: @is_required })
+      added =
+        station.add_position(holder, Position { name: title, kind, is_required: @is_required })
       if @holding != :nothing {
         _ = station.add_part(Part { kind, is_failed: @holding == :failed }, :fitted(added))
       }
