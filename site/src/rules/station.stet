@@ -78,6 +78,14 @@ pub type Station {
   claim every method except [set_machine, remove_machine] {
     every id, machine in old @machines { @machines.get(id)?.is_protected == machine.is_protected }
   }
+  // No two types become interchangeable as a side effect.
+  claim every method except [set_interchanges] {
+    every (a, b) in @interchanges {
+      if a != b and @kinds.has(a) and @kinds.has(b) {
+        (old @interchanges).has((a, b)) and (old @kinds).has(a) and (old @kinds).has(b)
+      }
+    }
+  }
 
 pub Station is Json
 
