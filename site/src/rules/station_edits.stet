@@ -40,6 +40,7 @@ pub fn Station.set_priorities(edit self, order: [MachineId]) {
 
 pub fn Station.add_kind(edit self, kind: Kind) -> KindId {
   id = KindId(unused_number(@kinds.keys().map(other => Int(other))))
+  @set_interchanges(id, [])  // An opened file may have a match that's left over from this number.
   @kinds[id] = kind
   id
 }
