@@ -78,6 +78,12 @@ pub type Station {
   claim every method except [set_machine, remove_machine] {
     every id, machine in old @machines { @machines.get(id)?.is_protected == machine.is_protected }
   }
+  // No position becomes optional, or is for another type, as a side effect.
+  claim every method except [set_position] {
+    every slot, position in old @positions {
+      if @positions.has(slot) { @positions[slot] == position }
+    }
+  }
   // No two types become interchangeable as a side effect.
   claim every method except [set_interchanges] {
     every (a, b) in @interchanges {

@@ -53,6 +53,18 @@ pub fn Station.set_kind(edit self, id: KindId, kind: Kind) {
 
 // Records just which other types this one can be exchanged with.
 pub fn Station.set_interchanges(edit self, kind: KindId, others: [KindId]) {
+  claim every other: KindId {
+    @are_interchangeable(kind, other) == (other == kind or others.has(other))
+  }
+
+  claim every a: KindId {
+    every b: KindId {
+      if a != kind and b != kind {
+        @are_interchangeable(a, b) == (old self).are_interchangeable(a, b)
+      }
+    }
+  }
+
   @interchanges.retain(((a, b)) => a != kind and b != kind)
   for other in others { @interchanges.push((kind, other)) }
 }
