@@ -54,6 +54,13 @@ test "the example gives way at once, but someone's own station needs a yes" {
   expect names(tab) == ["A"]
 }
 
+// A test can't kill its browser. Of the areas that last, only this one outlasts that.
+test "the station is saved where a crash or a power cut can't undo it" {
+  tab = open_example()
+  tab.click("Done with swap 1")
+  expect tab.stored(:unsent, "station") is not none and tab.stored_keys(:local).is_empty()
+}
+
 test "the page says so if what was saved can't be read" {
   tab = open_example()
   expect tab.count(css(".alert")) == 0
