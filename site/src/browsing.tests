@@ -8,7 +8,7 @@ pub fn open_station(saved: Station) -> BrowserTab {
   tab = open_blank_tab()
   tab.resize(1440, 900)
   tab.visit("/")
-  if saved != example.midwinter { tab.store(:local, "station", json.encode(saved)) }
+  if saved != example.midwinter { tab.store(:unsent, "station", json.encode(saved)) }
   tab
 }
 
@@ -29,5 +29,5 @@ pub fn pick(tab: BrowserTab, number: Int, item: Str) {
 }
 
 pub fn saved_in(tab: BrowserTab) -> Station {
-  json.try_decode<Station>(tab.stored(:local, "station") else "") else panic("nothing is saved")
+  json.try_decode<Station>(tab.stored(:unsent, "station") else "") else panic("nothing is saved")
 }

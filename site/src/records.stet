@@ -12,11 +12,22 @@ import ./words
 
 var history = undo.History<Station>.new(max_steps: 100)
 
-// An Undo after another tab's change would erase that change.
-live saved = storage.slot("station", example.midwinter, on.outside_change: @history.clear())
+// This area outlasts a crash. An Undo after another tab's change would erase that change.
+live saved =
+  storage.slot("station", example.midwinter, area: :unsent, on.outside_change: @history.clear())
 
-pub live current = @saved.value
-pub live is_unreadable = @saved.is_unreadable
+// Earlier versions of the page saved here. It's only read, and only until the first change.
+live saved_earlier = storage.slot("station", example.midwinter, on.outside_change: @history.clear())
+live is_earlier = @saved.found is none and not @saved.is_unreadable
+
+pub live current = if @is_earlier { @saved_earlier.value } else { @saved.value }
+
+pub live is_unreadable = if @is_earlier {
+  @saved_earlier.is_unreadable
+} else {
+  @saved.is_unreadable
+}
+
 pub live is_example = @current.kinds == example.midwinter.kinds
 pub live proposal = plan_for(@current)
 pub live planned_moves = @proposal.steps().map(step => (step.swap.part, step.swap.to))

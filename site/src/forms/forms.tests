@@ -145,7 +145,7 @@ fn edit_field(tab: BrowserTab, field: Str) {
 
 fn after_edits_in_turn(form: Str, fields: [Str]) -> Station {
   tab = open_tab("/", browser: "alone")
-  tab.store(:local, "station", json.encode(truck()))
+  tab.store(:unsent, "station", json.encode(truck()))
   for field in fields {
     open_form(tab, form)
     edit_field(tab, field)

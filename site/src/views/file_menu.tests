@@ -1,4 +1,4 @@
-import test_tabs { BrowserTab, css, open_tab }
+import test_tabs { BrowserTab, TabStorageArea, css, open_tab }
 import ../browsing { open_example, open_station }
 import ../rules/helpers { station_of }
 
@@ -43,7 +43,7 @@ test "the example gives way at once, but someone's own station needs a yes" {
   tab.click("Start your own")
   expect names(tab).is_empty() and not tab.is_visible("Start your own")
 
-  tab.store(:local, "station", json.encode(station_of([("A", "Pump")])))
+  tab.store(:unsent, "station", json.encode(station_of([("A", "Pump")])))
   choose(tab, "Load the example")
   tab.click("Cancel")
   expect names(tab) == ["A"]
@@ -61,10 +61,23 @@ test "the station is saved where a crash or a power cut can't undo it" {
   expect tab.stored(:unsent, "station") is not none and tab.stored_keys(:local).is_empty()
 }
 
+test "a station that an earlier version saved is kept, and doesn't come back once it's replaced" {
+  tab = open_example()
+  tab.store(:local, "station", json.encode(station_of([("A", "Pump")])))
+  tab.reload()
+  tab.click("Protect A")
+  tab.reload()
+  expect tab.attribute("Protect A", "aria-pressed") == "true"
+  choose(tab, "Load the example")
+  tab.click("Replace")
+  tab.reload()
+  expect names(tab).size == 5
+}
+
 test "the page says so if what was saved can't be read" {
   tab = open_example()
   expect tab.count(css(".alert")) == 0
-  tab.store(:local, "station", "damaged")
+  tab.store(each(TabStorageArea.unsent, :local), "station", "damaged")
   tab.reload()
   expect tab.has_text(css(".alert"), "couldn't be read")
 }
