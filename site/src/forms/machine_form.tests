@@ -70,3 +70,12 @@ test "a copied outline has the pieces of a module that its machine has lent" {
   tab.click(css(".models button", text: "Generator 3"))
   expect tab.value("Outline").contains("Alternator\n  Rotor\n  Regulator\n")
 }
+
+test "a half-typed outline outlasts Escape" {
+  tab = open_station(truck())
+  tab.click("Add a machine")
+  tab.type("Outline", "Burner\n  Jet")
+  tab.press("escape")
+  tab.click("Add a machine")
+  expect tab.value("Outline") == "Burner\n  Jet"
+}
