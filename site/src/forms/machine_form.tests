@@ -1,4 +1,4 @@
-import test_tabs { css }
+import test_tabs { css, open_tab }
 import ../browsing { conditions_of, open_example, open_station, outline_of, shelf_of }
 import ../rules/helpers { protect, station_of }
 
@@ -78,4 +78,30 @@ test "a half-typed outline outlasts Escape" {
   tab.press("escape")
   tab.click("Add a machine")
   expect tab.value("Outline") == "Burner\n  Jet"
+}
+
+test "however the form is left, what was typed is there again unless it was added or canceled" {
+  way_out = each("Escape", "reload", "close", "Cancel", "Add")
+  var tab = open_station(truck())
+  tab.click("Add a machine")
+  tab.type("Name", "Boiler")
+  tab.type("Picture", "Other plant")
+  tab.type("Outline", "Burner\n  Jet")
+  match way_out {
+    "Escape" => tab.press("escape")
+    "reload" => tab.reload()
+    "close" => {
+      tab.close()
+      tab = open_tab("/")
+    }
+    else => tab.click(way_out)
+  }
+
+  tab.click("Add a machine")
+  expect [tab.value("Name"), tab.value("Picture"), tab.value("Outline")]
+    == if way_out is "Cancel" | "Add" {
+      ["", "generator", ""]
+    } else {
+      ["Boiler", "other", "Burner\n  Jet"]
+    }
 }
