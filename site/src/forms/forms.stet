@@ -65,7 +65,8 @@ pub fn merged<T: Equal + Copy>(at_opening: T, entered: T, now: T) -> T {
   if entered == at_opening { now } else { entered }
 }
 
-// A click outside does nothing, so that it can't lose a half-filled form.
+// A click outside does nothing, so that it can't lose a half-filled form. Cancel sends
+// `on.discard`, and Escape doesn't.
 pub view Frame(
   title: Str,
   detail: Str = "",
@@ -73,6 +74,7 @@ pub view Frame(
   is_valid: Bool,
   children: view(),
   on.submit,
+  on.discard,
 ) {
   <dialog.AlertDialog aria-label={title} on.close={close()}>
     <form
@@ -89,7 +91,15 @@ pub view Frame(
       </hgroup>
       children()
       <footer>
-        <button type="button" on.click={close()}>"Cancel"</button>
+        <button
+          type="button"
+          on.click={
+            on.discard()
+            close()
+          }
+        >
+          "Cancel"
+        </button>
         <button class="primary" disabled={not is_valid}>{accept}</button>
       </footer>
     </form>

@@ -1,4 +1,6 @@
 // Adds a machine with its whole outline, or renames or removes one.
+import json { Json }
+import storage
 import unicode
 import ../records
 import ../rules/layout { MachineId }
@@ -13,10 +15,22 @@ const example_outline = """
   Block heater (optional)
   """
 
+data Draft { name: Text = "", shape: Shape = :generator, text: Text = "" }
+Draft is Json
+
+// An outline takes long to type, so it's kept until it's added or canceled.
+live draft = storage.slot("new-machine", Draft {}, area: :unsent)
+
 pub view NewMachineForm() {
-  var name = ""
-  var shape = Shape.generator
-  var text = ""
+  var name = @draft.value.name
+  var shape = @draft.value.shape
+  var text = @draft.value.text
+
+  task keep_draft {
+    restart on @name, @shape, @text
+
+    @draft.set(Draft { name: @name, shape: @shape, text: @text })
+  }
 
   live valid_name = Name.of(unicode.trim(@name))
   live attempt = with_machine(records.current, @valid_name else "Unnamed", @shape, @text)
@@ -27,7 +41,9 @@ pub view NewMachineForm() {
   }
 
   fn save() {
-    if @attempt is :read(changed) { records.change((edit station) => station = copy changed) }
+    :read(changed) = @attempt else return
+    records.change((edit station) => station = copy changed)
+    @draft.set(Draft {})
   }
 
   <Frame
@@ -35,6 +51,7 @@ pub view NewMachineForm() {
     accept="Add"
     is_valid={@valid_name is not none and @attempt is :read(_)}
     on.submit={save()}
+    on.discard={@draft.set(Draft {})}
   >
     <Identity name={edit @name} shape={edit @shape}/>
     <label>
