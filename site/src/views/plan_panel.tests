@@ -1,4 +1,4 @@
-import test_tabs { css }
+import test_tabs { becomes_true, css }
 import ../browsing { conditions_of, open_example, open_station, outline_of, shelf_of }
 import ../rules/helpers { protect, station_of }
 
@@ -84,4 +84,12 @@ test "the page says which machines the search couldn't settle" {
   tab = open_station(station_of(machines, shelf: worn.repeat(3) + "Injector"))
   expect tab.count(css(".outlook", text: "Not settled by the plan")) == 1
   expect tab.has_text(css(".stranded"), "the search stopped before settling this one")
+}
+
+test "a long plan with no swap to press can be read by the keys alone" {
+  tab = open_station(station_of(List.filled(20, ("Sledge", "Runner (failed)"))))
+  expect tab.bounding_box(css(".stranded li:last-child")).y > 900.0
+  tab.focus("Add a spare")
+  for key in ["tab", "tab", "end"] { tab.press(key) }
+  expect becomes_true(2s, () => tab.bounding_box(css(".stranded li:last-child")).y < 900.0)
 }
