@@ -1,4 +1,5 @@
-.plan { height: 100%; padding: 16px; overflow: auto; outline: 0; background: var(--card) }
+.plan { height: 100%; padding: 16px; overflow: auto; background: var(--card) }
+.plan:focus-visible { outline: 2px solid var(--primary); outline-offset: -2px }
 .eyebrow { margin: 0; color: var(--primary-text); font-size: 0.72rem; font-weight: 700; letter-spacing: 0.08em; text-transform: uppercase }
 h2 { margin: 0; font-size: 1.35rem }
 header p { margin: 2px 0 0; color: var(--muted-foreground) }

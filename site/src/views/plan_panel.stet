@@ -12,7 +12,7 @@ import ./spotlight
 pub view PlanPanel() {
   jobs = records.proposal.jobs
 
-  <aside class="plan" aria-label="Plan" tabindex="-1">
+  <aside class="plan" aria-label="Plan" tabindex="0">
     <p class="eyebrow">"The plan"</p>
     <Summary/>
     for at, job in jobs {
