@@ -1,6 +1,8 @@
 import json
 import test_tabs { BrowserTab, css, open_tab, role }
-import ../browsing { conditions_of, open_station, outline_of, pick, saved_in, shelf_of }
+import ../browsing {
+  conditions_of, open_example, open_station, outline_of, pick, saved_in, shelf_of,
+}
 import ../rules/helpers { station_of }
 
 with test_tabs
@@ -67,6 +69,39 @@ test "a spare module has the pieces of a piece that the other has lent" {
   tab.type("Type of part", "Engine")
   tab.press("enter")
   expect shelf_of(tab) == ["Pump #2", "Seal #3", "Engine #4", "Pump #5", "Seal #6"]
+}
+
+// Fills in the open form for a part, and says that it has none of its pieces.
+fn add_stripped(tab: BrowserTab, kind: Str) {
+  tab.type("Type of part", kind)
+  tab.press("tab")
+  tab.click(css("label", showing: "It has sound pieces"))
+  tab.click("Add")
+}
+
+test "a spare that's only a housing has its pieces missing, and the plan doesn't count on them" {
+  tab = open_example()
+  tab.click("Add a spare")
+  add_stripped(tab, "Alternator")
+  expect shelf_of(tab)[2..] == ["Alternator #50", "Rotor missing", "Regulator missing"]
+  expect tab.texts(css(".plan header p")) == ["5 swaps, 7 h 55 min of work"]
+  expect not tab.has_text(css(".plan"), "#50")
+}
+
+test "a stripped spare gets a machine running only once there's a piece for it" {
+  tab = open_station(station_of([("A", "Engine (240 min, failed)\n  Pump (50 min, failed)")]))
+  tab.click("Add a spare")
+  add_stripped(tab, "Engine")
+  expect tab.count(css(".step")) == 0 and tab.texts(css(".stranded strong")) == ["A"]
+
+  tab.click("Add a spare")
+  tab.type("Type of part", "Pump")
+  tab.press("enter")
+  expect tab.texts(css(".plan header p")) == ["2 swaps, 8 h 50 min of work"]
+  tab.click("Done with swap 1")
+  expect conditions_of(tab) == ["Down, 1 fault"]
+  tab.click("Done with swap 1")
+  expect conditions_of(tab) == ["Running"]
 }
 
 test "a form that's abandoned or has a bad time changes nothing, and starts afresh next time" {
