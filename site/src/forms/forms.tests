@@ -1,9 +1,13 @@
 import json
+import random
 import test_tabs { BrowserTab, css, open_tab, role }
 import ../browsing {
   conditions_of, open_example, open_station, outline_of, pick, saved_in, shelf_of,
 }
+import ../rules/condition
 import ../rules/helpers { station_of }
+import ../rules/layout { MachineId, PartId }
+import ../rules/station { Position }
 
 with test_tabs
 
@@ -102,6 +106,58 @@ test "a stripped spare gets a machine running only once there's a piece for it" 
   expect conditions_of(tab) == ["Down, 1 fault"]
   tab.click("Done with swap 1")
   expect conditions_of(tab) == ["Running"]
+}
+
+// An engine with up to three pieces, which may be optional, missing or have pieces themselves.
+fn random_engine(seed: Int) -> Text {
+  var rng = random.new(seed), text = "Engine\n"
+  for _ in 0..=rng.below(3) {
+    name = ["Pump", "Fan", "Left: Belt"][rng.below(3)]
+    need = ["", "optional"][rng.below(2)]
+    state = [")", "failed)", "missing)", ")\n    Seal"][rng.below(4)]
+    text.add("  {name} ({need}, {state}\n")
+  }
+
+  text
+}
+
+fn positions_in(built: Station, part: PartId) -> List<Position> {
+  built.slots_of(:part(part)).map(slot => built.positions[slot])
+}
+
+test "however a module is outlined or recorded, unticking the box only empties its positions" {
+  set_time_limit(120s)
+  start = station_of([("A", "Bay: Engine (missing)"), ("B", random_engine(each(0..6)))])
+  is_spare = each(true, false)
+  tab = open_station(start)
+  added = PartId(start.parts.size + 1)
+  var recorded = List<Station>()
+  for has_pieces in [true, false] {
+    if is_spare {
+      tab.click("Add a spare")
+    } else {
+      tab.click(css(".name", text: "Bay"))
+      tab.click("Record a part here…")
+    }
+
+    if has_pieces {
+      tab.type("Type of part", "Engine")
+      tab.press("enter")
+    } else {
+      add_stripped(tab, "Engine")
+    }
+
+    recorded.push(saved_in(tab))
+    tab.click("Undo")
+  }
+
+  var stripped = copy recorded[1]
+  positions = positions_in(recorded[0], added)
+  expect positions_in(stripped, added) == positions and not positions.is_empty()
+  expect stripped.parts.keys() == start.parts.keys() + [added]
+
+  stripped.move(added, :fitted(stripped.slots_of(:machine(MachineId(1)))[0]))
+  expect condition.is_working(stripped, MachineId(1)) == positions.all(it => not it.is_required)
 }
 
 test "a form that's abandoned or has a bad time changes nothing, and starts afresh next time" {
