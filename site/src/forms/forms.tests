@@ -80,6 +80,7 @@ fn add_stripped(tab: BrowserTab, kind: Str) {
   tab.type("Type of part", kind)
   tab.press("tab")
   tab.click(css("label", showing: "It has sound pieces"))
+  expect tab.is_visible("If this is unticked, it has the same positions, and they're all empty.")
   tab.click("Add")
 }
 

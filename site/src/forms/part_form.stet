@@ -42,8 +42,11 @@ pub view PartForm(place: Place, id: PartId?) {
       kind = find_or_add(edit station, entered)
       added =
         station.add_part(Part { kind, is_failed: @is_failed, note: unicode.trim(@note) }, place)
-      if @has_pieces and @model is some(like) {
+      like = @model else return
+      if @has_pieces {
         outline.copy_pieces(records.current, like, edit station, added)
+      } else {
+        outline.copy_positions(records.current, like, edit station, added)
       }
     })
   }
@@ -60,9 +63,12 @@ pub view PartForm(place: Place, id: PartId?) {
     <label><input type="checkbox" checked={edit @is_failed}/>"It has failed"</label>
     if @model is some(like) {
       <label>
-        <input type="checkbox" checked={edit @has_pieces}/>
+        <input type="checkbox" aria-describedby="pieces-help" checked={edit @has_pieces}/>
         "It has sound pieces, outlined as in {words.tag(like)}"
       </label>
+      <small id="pieces-help" class="muted">
+        "If this is unticked, it has the same positions, and they're all empty."
+      </small>
     }
   </Frame>
 }

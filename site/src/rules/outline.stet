@@ -184,6 +184,30 @@ pub fn model_of(station: Station, kind_name: Str) -> PartId? {
   )
 }
 
+// Gives `part` the positions that `model` has in `source`, with nothing in them.
+pub fn copy_positions(source: Station, model: PartId, edit station: Station, part: PartId) {
+  claim identical(station.parts, old station.parts) and leaves_parts_alone(old station, station)
+  claim every slot, position in source.positions {
+    if slot.holder == :part(model) { has_empty(station, part, position) }
+  }
+
+  positions = source.slots_of(:part(model)).map(slot => source.positions[slot])
+  for at, position in positions {
+    invariant every done in positions[..at] { has_empty(station, part, done) }
+
+    _ = station.add_position(:part(part), position)
+  }
+}
+
+// The part has a position just like this one, and it holds nothing.
+spec fn has_empty(station: Station, part: PartId, position: Position) -> Bool {
+  any slot, own in station.positions {
+    slot.holder == :part(part)
+      and own == position
+      and every _, spot in station.now.spots { spot.place != :fitted(slot) }
+  }
+}
+
 // Gives `part` the positions that `model` has in `source`, with a sound part in each.
 pub fn copy_pieces(
   source: Station,
