@@ -184,6 +184,22 @@ pub fn model_of(station: Station, kind_name: Str) -> PartId? {
   )
 }
 
+// The part has no positions, though another of its type has. So it counts as complete, and may not
+// be.
+pub fn has_unrecorded_pieces(station: Station, part: PartId) -> Bool {
+  claim result
+    == ((every slot, _ in station.positions { slot.holder != :part(part) })
+      and any slot, _ in station.positions {
+        slot.holder is :part(other) and station.parts[other].kind == station.parts[part].kind
+      })
+
+  kind = station.parts[part].kind
+  station.slots_of(:part(part)).is_empty()
+    and station.positions.any(
+      (slot, _) => slot.holder is :part(other) and station.parts[other].kind == kind
+    )
+}
+
 // Gives `part` the positions that `model` has in `source`, with nothing in them.
 pub fn copy_positions(source: Station, model: PartId, edit station: Station, part: PartId) {
   claim identical(station.parts, old station.parts) and leaves_parts_alone(old station, station)

@@ -25,6 +25,7 @@ h4 { margin: 0; font-size: 0.9rem; overflow-wrap: anywhere }
 .detail { grid-column: 1 / -1 }
 .why { margin: 6px 0 0; color: var(--muted-foreground); font-size: 0.8rem }
 .why strong { color: var(--primary-text) }
+.caution, .caution strong { color: var(--warning) }
 
 .stranded li { margin: 0; padding: 8px 10px; border-radius: var(--radius); background: var(--secondary); font-size: 0.85rem }
 .stranded span { display: block; color: var(--muted-foreground) }

@@ -4,6 +4,7 @@ import ../planner/plan { Job, Step }
 import ../planner/reasons { Reason }
 import ../records
 import ../rules/layout { Slot }
+import ../rules/outline
 import ../rules/station { Station }
 import ../words
 import ./route { Route }
@@ -98,6 +99,10 @@ view StepCard(step: Step, number: Int) {
       if step.reason is some(reason) { <Why station={swap.before} reason={reason}/> }
       if swap.to == :shelf {
         <p class="why">"It has to come out before its module goes into a protected machine."</p>
+      } else if outline.has_unrecorded_pieces(swap.before, swap.part) {
+        <p class="why caution">
+          <strong>"Its pieces aren't recorded, "</strong>"and should be checked first."
+        </p>
       }
     </div>
   </li>

@@ -1,6 +1,6 @@
 import test_tabs { becomes_true, css }
 import ../browsing { conditions_of, open_example, open_station, outline_of, shelf_of }
-import ../rules/helpers { protect, station_of }
+import ../rules/helpers { interchange, protect, station_of }
 
 with test_tabs
 
@@ -72,6 +72,35 @@ test "the plan says when it stops a machine, and when protection is in the way" 
     "B It runs now, but a more important machine needs its parts.",
     "C It's protected, so no swap takes out its Fan. Move that to the shelf yourself, or lift the protection.",
   ]
+}
+
+const caution = "Its pieces aren't recorded, and should be checked first."
+
+test "a swap's card says if its module was outlined with no pieces, and the swap is the same" {
+  tab = open_station(station_of([
+    ("A", "Engine (240 min)\n  Pump (50 min, missing)"),
+    ("B", "Engine\nFan (failed)"),
+  ]))
+  expect tab.texts(css(".step h4")) == ["Engine #2 12 h"]
+  expect tab.texts(css(".route dd")) == ["B › Engine", "A › Engine", "Engine #1"]
+  expect tab.texts(css(".step .caution")) == [caution]
+}
+
+test "no card says so of the example's parts, or where only another type has pieces" {
+  expect open_example().count(css(".caution")) == 0
+  var built = station_of([("A", "V6 (failed)\n  Pump")], shelf: "V8")
+  interchange(edit built, "V6", ["V8"])
+  tab = open_station(built)
+  expect tab.count(css(".step")) == 1 and tab.count(css(".caution")) == 0
+}
+
+test "no card says so of a part that only goes to the shelf" {
+  shelf = "Engine\n  Pump (failed)\nPump\n  Seal"
+  var built = station_of([("A", "Engine (missing)")], shelf: shelf)
+  protect(edit built, 1)
+  tab = open_station(built)
+  expect tab.texts(css(".step h4")) == ["Pump #2 30 min", "Engine #1 30 min", "Pump #3 30 min"]
+  expect tab.count(css(".caution")) == 0
 }
 
 test "the page says which machines the search couldn't settle" {
