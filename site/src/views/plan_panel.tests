@@ -1,4 +1,4 @@
-import test_tabs { becomes_true, css }
+import test_tabs { BrowserTab, becomes_true, css }
 import ../browsing { conditions_of, open_example, open_station, outline_of, shelf_of }
 import ../rules/helpers { interchange, protect, station_of }
 
@@ -113,6 +113,33 @@ test "the page says which machines the search couldn't settle" {
   tab = open_station(station_of(machines, shelf: worn.repeat(3) + "Injector"))
   expect tab.count(css(".outlook", text: "Not settled by the plan")) == 1
   expect tab.has_text(css(".stranded"), "the search stopped before settling this one")
+}
+
+// Three generators that are short of nozzles, so that the last isn't settled, and these machines.
+fn open_short_of_nozzles(lesser: [(Str, Str)]) -> BrowserTab {
+  worn = "Injector\n  Nozzle (failed)\n"
+  generator = "Battery\n" + worn + "Injector\n  Nozzle\n".repeat(3)
+  generators = ["A", "B", "C"].map(name => (name, generator[..]))
+  open_station(station_of(generators + lesser, shelf: worn.repeat(3) + "Injector\nTrack"))
+}
+
+const vehicle = ("D", "Track (failed)\nBattery")
+
+test "a vehicle gets the spare track, though a generator before it isn't settled" {
+  set_time_limit(120s)
+  tab = open_short_of_nozzles([vehicle])
+  expect tab.texts(css(".plan header > *"))[..2]
+    == ["3 of 4 can run", "3 swaps, 3 h 30 min of work"]
+  expect tab.texts(css(".job h3")) == ["A 1 h 30 min", "B 1 h", "D 1 h"]
+  expect tab.texts(css(".stranded strong")) == ["C"]
+}
+
+test "a machine that needs what an unsettled one could use isn't settled either" {
+  set_time_limit(120s)
+  tab = open_short_of_nozzles([vehicle, ("E", "Nozzle (failed)")])
+  expect tab.texts(css(".job h3")) == ["A 1 h 30 min", "B 1 h", "D 1 h"]
+  expect tab.texts(css(".outlook"))[2..]
+    == ["Not settled by the plan", "Runs after 1 swap", "Not settled by the plan"]
 }
 
 test "a long plan with no swap to press can be read by the keys alone" {
