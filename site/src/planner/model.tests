@@ -11,7 +11,7 @@ import ./plan { Plan }
 // The types that a position may be for, by its depth. A pump may also be directly in a machine.
 const kinds_by_depth: List<List<Text>> = [["E1", "E2", "P1"], ["P1", "P2", "P3"], ["Seal"]]
 
-fn random_outline(edit rng: random.Rng, depth: Int, most: Int) -> Text {
+pub fn random_outline(edit rng: random.Rng, depth: Int, most: Int) -> Text {
   var text = ""
   for _ in 0..rng.below(most + 1) {
     kinds = kinds_by_depth[depth]
@@ -54,7 +54,7 @@ pub fn random_station(seed: u32, width: Int = 2) -> Station {
   built
 }
 
-fn required(built: Station, holder: Holder) -> List<Slot> {
+pub fn required(built: Station, holder: Holder) -> List<Slot> {
   built.positions.filter((slot, position) => slot.holder == holder and position.is_required).keys()
 }
 
@@ -91,17 +91,19 @@ test "a machine counts as working just when the model finds it complete" {
   expect working > 500
 }
 
-fn is_guarded(built: Station, part: PartId) -> Bool {
+pub fn is_guarded(built: Station, part: PartId) -> Bool {
   built.now.spots[part].site is :machine(machine) and built.machines[machine].is_protected
 }
 
-// The time to reach an arrangement, or none if that would move a protected machine's part.
-fn minutes_for(built: Station, chosen: [(Slot, PartId)]) -> Int? {
+// The time to reach an arrangement. It's none if that would move a protected machine's part, or
+// leave one that's in `fixed` anywhere else.
+fn minutes_for(built: Station, chosen: [(Slot, PartId)], fixed: Map<PartId, Place>) -> Int? {
   var total = 0
   for part, spot in built.now.spots {
     is_pushed_out = chosen.any(((slot, _)) => spot.place == :fitted(slot))
     place = chosen.first_where(pair => pair.1 == part).map(pair => Place.fitted(pair.0))
       else (if is_pushed_out { Place.shelf } else { spot.place })
+    if fixed.get(part) is some(due) and place != due { return none }
     if place == spot.place { continue }
     if is_guarded(built, part) { return none }
     minutes = built.kinds[built.parts[part].kind].minutes
@@ -112,8 +114,8 @@ fn minutes_for(built: Station, chosen: [(Slot, PartId)]) -> Int? {
   total
 }
 
-fn least_minutes(built: Station, open: [Slot], chosen: [(Slot, PartId)]) -> Int? {
-  slot = open.first() else return minutes_for(built, chosen)
+pub fn least_minutes(built: Station, open: [Slot], chosen: [(Slot, PartId)], fixed: Map<PartId, Place> = Map()) -> Int? {
+  slot = open.first() else return minutes_for(built, chosen, fixed)
   built.parts.keys()
     .filter(part => is_good(built, part, slot) and chosen.all(pair => pair.1 != part))
     .filter_map(
@@ -121,6 +123,7 @@ fn least_minutes(built: Station, open: [Slot], chosen: [(Slot, PartId)]) -> Int?
         built,
         open[1..] + required(built, :part(part)),
         chosen + [(slot, part)],
+        fixed: fixed,
       )
     )
     .min()
@@ -192,7 +195,7 @@ const orders: List<List<MachineId>> = [
 ].map(numbers => numbers.map(number => MachineId(number)))
 
 // The model would take too long with more.
-const most_parts = 14
+pub const most_parts = 14
 
 test "a plan runs the most important machines that can run, in the least time" {
   set_time_limit(120s)

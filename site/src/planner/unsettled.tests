@@ -1,0 +1,146 @@
+// Compares plans with the model, on random stations that have a machine which can't be settled.
+import random
+import ../rules/helpers { protect }
+import ../rules/layout { Holder, MachineId, PartId, Place, Slot }
+import ../rules/outline
+import ../rules/station { Station }
+import ./model {
+  is_complete, is_good, is_guarded, least_minutes, most_parts, random_outline, random_station,
+  required,
+}
+import ./outlook { outlook_for }
+import ./plan { Plan }
+
+// This is enough for the random machines, and too little for the puzzle.
+const patience = 40
+
+// Four injectors are needed, and there are only nozzles for two. A count doesn't show that, since
+// one spare needs none, so the search has to try them all.
+const puzzle = "Injector\n  Nozzle (missing)\n".repeat(4)
+  + "Injector (optional)\n  Nozzle (missing)\n".repeat(3)
+  + "Injector (optional)\n"
+  + "Nozzle (optional)\n".repeat(2)
+
+const puzzling = MachineId(4)
+
+// The fourth machine can't run, and also has random positions, for which the others compete. It's
+// none if there are too many parts for the model.
+fn puzzling_station(seed: Int) -> Station? {
+  var built = random_station(u32(seed)), rng = random.new(-1 - seed)
+  holder = Holder.machine(built.add_machine("Puzzle", :other))
+  built = outline.with_outline(built, holder, random_outline(edit rng, 0, 2))
+  if built.parts.size > most_parts { return none }
+  built = outline.with_outline(built, holder, puzzle)
+  if rng.below(8) == 0 { protect(edit built, 4) }
+
+  var order = built.by_priority()
+  rng.shuffle(edit order)
+  built.set_priorities(order)
+  built
+}
+
+// The required positions in a machine or a part, and those of whatever is in them now.
+fn required_within(built: Station, holder: Holder) -> List<Slot> {
+  required(built, holder).flat_map(slot => {
+    part = built.now.occupant(slot) else return [slot]
+    [slot] + required_within(built, :part(part))
+  })
+}
+
+// What the machine holds, and what could go in its required positions or in a borrowed module's.
+fn wanted_by(built: Station, machine: MachineId) -> List<PartId> {
+  var slots = required_within(built, :machine(machine)), usable = Set<PartId>()
+  while slots.pop() is some(slot) {
+    for part, _ in built.parts {
+      if is_good(built, part, slot) and usable.add(part) and not is_guarded(built, part) {
+        slots.extend(required(built, :part(part)))
+      }
+    }
+  }
+
+  built.parts.keys().filter(part => usable.has(part) or built.site_of(part) == :machine(machine))
+}
+
+// The station after the plan, if nothing could be done for these machines.
+fn planned_without(built: Station, lesser: [MachineId]) -> Station {
+  var hopeless = copy built
+  for machine in lesser {
+    hopeless = outline.with_outline(hopeless, :machine(machine), "Unobtainable (missing)")
+  }
+
+  plan.plan_for(hopeless, patience: patience).after
+}
+
+// The place of a part, and of each one that it's inside.
+fn places_round(built: Station, part: PartId) -> List<(PartId, Place)> {
+  built.parts.keys()
+    .filter(outer => built.now.is_within(part, outer))
+    .map(outer => (outer, built.place_of(outer)))
+}
+
+// No lesser machine's swap carries or shelves a wanted part, nor is any other swap changed to do
+// that for it. This returns the places that those parts and their modules have to end in.
+fn checked_places(
+  built: Station,
+  made: Plan,
+  machine: MachineId,
+  lesser: [MachineId],
+) -> List<(PartId, Place)> {
+  wanted = wanted_by(built, machine)
+  for step in made.jobs.filter(job => lesser.has(job.machine)).flat_map(job => job.steps) {
+    now = step.swap.before.now
+    for outer, spot in now.spots {
+      if outer == step.swap.part or (spot.place == step.swap.to and spot.place != :shelf) {
+        expect not wanted.any(part => now.is_within(part, outer))
+      }
+    }
+  }
+
+  without = planned_without(built, lesser)
+  places = wanted.flat_map(part => places_round(without, part))
+  expect places.all(((part, place)) => made.after.place_of(part) == place)
+  places
+}
+
+test "lesser machines run just when they can without what an unsettled one holds or could use" {
+  set_time_limit(120s)
+  var mended = 0, held_back = 0
+  for seed in 0..1500 {
+    built = puzzling_station(seed) else continue
+    made = plan.plan_for(built, patience: patience)
+    order = built.by_priority()
+    var slots = List<Slot>()
+    var minutes = 0
+    var unsettled = List<MachineId>()
+    var fixed = Map<PartId, Place>()
+    for at, machine in order {
+      own = required(built, :machine(machine))
+      if own.is_empty() { continue }
+      if machine == puzzling {
+        // Its random positions may show that it can't run, and then it's settled.
+        if not made.undecided.has(machine) { continue }
+      } else if least_minutes(built, slots + own, [], fixed: fixed) is some(least) {
+        expect is_complete(made.after, :machine(machine))
+        if not unsettled.is_empty() and made.jobs.any(job => job.machine == machine) { mended += 1 }
+        (slots, minutes) = (slots + own, least)
+        continue
+      } else if least_minutes(built, slots + own, []) is none {
+        expect outlook_for(built, made, machine) is not :undecided
+        continue
+      } else {
+        held_back += 1
+      }
+
+      expect outlook_for(built, made, machine) is :undecided
+      unsettled.push(machine)
+      for (part, place) in checked_places(built, made, machine, order[at + 1..]) {
+        fixed[part] = place
+      }
+    }
+
+    expect not made.is_withheld and made.undecided == unsettled and made.minutes() == minutes
+  }
+
+  // Most random stations could be trivial, and then this would show little.
+  expect mended > 50 and held_back > 50
+}
