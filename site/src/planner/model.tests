@@ -114,7 +114,12 @@ fn minutes_for(built: Station, chosen: [(Slot, PartId)], fixed: Map<PartId, Plac
   total
 }
 
-pub fn least_minutes(built: Station, open: [Slot], chosen: [(Slot, PartId)], fixed: Map<PartId, Place> = Map()) -> Int? {
+pub fn least_minutes(
+  built: Station,
+  open: [Slot],
+  chosen: [(Slot, PartId)],
+  fixed: Map<PartId, Place> = Map(),
+) -> Int? {
   slot = open.first() else return minutes_for(built, chosen, fixed)
   built.parts.keys()
     .filter(part => is_good(built, part, slot) and chosen.all(pair => pair.1 != part))

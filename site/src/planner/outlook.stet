@@ -17,7 +17,9 @@ pub type Outlook =
   | blocked(List<Slot>)
   // No part is left for these positions. If there are none, the parts just don't go round.
   | short_of(List<Slot>)
-  | undecided
+  // The search gave up on it, or else it's held back by what's kept for a more important machine.
+  // It stops if it runs now, but has to lend its parts.
+  | undecided(is_held_back: Bool, stops: Bool)
   // The whole plan failed its check.
   | withheld
 
@@ -30,15 +32,19 @@ pub fn outlook_for(station: Station, plan: Plan, machine: MachineId) -> Outlook 
   }
 
   if condition.is_working(plan.after, machine) { return :keeps_running }
-  if condition.is_working(station, machine) { return :sacrificed }
+  stops = condition.is_working(station, machine)
+  if plan.undecided.has(machine) {
+    return :undecided(is_held_back: plan.held_back.has(machine), stops: stops)
+  }
+
+  if stops { return :sacrificed }
   if plan.is_withheld { return :withheld }
-  if plan.undecided.has(machine) { return :undecided }
 
   faults = condition.faults(station, :machine(machine))
   if station.is_protected(:machine(machine)) {
     match without_protection(station, plan, machine) {
       :found(_) => return :blocked(faults.filter(slot => station.now.occupant(slot) is not none))
-      :gave_up => return :undecided
+      :gave_up => return :undecided(is_held_back: false, stops: false)
       :impossible => {}
     }
   }

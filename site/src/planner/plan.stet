@@ -18,8 +18,10 @@ pub type Plan {
   before: ProofOnly<Station>,
   pub readonly jobs: List<Job>,
   pub readonly after: Station,
-  // If the search gave up on a machine, this has that one and all that matter less.
+  // The machines that aren't settled. Those that are held back can't run without what's kept for a
+  // more important one, and the search gave up on the rest.
   pub readonly undecided: List<MachineId>,
+  pub readonly held_back: List<MachineId>,
   pub readonly is_quickest: Bool,
   // What the search found didn't pass its check, so no swap is proposed.
   pub readonly is_withheld: Bool = false,
@@ -35,12 +37,16 @@ pub fn Job.minutes(self) -> Int { @steps.sum(step => step.minutes) }
 pub fn Plan.minutes(self) -> Int { @jobs.sum(job => job.minutes()) }
 pub fn Plan.steps(self) -> List<Step> { @jobs.flat_map(job => job.steps) }
 
-// The machines that are to run, their own positions, and the quickest way to fill those.
+// The running machines' own positions, and the quickest way to fill those from this stock. Each
+// machine that isn't settled ends a round, and the next has less to choose from.
+data Round { stock: Stock, slots: List<Slot> = [], fitting: Fitting = Fitting {} }
+
 data Choice {
   running: List<MachineId> = [],
-  slots: List<Slot> = [],
-  fitting: Fitting = Fitting {},
+  latest: Round,
+  earlier: List<Round> = [],
   undecided: List<MachineId> = [],
+  held_back: List<MachineId> = [],
 }
 
 pub fn plan_for(station: Station, patience: Int = search.usual_patience) -> Plan {
@@ -53,18 +59,16 @@ pub fn plan_for(station: Station, patience: Int = search.usual_patience) -> Plan
 
   claim keeps_protected(station, result.after) and result.after.has_records_of(station)
 
-  stock = Stock(station)
-  made = plan_from(station, stock, choose(station, stock, patience))
+  made = plan_from(station, choose(station, patience))
   proof swap.series_keeps_protected(station, swaps_of(made.jobs), made.after)
   made
 }
 
 // If a swap is refused, or a machine that was to run doesn't, the search has a bug.
-fn plan_from(station: Station, stock: Stock, choice: Choice) -> Plan {
+fn plan_from(station: Station, choice: Choice) -> Plan {
   claim identical(result.before, station)
 
-  var rehearsal = Rehearsal(station, stock, choice.fitting, choice.running)
-  baseline = Baseline { station, stock, slots: choice.slots, minutes: choice.fitting.minutes }
+  var rehearsal = choice.rehearsal(station)
   var jobs = List<Job>()
   for machine in choice.running {
     invariant follow_on(station, swaps_of(jobs), rehearsal.station)
@@ -75,7 +79,7 @@ fn plan_from(station: Station, stock: Stock, choice: Choice) -> Plan {
     steps = swaps.map(swap => Step {
       swap,
       minutes: swap.before.minutes_to_move(swap.part, swap.to),
-      reason: baseline.reason_for(swap),
+      reason: choice.reason_for(station, swap),
     })
 
     proof swap.series_join(station, swaps_of(jobs), so_far, swaps, rehearsal.station)
@@ -91,8 +95,29 @@ fn plan_from(station: Station, stock: Stock, choice: Choice) -> Plan {
     jobs,
     after: rehearsal.station,
     undecided: choice.undecided,
-    is_quickest: choice.fitting.is_quickest,
+    held_back: choice.held_back,
+    is_quickest: choice.latest.fitting.is_quickest
+      and choice.earlier.all(round => round.fitting.is_quickest),
   }
+}
+
+fn Choice.rehearsal(self, station: Station) -> Rehearsal {
+  Rehearsal(station, @latest.stock, @latest.fitting, @running)
+}
+
+// The reason comes from the first round that chose the swap, since later ones may have had no
+// choice.
+fn Choice.reason_for(self, station: Station, swap: Swap) -> Reason? {
+  :fitted(slot) = swap.to else return none
+  round = @earlier.first_where(it => it.fitting.parts.get(slot) == swap.part) else @latest
+  baseline = Baseline {
+    station,
+    stock: round.stock,
+    slots: round.slots,
+    minutes: round.fitting.minutes,
+  }
+
+  baseline.reason_for(swap)
 }
 
 // A panic would blank the board, and again after every reload, since the station is saved. Nor are
@@ -103,6 +128,7 @@ fn withheld_plan(station: Station) -> Plan {
     jobs: [],
     after: station,
     undecided: [],
+    held_back: [],
     is_quickest: true,
     is_withheld: true,
   }
@@ -110,21 +136,40 @@ fn withheld_plan(station: Station) -> Plan {
 
 // A machine runs if it can do so along with all the more important ones that can. Those are
 // planned afresh each time, so a slower repair of theirs is accepted if it lets this one run too.
-fn choose(station: Station, stock: Stock, patience: Int) -> Choice {
-  var choice = Choice {}
-  machines = station.by_priority().filter(machine => condition.is_outlined(station, machine))
-  for at, machine in machines {
-    slots = choice.slots + stock.needs_of(:machine(machine))
-    match search.quickest(stock, slots, patience) {
+fn choose(station: Station, patience: Int) -> Choice {
+  stock = Stock(station)
+  var choice = Choice { latest: Round { stock } }
+  for machine in station.by_priority() {
+    if not condition.is_outlined(station, machine) { continue }
+    slots = choice.latest.slots + stock.needs_of(:machine(machine))
+    match search.quickest(choice.latest.stock, slots, patience) {
       :found(fitting) => {
         choice.running.push(machine)
-        (choice.slots, choice.fitting) = (slots, fitting)
+        (choice.latest.slots, choice.latest.fitting) = (slots, fitting)
       }
-      :impossible => {}
-      // To go on might strip this machine for a lesser one, when it could have run.
-      :gave_up => return Choice { ..choice, undecided: machines[at..] }
+      :gave_up => choice.leave_undecided(station, machine)
+      :impossible => {
+        // It might run if nothing were kept for other machines.
+        if choice.undecided.is_empty() { continue }
+        if search.quickest(stock, slots, patience) is :impossible { continue }
+        choice.held_back.push(machine)
+        choice.leave_undecided(station, machine)
+      }
     }
   }
 
   choice
+}
+
+// The machine might have run. So whatever the plan does by now with the parts that it holds or
+// could use is final, and not even a more important machine's repair is changed to take more of
+// them.
+fn Choice.leave_undecided(edit self, station: Station, machine: MachineId) {
+  // If a swap is refused here, the plan's own check has the last word.
+  var rehearsal = @rehearsal(station)
+  for other in @running { _ = rehearsal.repair(other) }
+
+  @undecided.push(machine)
+  @earlier.push(@latest)
+  @latest.stock = @latest.stock.reserving(station, rehearsal.station, machine)
 }

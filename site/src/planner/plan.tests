@@ -1,4 +1,4 @@
-import ../rules/helpers { home_of, protect, station_of }
+import ../rules/helpers { home_of, interchange, protect, station_of }
 import ../rules/layout { PartId, Site }
 import ../rules/station { Machine }
 import ./outlook { Outlook, outlook_for }
@@ -60,10 +60,55 @@ test "a module is stripped before it goes into a protected machine" {
   expect moves(plan_for(built)) == [(2, :shelf), (3, :shelf), (1, first), (4, first), (3, second)]
 }
 
-test "if the search gives up on a machine, nothing is planned for lesser ones" {
+test "if the search gives up on a machine, the plan goes on to lesser ones" {
   built = station_of([("A", "Engine\n  Pump (failed)"), ("B", "Fan (failed)")], shelf: "Pump\nFan")
   made = plan_for(built, patience: 1)
-  expect made.jobs.is_empty() and made.undecided == [MachineId(1), MachineId(2)]
+  expect moves(made) == [(5, second)] and made.undecided == [MachineId(1)]
+}
+
+// With a patience of one, the search gives up on any machine that has this.
+const puzzle = "Gearbox\n  Cog (failed)\n"
+
+fn hasty_plan(machines: [(Str, Str)], shelf: Str) -> Plan {
+  plan_for(station_of(machines, shelf: "Cog\n{shelf}"), patience: 1)
+}
+
+test "no lesser machine takes, carries or shelves what an unsettled one holds or could use" {
+  (lesser, shelf) = each(
+    ("Lamp (missing)", ""),
+    ("Cog (missing)", ""),
+    ("Winch (missing)", "Winch\n  Cog (optional)"),
+    ("Winch (failed)\n  Cog", "Winch"),
+  )
+  made = hasty_plan([("A", "{puzzle}Lamp (optional)"), ("B", lesser)], shelf)
+  expect made.jobs.is_empty() and not made.is_withheld
+  expect made.undecided == [MachineId(1), MachineId(2)] and made.held_back == [MachineId(2)]
+}
+
+test "what a machine that's held back could use is kept for it too" {
+  made = hasty_plan(
+    [("A", puzzle), ("B", "Cog (missing)\nFan (missing)"), ("C", "Fan (missing)")],
+    "Fan",
+  )
+  expect made.jobs.is_empty() and made.held_back == [MachineId(2), MachineId(3)]
+}
+
+test "a lesser machine that couldn't run anyway is settled, and lends its parts" {
+  made = hasty_plan([("A", puzzle), ("B", "Track (missing)\nFan"), ("C", "Fan (missing)")], "")
+  expect running(made.after) == ["C"] and made.undecided == [MachineId(1)]
+}
+
+test "a repair is changed to let a lesser machine run, unless it would take an unsettled one's part" {
+  for is_spare in [true, false] {
+    (own, shelf) = if is_spare { ("", "P2") } else { ("P2 (optional)", "") }
+    var built = station_of(
+      [("A", "P3 (missing)"), ("B", "{puzzle}{own}"), ("C", "P1 (missing)")],
+      shelf: "Cog\nP1 (10 min)\n{shelf}",
+    )
+    interchange(edit built, "P3", ["P1", "P2"])
+    expect running(plan_for(built).after) == ["A", "B", "C"]
+    expect running(plan_for(built, patience: 1).after).join("") == if is_spare { "AC" } else { "A" }
+  }
 }
 
 test "a shortage of small pieces doesn't keep a lesser machine from its spare" {
@@ -80,9 +125,9 @@ test "a shortage of small pieces doesn't keep a lesser machine from its spare" {
 // The plan that would follow if the search chose these parts, each for another part's position.
 fn plan_after_choosing(built: Station, chosen: [(Int, Int)]) -> Plan {
   parts = Map.of(chosen, ((was, part)) => (home_of(built, was), PartId(part)))
-  plan_from(built, Stock(built), Choice {
+  plan_from(built, Choice {
     running: [MachineId(1), MachineId(2)],
-    fitting: Fitting { parts },
+    latest: Round { stock: Stock(built), fitting: Fitting { parts } },
   })
 }
 

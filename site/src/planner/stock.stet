@@ -1,5 +1,6 @@
 // A station as the search sees it: what each position could hold, and what a change would cost.
-import ../rules/layout { Holder, PartId, Slot }
+import ../rules/layout { Holder, MachineId, PartId, Place, Slot }
+import ../rules/reserve
 import ../rules/station { KindId, Station }
 import ./matching { Offer }
 
@@ -93,6 +94,31 @@ pub fn Stock.keeping(self, slot: Slot, part: PartId) -> Stock {
 pub fn Stock.without(self, part: PartId) -> Stock {
   var stock = copy self
   for _, edit parts in stock.candidates { parts.retain(other => other != part) }
+  stock
+}
+
+// The same stock, in which all that's kept for this machine has to end just where it is in
+// `planned`. That's the station after the swaps for the more important machines.
+pub fn Stock.reserving(self, station: Station, planned: Station, machine: MachineId) -> Stock {
+  var places = Map<PartId, Place>(), waiting = reserve.parts_for(station, machine)
+  while waiting.pop() is some(part) {
+    if places.has(part) { continue }
+    place = planned.place_of(part)
+    places[part] = place
+
+    // Its module would carry it off. If it's to be shelved from one, that stays too, or else a lesser
+    // machine might get the module, and be the one to shelve it.
+    inside = if place == :shelf { station.place_of(part) } else { place }
+    if inside.outer_part() is some(module) { waiting.push(module) }
+  }
+
+  filled = Set.of(places.values())
+  var stock = copy self
+  for slot, edit parts in stock.candidates {
+    here = Place.fitted(slot)
+    parts.retain(part => if places.get(part) is some(place) { place == here } else { not filled.has(here) })
+  }
+
   stock
 }
 

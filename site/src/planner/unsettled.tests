@@ -125,13 +125,16 @@ test "lesser machines run just when they can without what an unsettled one holds
         (slots, minutes) = (slots + own, least)
         continue
       } else if least_minutes(built, slots + own, []) is none {
-        expect outlook_for(built, made, machine) is not :undecided
+        expect outlook_for(built, made, machine) is not :undecided(_, _)
         continue
       } else {
         held_back += 1
       }
 
-      expect outlook_for(built, made, machine) is :undecided
+      expect outlook_for(built, made, machine) == :undecided(
+        is_held_back: machine != puzzling,
+        stops: is_complete(built, :machine(machine)),
+      )
       unsettled.push(machine)
       for (part, place) in checked_places(built, made, machine, order[at + 1..]) {
         fixed[part] = place

@@ -93,6 +93,7 @@ fn forecast(outlook: Outlook) -> Text {
     :sacrificed => "Stops, to lend its parts"
     :blocked(_) => "Held up by its protection"
     :short_of(_) => "Waits for the ship"
-    :undecided | :withheld => "Not settled by the plan"
+    :undecided(_, true) => "Stops, to lend its parts. Not settled by the plan"
+    :undecided(_, false) | :withheld => "Not settled by the plan"
   }
 }

@@ -160,14 +160,22 @@ view Stranded() {
 fn explain(station: Station, outlook: Outlook) -> Text? {
   match outlook {
     :not_outlined | :keeps_running | :repaired(_) => none
-    :sacrificed => "It runs now, but a more important machine needs its parts."
+    :sacrificed => why_it_stops
     :blocked([]) => "It's protected, so no swap moves a part that's in it. It could run if one did."
     :blocked(slots) => "It's protected, so no swap takes out its {names(station, slots)}. Move that to the shelf yourself, or lift the protection."
     :short_of([]) => "There aren't enough sound parts to mend all of it."
     :short_of(slots) => "Nothing can be spared for its {names(station, slots)}."
-    :undecided => "There were too many ways to try, so the search stopped before settling this one."
+    :undecided(is_held_back, true) => "{why_it_stops} {why_undecided(is_held_back)}"
+    :undecided(is_held_back, false) => why_undecided(is_held_back)
     :withheld => "The plan failed its own check, which is a fault in this page. You can still move parts by hand."
   }
+}
+
+const why_it_stops = "It runs now, but a more important machine needs its parts."
+
+table why_undecided(is_held_back: Bool) -> Str {
+  true => "It's not settled, since it can't run without moving parts that are kept for a more important machine which isn't settled."
+  false => "There were too many ways to try, so the search stopped before settling this one."
 }
 
 fn names(station: Station, slots: [Slot]) -> Text {
