@@ -40,3 +40,25 @@ test "a machine's right track is no spare for its left" {
   built = station_of([("A", "Left: Track (failed)\nRight: Track")])
   expect outlooks(built) == [Outlook.short_of([home_of(built, 1)])]
 }
+
+test "a protected machine that can't run is settled, even if the blame for that isn't" {
+  worn = "Injector\n  Nozzle (failed)\n"
+  generator = worn + "Injector\n  Nozzle\n".repeat(3)
+  var built = station_of(
+    ["A", "B", "C"].map(name => (name, generator[..])),
+    shelf: worn.repeat(3) + "Injector\nNozzle",
+  )
+  protect(edit built, 3)
+  expect plan_for(built).undecided.is_empty() and outlooks(built)[2] is not :undecided(_, _)
+}
+
+test "protection isn't blamed if the part that's needed is kept for an unsettled machine" {
+  var built = station_of(
+    [("A", "Gearbox\n  Cog (failed)"), ("B", "Cog (failed)"), ("C", "Fan (failed)")],
+    shelf: "Cog\nFan",
+  )
+  for number in 2..=3 { protect(edit built, number) }
+  made = plan_for(built, patience: 1)
+  expect outlook_for(built, made, MachineId(2)) is not :blocked(_)
+  expect outlook_for(built, made, MachineId(3)) is :blocked(_)
+}
