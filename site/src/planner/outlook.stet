@@ -26,6 +26,9 @@ pub type Outlook =
 pub fn outlook_for(station: Station, plan: Plan, machine: MachineId) -> Outlook {
   claim if result is :keeps_running | :repaired(_) { condition.works(plan.after, machine) }
 
+  // So parts are kept for any machine that's shown as not settled.
+  claim if result is :undecided(_, _) { plan.undecided.has(machine) }
+
   if not condition.is_outlined(station, machine) { return :not_outlined }
   if plan.jobs.first_where(job => job.machine == machine) is some(job) {
     return :repaired(job.steps.size)

@@ -3,7 +3,7 @@ import random
 import ../rules/helpers { protect }
 import ../rules/layout { Holder, MachineId, PartId, Place, Slot }
 import ../rules/outline
-import ../rules/station { Station }
+import ../rules/station { Machine, Station }
 import ./model {
   is_complete, is_good, is_guarded, least_minutes, most_parts, random_outline, random_station,
   required,
@@ -125,7 +125,16 @@ test "lesser machines run just when they can without what an unsettled one holds
         (slots, minutes) = (slots + own, least)
         continue
       } else if least_minutes(built, slots + own, []) is none {
-        expect outlook_for(built, made, machine) is not :undecided(_, _)
+        outlook = outlook_for(built, made, machine)
+        expect outlook is not :undecided(_, _)
+
+        // Protection is only blamed if lifting it would get the machine running.
+        var lifted = copy built
+        lifted.set_machine(machine, Machine { ..built.machines[machine], is_protected: false })
+        if outlook is :blocked(_) {
+          expect is_complete(plan.plan_for(lifted, patience: patience).after, :machine(machine))
+        }
+
         continue
       } else {
         held_back += 1
