@@ -3,7 +3,7 @@ import ../rules/condition
 import ../rules/layout { MachineId, PartId, Slot }
 import ../rules/station { Machine, Station }
 import ./plan { Plan }
-import ./search { Answer }
+import ./search
 import ./stock { Stock }
 
 pub type Outlook =
@@ -15,6 +15,8 @@ pub type Outlook =
   // It could run but for its protection. The faulty parts in these positions would have to come
   // out.
   | blocked(List<Slot>)
+  // It can't run while it's protected, and might not be settled if it weren't.
+  | perhaps_blocked
   // No part is left for these positions. If there are none, the parts just don't go round.
   | short_of(List<Slot>)
   // The search gave up on it, or else it's held back by what's kept for a more important machine.
@@ -45,10 +47,9 @@ pub fn outlook_for(station: Station, plan: Plan, machine: MachineId) -> Outlook 
 
   faults = condition.faults(station, :machine(machine))
   if station.is_protected(:machine(machine)) {
-    match without_protection(station, plan, machine) {
-      :found(_) => return :blocked(faults.filter(slot => station.now.occupant(slot) is not none))
-      :gave_up => return :undecided(is_held_back: false, stops: false)
-      :impossible => {}
+    could_run = could_run_unprotected(station, plan, machine) else return :perhaps_blocked
+    if could_run {
+      return :blocked(faults.filter(slot => station.now.occupant(slot) is not none))
     }
   }
 
@@ -57,21 +58,27 @@ pub fn outlook_for(station: Station, plan: Plan, machine: MachineId) -> Outlook 
 }
 
 // Whether the machine could run along with the more important ones that will, if its parts were
-// free to move.
-fn without_protection(station: Station, plan: Plan, machine: MachineId) -> Answer {
+// free to move. It's none if the machine wouldn't be settled then.
+fn could_run_unprotected(station: Station, plan: Plan, machine: MachineId) -> Bool? {
   var lifted = copy station
   lifted.set_machine(machine, Machine { ..station.machines[machine], is_protected: false })
   stock = Stock(lifted)
-  var slots = List<Slot>()
+  var slots = List<Slot>(), unreserved = copy stock
   for other in station.by_priority() {
     if other == machine or condition.is_working(plan.after, other) {
       slots.extend(stock.needs_of(:machine(other)))
     }
 
     if other == machine { break }
+    if plan.undecided.has(other) { unreserved = unreserved.reserving(lifted, plan.after, other) }
   }
 
-  search.quickest(stock, slots, search.usual_patience)
+  match search.quickest(unreserved, slots, search.usual_patience) {
+    :found(_) => true
+    :impossible if plan.undecided.is_empty() => false
+    :impossible if search.quickest(stock, slots, search.usual_patience) is :impossible => false
+    else => none
+  }
 }
 
 // The part is sound and may be taken, and neither a running machine nor `seeker` needs it where it

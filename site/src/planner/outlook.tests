@@ -49,7 +49,7 @@ test "a protected machine that can't run is settled, even if the blame for that 
     shelf: worn.repeat(3) + "Injector\nNozzle",
   )
   protect(edit built, 3)
-  expect plan_for(built).undecided.is_empty() and outlooks(built)[2] is not :undecided(_, _)
+  expect plan_for(built).undecided.is_empty() and outlooks(built)[2] == :perhaps_blocked
 }
 
 test "protection isn't blamed if the part that's needed is kept for an unsettled machine" {
@@ -59,6 +59,6 @@ test "protection isn't blamed if the part that's needed is kept for an unsettled
   )
   for number in 2..=3 { protect(edit built, number) }
   made = plan_for(built, patience: 1)
-  expect outlook_for(built, made, MachineId(2)) is not :blocked(_)
+  expect outlook_for(built, made, MachineId(2)) == :perhaps_blocked
   expect outlook_for(built, made, MachineId(3)) is :blocked(_)
 }

@@ -102,6 +102,18 @@ fn checked_places(
   places
 }
 
+// Without its protection the machine runs, unless that changes a more important one's lot.
+fn check_lifting_helps(built: Station, made: Plan, machine: MachineId, ahead: [MachineId]) {
+  var lifted = copy built
+  lifted.set_machine(machine, Machine { ..built.machines[machine], is_protected: false })
+  again = plan.plan_for(lifted, patience: patience)
+  expect is_complete(again.after, :machine(machine))
+    or ahead.any(
+      other => again.undecided.has(other) != made.undecided.has(other)
+        or is_complete(again.after, :machine(other)) != is_complete(made.after, :machine(other))
+    )
+}
+
 test "lesser machines run just when they can without what an unsettled one holds or could use" {
   set_time_limit(120s)
   var mended = 0, held_back = 0
@@ -127,14 +139,7 @@ test "lesser machines run just when they can without what an unsettled one holds
       } else if least_minutes(built, slots + own, []) is none {
         outlook = outlook_for(built, made, machine)
         expect outlook is not :undecided(_, _)
-
-        // Protection is only blamed if lifting it would get the machine running.
-        var lifted = copy built
-        lifted.set_machine(machine, Machine { ..built.machines[machine], is_protected: false })
-        if outlook is :blocked(_) {
-          expect is_complete(plan.plan_for(lifted, patience: patience).after, :machine(machine))
-        }
-
+        if outlook is :blocked(_) { check_lifting_helps(built, made, machine, order[..at]) }
         continue
       } else {
         held_back += 1

@@ -92,6 +92,7 @@ fn forecast(outlook: Outlook) -> Text {
     :repaired(swaps) => "Runs after {swaps.with_noun("swap", "swaps")}"
     :sacrificed => "Stops, to lend its parts"
     :blocked(_) => "Held up by its protection"
+    :perhaps_blocked => "Can't run while protected"
     :short_of(_) => "Waits for the ship"
     :undecided(_, true) => "Stops, to lend its parts. Not settled by the plan"
     :undecided(_, false) | :withheld => "Not settled by the plan"

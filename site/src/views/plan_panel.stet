@@ -163,6 +163,8 @@ fn explain(station: Station, outlook: Outlook) -> Text? {
     :sacrificed => why_it_stops
     :blocked([]) => "It's protected, so no swap moves a part that's in it. It could run if one did."
     :blocked(slots) => "It's protected, so no swap takes out its {names(station, slots)}. Move that to the shelf yourself, or lift the protection."
+    :perhaps_blocked =>
+      "It can't run while it's protected. The search couldn't tell whether lifting that would help."
     :short_of([]) => "There aren't enough sound parts to mend all of it."
     :short_of(slots) => "Nothing can be spared for its {names(station, slots)}."
     :undecided(is_held_back, true) => "{why_it_stops} {why_undecided(is_held_back)}"
@@ -174,7 +176,7 @@ fn explain(station: Station, outlook: Outlook) -> Text? {
 const why_it_stops = "It runs now, but a more important machine needs its parts."
 
 table why_undecided(is_held_back: Bool) -> Str {
-  true => "It's not settled, since it can't run without moving parts that are kept for a more important machine which isn't settled."
+  true  => "It's not settled, since it can't run without moving parts that are kept for a more important machine which isn't settled."
   false => "There were too many ways to try, so the search stopped before settling this one."
 }
 

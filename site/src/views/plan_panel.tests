@@ -1,4 +1,4 @@
-import test_tabs { BrowserTab, becomes_true, css }
+import test_tabs { becomes_true, css }
 import ../browsing { conditions_of, open_example, open_station, outline_of, shelf_of }
 import ../rules/helpers { interchange, protect, station_of }
 
@@ -116,18 +116,18 @@ test "the page says which machines the search couldn't settle" {
 }
 
 // Three generators that are short of nozzles, so that the last isn't settled, and these machines.
-fn open_short_of_nozzles(lesser: [(Str, Str)]) -> BrowserTab {
+fn short_of_nozzles(lesser: [(Str, Str)], spares: Str = "Track") -> Station {
   worn = "Injector\n  Nozzle (failed)\n"
   generator = "Battery\n" + worn + "Injector\n  Nozzle\n".repeat(3)
   generators = ["A", "B", "C"].map(name => (name, generator[..]))
-  open_station(station_of(generators + lesser, shelf: worn.repeat(3) + "Injector\nTrack"))
+  station_of(generators + lesser, shelf: worn.repeat(3) + "Injector\n{spares}")
 }
 
 const vehicle = ("D", "Track (failed)\nBattery")
 
 test "a vehicle gets the spare track, though a generator before it isn't settled" {
   set_time_limit(120s)
-  tab = open_short_of_nozzles([vehicle])
+  tab = open_station(short_of_nozzles([vehicle]))
   expect tab.texts(css(".plan header > *"))[..2]
     == ["3 of 4 can run", "3 swaps, 3 h 30 min of work"]
   expect tab.texts(css(".job h3")) == ["A 1 h 30 min", "B 1 h", "D 1 h"]
@@ -136,10 +136,29 @@ test "a vehicle gets the spare track, though a generator before it isn't settled
 
 test "a machine that needs what an unsettled one could use isn't settled either" {
   set_time_limit(120s)
-  tab = open_short_of_nozzles([vehicle, ("E", "Nozzle (failed)")])
+  tab = open_station(short_of_nozzles([vehicle, ("E", "Nozzle (failed)")]))
   expect tab.texts(css(".job h3")) == ["A 1 h 30 min", "B 1 h", "D 1 h"]
   expect tab.texts(css(".outlook"))[2..]
     == ["Not settled by the plan", "Runs after 1 swap", "Not settled by the plan"]
+  expect tab.texts(css(".stranded li"))[1..] == [
+    "E It's not settled, since it can't run without moving parts that are kept for a more important machine which isn't settled.",
+  ]
+}
+
+test "the page says if it stops a machine that isn't settled" {
+  set_time_limit(120s)
+  tab = open_station(short_of_nozzles([("D", "Nozzle")]))
+  expect tab.texts(css(".outlook"))[3] == "Stops, to lend its parts. Not settled by the plan"
+  expect tab.has_text(css(".stranded li:last-child"), "needs its parts. It's not settled")
+}
+
+test "the page says if it can't tell whether protection is to blame" {
+  set_time_limit(120s)
+  var built = short_of_nozzles([], spares: "Nozzle")
+  protect(edit built, 3)
+  tab = open_station(built)
+  expect tab.texts(css(".outlook"))[2] == "Can't run while protected"
+  expect tab.has_text(css(".stranded"), "couldn't tell whether lifting that would help")
 }
 
 test "a long plan with no swap to press can be read by the keys alone" {
