@@ -1,6 +1,7 @@
 // Decides which machines can run, in order of priority, and lists the swaps that it takes.
 import ../rules/condition
 import ../rules/layout { MachineId, Slot }
+import ../rules/reserve
 import ../rules/station { Station }
 import ../rules/swap { Swap, follow_on, keeps_protected }
 import ./reasons { Baseline, Reason }
@@ -30,6 +31,19 @@ pub type Plan {
   claim follow_on(@before, swaps_of(@jobs), @after)
   // No work is proposed for a machine that would still be down.
   claim every job in @jobs { condition.works(@after, job.machine) }
+  // No swap for a lesser machine moves a part that an unsettled one holds or could use.
+  claim spares_undecided(@before, @undecided, @jobs)
+
+spec fn spares_undecided(station: Station, undecided: [MachineId], jobs: [Job]) -> Bool {
+  order = station.by_priority()
+  every at, machine in order {
+    every job in jobs {
+      if undecided.has(machine) and order[at + 1..].has(job.machine) {
+        every step in job.steps { reserve.is_spared(station, machine, step.swap) }
+      }
+    }
+  }
+}
 
 spec fn swaps_of(jobs: [Job]) -> [Swap] { jobs.flat_map(job => job.steps.map(step => step.swap)) }
 
@@ -64,7 +78,8 @@ pub fn plan_for(station: Station, patience: Int = search.usual_patience) -> Plan
   made
 }
 
-// If a swap is refused, or a machine that was to run doesn't, the search has a bug.
+// If a swap is refused or moves what's kept, or a machine that was to run doesn't, the search has a
+// bug.
 fn plan_from(station: Station, choice: Choice) -> Plan {
   claim identical(result.before, station)
 
@@ -90,6 +105,8 @@ fn plan_from(station: Station, choice: Choice) -> Plan {
     return withheld_plan(station)
   }
 
+  if not respects_reserves(station, choice.undecided, jobs) { return withheld_plan(station) }
+
   Plan {
     before: proof_only(station),
     jobs,
@@ -99,6 +116,22 @@ fn plan_from(station: Station, choice: Choice) -> Plan {
     is_quickest: choice.latest.fitting.is_quickest
       and choice.earlier.all(round => round.fitting.is_quickest),
   }
+}
+
+fn respects_reserves(station: Station, undecided: [MachineId], jobs: [Job]) -> Bool {
+  claim if result { spares_undecided(station, undecided, jobs) }
+
+  order = station.by_priority()
+  for at, machine in order {
+    if not undecided.has(machine) { continue }
+    is_spared = jobs.all(
+      job => not order[at + 1..].has(job.machine)
+        or reserve.is_spared_by(station, machine, job.steps.map(step => step.swap))
+    )
+    if not is_spared { return false }
+  }
+
+  true
 }
 
 fn Choice.rehearsal(self, station: Station) -> Rehearsal {

@@ -149,3 +149,18 @@ test "if the search were ever wrong, the whole plan would be withheld" {
       == [Outlook.withheld, :withheld, :keeps_running]
   }
 }
+
+test "so would a plan that gave a lesser machine what an unsettled one could use" {
+  built =
+    station_of([("A", "Fan (failed)"), ("B", "Fan (failed)"), ("C", "Fan (failed)")], shelf: "Fan")
+  for number in [1, 3] {
+    fitting = Fitting { parts: Map.of_pairs([(home_of(built, 2), PartId(4))]) }
+    made = plan_from(built, Choice {
+      running: [MachineId(2)],
+      latest: Round { stock: Stock(built), fitting },
+      undecided: [MachineId(number)],
+    })
+
+    expect made.is_withheld == (number == 1)
+  }
+}

@@ -110,7 +110,7 @@ pub proof fn working_means_all_is_good(station: Station, machine: MachineId, slo
 }
 
 // Each of these lemmas goes outward, a level at a time, from the position to its machine.
-proof fn depends_just_on_required(station: Station, machine: MachineId, slot: Slot) {
+pub proof fn depends_just_on_required(station: Station, machine: MachineId, slot: Slot) {
   require station.positions.has(slot)
   decreases if slot.holder is :part(part) { station.now.spots[part].depth + 1 } else { 0 }
   claim depends_on(station, :machine(machine), slot) == is_required_in(station, machine, slot)
