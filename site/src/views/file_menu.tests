@@ -1,5 +1,5 @@
 import test_tabs { BrowserTab, TabStorageArea, css, open_tab }
-import ../browsing { open_example, open_station }
+import ../browsing { open_example, open_station, pick, shelf_of }
 import ../rules/helpers { station_of }
 
 with test_tabs
@@ -24,6 +24,51 @@ test "a downloaded copy opens in another browser, with its spring list" {
   other = open_tab("/", browser: "laptop")
   open_copy(other, tab.downloads()[0].text())
   expect other.texts(css(".tag.away")) == ["#46"]
+}
+
+// Adds a spare battery, and returns its line on the shelf.
+fn add_battery(tab: BrowserTab) -> Text? {
+  tab.click("Add a spare")
+  tab.type("Type of part", "Battery")
+  tab.press("enter")
+  shelf_of(tab).last()
+}
+
+test "a struck-off part's number isn't given again, after a reload or in a downloaded copy" {
+  tab = open_example()
+  pick(tab, 49, "Strike off the records")
+  tab.reload()
+  expect add_battery(tab) == "Battery #50"
+
+  pick(tab, 50, "Strike off the records")
+  choose(tab, "Download a copy")
+  choose(tab, "Start empty")
+  tab.click("Replace")
+  expect add_battery(tab) == "Battery #1"
+  open_copy(tab, tab.downloads()[0].text())
+  tab.click("Replace")
+  expect add_battery(tab) == "Battery #51"
+}
+
+// The example as earlier versions wrote it, which had only these fields.
+fn earlier_example() -> Text {
+  saved = json.parse(json.encode(example.midwinter))
+  fields = ["machines", "kinds", "interchanges", "positions", "parts", "now", "home"]
+  "\{{fields.map(name => "{json.quote(name)}:{saved.at(name).json()}").join(",")}}"
+}
+
+test "a station that an earlier version saved or downloaded goes on from its highest number" {
+  tab = open_station(Station())
+  if each(true, false) {
+    open_copy(tab, earlier_example())
+  } else {
+    tab.store(:unsent, "station", earlier_example())
+    tab.reload()
+  }
+
+  expect tab.count(css(".alert")) == 0
+  pick(tab, 49, "Strike off the records")
+  expect add_battery(tab) == "Battery #50"
 }
 
 test "a file that's something else, or that puts a part in no machine, is refused" {
