@@ -1,3 +1,5 @@
+import ./outline
+
 test "machines are listed by priority, and a new one comes last" {
   var station = Station()
   first = station.add_machine("First", :generator)
@@ -115,4 +117,42 @@ test "a new type matches nothing, even if an opened file had a match for a type 
   expect station.interchanges.size == 1
   wood = station.add_kind(Kind { name: "Wood", minutes: 5 })
   expect not station.are_interchangeable(wood, station.parts[engine].kind)
+}
+
+type Edit = add_spare | add_outline | copy_module(u8) | strike_off(u8) | remove_machine | reopen
+
+test "however parts are recorded and struck off, no number is given twice" (edits: List<Edit>) {
+  // An opened file may have any number, and this one's only part has `first`.
+  first = each(1, 7, -1, Int.max_value() - 1, Int.max_value())
+  var small = Station()
+  _ = small.add_part(Part { kind: small.add_kind(Kind { name: "Iron", minutes: 5 }) }, :shelf)
+  var station = json.decode<Station>(json.encode(small).replace("1", "{first}"))
+  var given = Set.of([PartId(first)])
+  spare = Part { kind: KindId(first) }
+
+  for change in edits {
+    before = copy station
+    parts = before.parts.keys()
+    match change {
+      :add_spare => _ = station.add_part(spare, :shelf)
+      :add_outline => {
+        machine = station.add_machine("Truck", :vehicle)
+        station = outline.with_outline(station, :machine(machine), "Engine\n  Pump")
+      }
+      :copy_module(which) if not parts.is_empty() => {
+        added = station.add_part(spare, :shelf)
+        outline.copy_pieces(before, parts[Int(which) % parts.size], edit station, added)
+      }
+      :strike_off(which) if not parts.is_empty() =>
+        station.remove_part(parts[Int(which) % parts.size])
+      :remove_machine if station.by_priority().first() is some(machine) =>
+        station.remove_machine(machine)
+      :reopen => station = json.decode<Station>(json.encode(station))
+      else => {}
+    }
+
+    for part, _ in station.parts {
+      if not parts.has(part) { expect given.add(part) }
+    }
+  }
 }
