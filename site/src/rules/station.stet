@@ -37,6 +37,8 @@ pub type Station {
   // Where the parts are, and where they should be again in spring.
   pub readonly now: Layout,
   pub readonly home: Layout,
+  // The numbers of the parts that have gone, which may still be written on them.
+  pub readonly struck_off: List<PartId> = [],
 }
   // Every part has a place now and a place in spring, and those places exist.
   claim every id, part in @parts { @now.has(id) and @home.has(id) and @kinds.has(part.kind) }
@@ -52,6 +54,8 @@ pub type Station {
   claim every method except [remove_part, forget] {
     every id, _ in old @parts { @parts.has(id) }
   }
+  // No number is forgotten, and none is given to a second part.
+  claim every method { @remembers(old self) }
   // Only these edits move a part or change its home, and each says just what it does to them.
   claim every method except [
     move,
@@ -98,6 +102,17 @@ pub Station is Json
 fn is_among(place: Place, positions: Map<Slot, Position>) -> Bool {
   :fitted(slot) = place else return true
   positions.has(slot)
+}
+
+spec fn Station.has_had(self, id: PartId) -> Bool { @parts.has(id) or @struck_off.has(id) }
+
+// Each number that had been given is still on record, and none that was struck off is back in use.
+spec fn Station.remembers(self, before: Station) -> Bool {
+  every id: PartId {
+    if before.has_had(id) {
+      @has_had(id) and (before.parts.has(id) or not @parts.has(id))
+    }
+  }
 }
 
 // Every part is on the shelf or in a machine that exists. A spot has room for only one of those.
@@ -209,6 +224,7 @@ pub spec fn Station.has_records_of(self, other: Station) -> Bool {
     and identical(@positions, other.positions)
     and identical(@parts, other.parts)
     and identical(@home, other.home)
+    and @struck_off == other.struck_off
 }
 
 // Moves a part with everything inside it. Whatever was in its way goes to the shelf.

@@ -93,7 +93,7 @@ pub fn Station.set_position(edit self, slot: Slot, position: Position) {
 pub fn Station.add_part(edit self, part: Part, place: Place) -> PartId {
   require @kinds.has(part.kind) and is_among(place, @positions)
   claim identical(self, Station { ..old self, parts: @parts, now: @now, home: @home })
-  claim not (old @parts).has(result) and @parts.get(result) == part
+  claim not (old self).has_had(result) and @parts.get(result) == part
   claim every id, _ in @parts { id == result or (old @parts).has(id) }
   claim @now.spots[result].place == place
   spec is_spoken_for = any _, spot in (old @home).spots { spot.place == place }
@@ -105,7 +105,7 @@ pub fn Station.add_part(edit self, part: Part, place: Place) -> PartId {
     @now.spots[id].place == if spot.place == place { Place.shelf } else { spot.place }
   }
 
-  id = PartId(unused_number(@parts.keys().map(other => Int(other))))
+  id = PartId(unused_number((@parts.keys() + @struck_off).map(other => Int(other))))
   var now = copy @now, home = copy @home
   now.add(id)
   home.add(id)
@@ -202,6 +202,7 @@ fn Station.forget(edit self, id: PartId) {
   now.remove(id)
   home.remove(id)
   @parts.retain((other, _) => other != id)
+  @struck_off.push(id)
   (@now, @home) = (now, home)
 }
 
