@@ -106,8 +106,8 @@ pub fn Stock.reserving(self, station: Station, planned: Station, machine: Machin
     place = planned.place_of(part)
     places[part] = place
 
-    // Its module would carry it off. If it's to be shelved from one, that stays too, or else a lesser
-    // machine might get the module, and be the one to shelve it.
+    // Its module would carry it off. If it's to be shelved from one, that stays too, or else a
+    // lesser machine might get the module, and be the one to shelve it.
     inside = if place == :shelf { station.place_of(part) } else { place }
     if inside.outer_part() is some(module) { waiting.push(module) }
   }
@@ -116,7 +116,11 @@ pub fn Stock.reserving(self, station: Station, planned: Station, machine: Machin
   var stock = copy self
   for slot, edit parts in stock.candidates {
     here = Place.fitted(slot)
-    parts.retain(part => if places.get(part) is some(place) { place == here } else { not filled.has(here) })
+    parts.retain(part => if places.get(part) is some(place) {
+      place == here
+    } else {
+      not filled.has(here)
+    })
   }
 
   stock
