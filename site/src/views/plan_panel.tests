@@ -132,6 +132,16 @@ test "a vehicle gets the spare track, though a generator before it isn't settled
     == ["3 of 4 can run", "3 swaps, 3 h 30 min of work"]
   expect tab.texts(css(".job h3")) == ["A 1 h 30 min", "B 1 h", "D 1 h"]
   expect tab.texts(css(".stranded strong")) == ["C"]
+
+  // Nothing was kept from A and B, so their swaps had other ways to be compared with.
+  expect tab.texts(css(".why")) == [
+    "Small piece. Changing the whole Injector would take just as long.",
+    "Whole module. Mending the old one would take just as long.",
+    caution,
+  ]
+
+  for _ in 0..3 { tab.click("Done with swap 1") }
+  expect conditions_of(tab) == ["Running", "Running", "Down, 2 faults", "Running"]
 }
 
 test "a machine that needs what an unsettled one could use isn't settled either" {
