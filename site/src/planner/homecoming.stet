@@ -1,6 +1,6 @@
 // What spring brings: the moves that put everything back, and the parts to order for them.
 import ../rules/condition
-import ../rules/layout { Layout, PartId, Place, Slot }
+import ../rules/layout { Layout, MachineId, PartId, Place, Slot }
 import ../rules/spring
 import ../rules/station { KindId, Station }
 
@@ -19,6 +19,13 @@ spec fn Errand.leads_to(self, after: Layout) -> Bool {
 }
 
 pub fn Errand.minutes(self) -> Int { @before.minutes_to_move(@part, @to) }
+
+// The machine that the part comes out of, and the one that gives up a part to make room for it.
+pub fn Errand.takes_from(self, machine: MachineId) -> Bool {
+  @before.site_of(@part) == :machine(machine)
+    or (@before.now.displaced(@part, @to) is some(outgoing)
+      and @before.site_of(outgoing) == :machine(machine))
+}
 
 // It isn't ready while an earlier errand has yet to make it read true.
 pub fn Errand.is_ready_in(self, station: Station) -> Bool {
@@ -79,6 +86,24 @@ pub proof fn errand_only_helps(errand: Errand, station: Station, after: Layout) 
     if id == errand.part or station.now.spots[id].place == spot.place {
       after.spots[id].place == spot.place
     }
+  }
+}
+
+// How the machines will stand at the end of the list. Each list has the most important first.
+pub data Forecast {
+  running: List<MachineId>,
+  down: List<MachineId>,
+  // Those that will be down, though they run now.
+  stopping: List<MachineId>,
+}
+
+pub fn forecast(station: Station) -> Forecast {
+  (home, machines) = (station.restored(), station.by_priority())
+  down = machines.filter(machine => not condition.is_working(home, machine))
+  Forecast {
+    running: machines.filter(machine => not down.has(machine)),
+    down,
+    stopping: down.filter(machine => condition.is_working(station, machine)),
   }
 }
 

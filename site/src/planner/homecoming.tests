@@ -55,6 +55,31 @@ test "the list is made afresh after each Done, and in any order it takes the tim
   expect out_of_turn > 200
 }
 
+// The machines that the model finds running, with the most important first.
+fn running_in(built: Station) -> List<MachineId> {
+  built.by_priority().filter(
+    machine => not model.required(built, :machine(machine)).is_empty()
+      and model.is_complete(built, :machine(machine))
+  )
+}
+
+test "the forecast is what comes of following the list, and each stop has a move that's flagged" {
+  var stops = 0
+  for seed in 0..500 {
+    start = wintered(seed)
+    var built = copy start
+    for errand in errands(start) { built.move(errand.part, errand.to) }
+    (before, after, told) = (running_in(start), running_in(built), forecast(start))
+    expect told.running == after
+    expect told.down == start.by_priority().filter(machine => not after.has(machine))
+    expect told.stopping == before.filter(machine => not after.has(machine))
+    for machine in told.stopping { expect errands(start).any(it => it.takes_from(machine)) }
+    stops += told.stopping.size
+  }
+
+  expect stops > 0
+}
+
 // A line for each part to order, in no particular order.
 fn order_by_model(built: Station) -> List<(KindId, Place)> {
   var lines = List<(KindId, Place)>()

@@ -1,6 +1,7 @@
 header { display: flex; align-items: start; justify-content: space-between; gap: 12px }
 ol { margin: 0; padding: 0; outline: 0; list-style: none }
 ol:empty { display: none }
+.forecast, .alert { margin: 0 }
 
 .errand {
   display: flex;
@@ -17,6 +18,7 @@ ol:empty { display: none }
 h3 { margin: 0 0 4px; font-size: 0.95rem }
 h3 small { color: var(--muted-foreground); font-size: 0.78rem; font-weight: normal; white-space: nowrap }
 .badge { margin: 6px 6px 0 0 }
+.stops { white-space: normal }
 .buttons { display: flex; gap: 6px; margin-left: auto }
 
 /* On paper, each move has a box to tick. */

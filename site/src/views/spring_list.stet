@@ -2,14 +2,16 @@
 import fields
 import icons { Icon }
 import extra/data_table { Table, column }
-import ../planner/homecoming { Errand }
+import ../planner/homecoming { Errand, Forecast }
 import ../records
+import ../rules/layout { MachineId }
 import ../words
 import ./carrying
 import ./route { Route }
 
 pub view SpringList() {
   errands = homecoming.errands(records.current)
+  forecast = homecoming.forecast(records.current)
 
   <div class="sheet">
     <header>
@@ -25,14 +27,36 @@ pub view SpringList() {
       </hgroup>
       <button on.click={Window.print()}><Icon name={icons.printer}/>"Print"</button>
     </header>
+    if not errands.is_empty() { <Outcome forecast={forecast}/> }
     <ol tabindex="-1">
-      for at, errand in errands { <ErrandCard errand={errand} number={at + 1}/> }
+      for at, errand in errands {
+        <ErrandCard errand={errand} number={at + 1} stopping={forecast.stopping}/>
+      }
     </ol>
   </div>
   <Order/>
 }
 
-view ErrandCard(errand: Errand, number: Int) {
+fn names_of(machines: [MachineId]) -> Text {
+  words.listed(machines.map(machine => records.current.machines[machine].name))
+}
+
+view Outcome(forecast: Forecast) {
+  <p class="forecast">
+    <strong>
+      "{forecast.running.size} of {records.current.machines.size} will run after these moves."
+    </strong>
+    if not forecast.down.is_empty() { " {names_of(forecast.down)} won't." }
+  </p>
+  if not forecast.stopping.is_empty() {
+    verb = if forecast.stopping.size == 1 { "runs" } else { "run" }
+    <p class="alert warning">
+      "{names_of(forecast.stopping)} {verb} now, and won't after these moves."
+    </p>
+  }
+}
+
+view ErrandCard(errand: Errand, number: Int, stopping: List<MachineId>) {
   (station, part) = (errand.before, errand.part)
   name = words.part_name(station, part)
   is_ready = errand.is_ready_in(records.current)
@@ -49,6 +73,11 @@ view ErrandCard(errand: Errand, number: Int) {
       }
       if station.protector(part, errand.to) is some(machine) {
         <span class="badge warning">"{station.machines[machine].name} is protected"</span>
+      }
+      for machine in stopping.filter(it => errand.takes_from(it)) {
+        <span class="badge warning stops">
+          "Takes from {station.machines[machine].name}, which will stop"
+        </span>
       }
     </div>
     <div class="buttons">

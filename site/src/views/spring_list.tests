@@ -35,7 +35,7 @@ test "the list undoes the winter's swaps, and asks before it takes from a protec
   ]
   expect tab.texts(css(".errand:first-child dd"))
     == ["Generator 1 › Alternator", "Generator 3 › Alternator"]
-  expect tab.texts(css(".errand .badge.warning")) == ["Snowcat Petrel is protected"]
+  expect tab.texts(css(".errand .badge.warning:not(.stops)")) == ["Snowcat Petrel is protected"]
   expect tab.count(css(".badge.danger")) == 3 and tab.is_disabled("Done with Alternator #5")
 
   for number in 1..=9 {
@@ -49,6 +49,62 @@ test "the list undoes the winter's swaps, and asks before it takes from a protec
     == ["Starter failed #3", "Water pump #4", "Alternator #5", "Rotor failed #6", "Regulator #7"]
   expect shelf_of(tab) == ["Starter #48", "Water pump failed #49"]
     and tab.count(css(".tag.away")) == 0
+}
+
+// For each move on the list, what it's flagged for.
+fn flags_of(tab: BrowserTab) -> List<Text> {
+  List.filled_by(
+    tab.count(css(".errand")),
+    at => tab.texts(css(".errand:nth-child({at + 1}) .stops")).join("; "),
+  )
+}
+
+test "before the ship comes, the list warns that it stops all three machines, on paper too" {
+  tab = after_the_plan()
+  tab.click(css("[role=tab]", showing: "Spring"))
+  tab.set_printing(each(false, true))
+  expect tab.texts(css(".forecast")) == [
+    "0 of 5 will run after these moves. Generator 1, Snowcat Petrel, Generator 2, Snowcat Skua and Generator 3 won't.",
+  ]
+  expect tab.texts(css(".alert"))
+    == ["Generator 1, Snowcat Petrel and Generator 2 run now, and won't after these moves."]
+
+  // Regulator #7 has left Generator 1 inside Alternator #42 by the time that it's moved.
+  expect flags_of(tab) == [
+    "Takes from Generator 1, which will stop",
+    "Takes from Snowcat Petrel, which will stop",
+    "Takes from Generator 1, which will stop",
+    "",
+    "",
+    "Takes from Generator 2, which will stop",
+    "",
+    "",
+    "",
+  ]
+}
+
+test "a move is flagged for the machine that it pushes a part out of, as well as for the lender" {
+  var built =
+    station_of([("A", "Pump\nFan (failed)"), ("B", "Pump\nFan (failed)")], shelf: "Fan\nFan")
+  (in_a, in_b) = (home_of(built, 1), home_of(built, 3))
+  built.move(PartId(1), :fitted(in_b))
+  built.move(PartId(3), :fitted(in_a))
+  built.move(PartId(5), :fitted(home_of(built, 2)))
+  built.move(PartId(6), :fitted(home_of(built, 4)))
+  tab = open_station(built)
+  tab.click("Spring 6")
+  expect flags_of(tab)[..2] == ["Takes from A, which will stop; Takes from B, which will stop", ""]
+}
+
+test "a machine that will run again isn't warned of, and a list with no moves has no forecast" {
+  var built = station_of([("A", "Pump"), ("B", "")], shelf: "Pump")
+  built.move(PartId(2), :fitted(home_of(built, 1)))
+  tab = open_station(built)
+  tab.click("Spring 2")
+  expect tab.texts(css(".forecast")) == ["1 of 2 will run after these moves. B won't."]
+  expect tab.count(css(".alert")) == 0 and flags_of(tab) == ["", ""]
+  tab.click("Leave Pump #2 where it is")
+  expect tab.count(css(".forecast")) == 0
 }
 
 test "the order is for what has failed or was never there, and not for what's lent" {
