@@ -108,13 +108,13 @@ pub fn forecast(station: Station) -> Forecast {
 }
 
 // For each type, the places that will lack a good part once everything is home. A failed spare is
-// among them, so that the shelf is restocked.
+// among them, so that the shelf is restocked. Nothing is wanted for a part that has been replaced.
 pub fn shortages(station: Station) -> Map<KindId, List<Place>> {
   // Each such position is listed once, under the type that it's for, and no other is.
   claim every kind: KindId {
     every slot: Slot {
       times_listed(result, kind, :fitted(slot))
-        == Int(station.positions.get(slot)?.kind == kind and lacks_good_part_at_home(station, slot))
+        == Int(station.positions.get(slot)?.kind == kind and is_wanting(station, slot))
     }
   }
 
@@ -131,12 +131,12 @@ pub fn shortages(station: Station) -> Map<KindId, List<Place>> {
         times_listed(wanted, kind, :fitted(other)) == Int(
           not _rest.has(other)
             and station.positions.get(other)?.kind == kind
-            and lacks_good_part_at_home(station, other)
+            and is_wanting(station, other)
         )
       }
     }
 
-    if condition.fault_at(home, slot) is not none {
+    if condition.fault_at(home, slot) is not none and not is_in_replaced(station, slot) {
       wanted.get_or_insert(position.kind, []).push(:fitted(slot))
     }
   }
@@ -153,10 +153,18 @@ pub fn shortages(station: Station) -> Map<KindId, List<Place>> {
         }
     }
 
-    if home.parts[part].is_failed { wanted.get_or_insert(home.parts[part].kind, []).push(:shelf) }
+    if home.parts[part].is_failed and not home.replaced.has(part) {
+      wanted.get_or_insert(home.parts[part].kind, []).push(:shelf)
+    }
   }
 
   wanted
+}
+
+// Whether the position will be inside a replaced part, at any depth, once everything is home.
+fn is_in_replaced(station: Station, slot: Slot) -> Bool {
+  slot.holder is :part(holder)
+    and station.replaced.any(dead => station.home.is_within(holder, dead))
 }
 
 spec fn times_listed(wanted: Map<KindId, List<Place>>, kind: KindId, place: Place) -> Int {
@@ -164,8 +172,11 @@ spec fn times_listed(wanted: Map<KindId, List<Place>>, kind: KindId, place: Plac
   places.count(other => other == place)
 }
 
-spec fn lacks_good_part_at_home(station: Station, slot: Slot) -> Bool {
-  not condition.holds_good_part(station.restored(), slot)
+// Once everything is home, the position will lack a good part, and won't be inside a replaced one.
+spec fn is_wanting(station: Station, slot: Slot) -> Bool {
+  not condition.holds_good_part(station.restored(), slot) and every dead in station.replaced {
+    not (slot.holder is :part(holder) and station.home.is_within(holder, dead))
+  }
 }
 
 spec fn is_failed_spare(station: Station, id: PartId, kind: KindId) -> Bool {
@@ -173,4 +184,5 @@ spec fn is_failed_spare(station: Station, id: PartId, kind: KindId) -> Bool {
     and part.kind == kind
     and part.is_failed
     and station.home.spots[id].place == :shelf
+    and not station.replaced.has(id)
 }

@@ -4,7 +4,7 @@ import ../rules/station { Part }
 import ./model { random_station }
 
 // A random station after a winter of moves, failures, spares and parts that were left where they
-// are.
+// are. Some of its failed spares have been replaced.
 fn wintered(seed: Int) -> Station {
   var built = random_station(u32(seed), width: 3), rng = random.new(seed)
   for _ in 0..rng.below(12) {
@@ -17,6 +17,10 @@ fn wintered(seed: Int) -> Station {
       3 => built.move(part, :shelf)
       else => if built.can_move(part, place) { built.move(part, place) }
     }
+  }
+
+  for part in built.restored().shelf() {
+    if built.parts[part].is_failed and rng.below(3) == 0 { built.mark_replaced(part) }
   }
 
   built
@@ -80,6 +84,12 @@ test "the forecast is what comes of following the list, and each stop has a move
   expect stops > 0
 }
 
+// The part that belongs on the shelf or directly in a machine, and has this one in it.
+fn outermost(built: Station, part: PartId) -> PartId {
+  :fitted(Slot { holder: :part(outer), .. }) = built.home.spots[part].place else return part
+  outermost(built, outer)
+}
+
 // A line for each part to order, in no particular order.
 fn order_by_model(built: Station) -> List<(KindId, Place)> {
   var lines = List<(KindId, Place)>()
@@ -87,12 +97,13 @@ fn order_by_model(built: Station) -> List<(KindId, Place)> {
   for id, part in built.parts {
     home = built.home.spots[id].place
     match home {
-      :shelf => if part.is_failed { lines.push((part.kind, home)) }
+      :shelf => if part.is_failed and not built.replaced.has(id) { lines.push((part.kind, home)) }
       :fitted(slot) => if model.is_good(built, id, slot) { served.push(home) }
     }
   }
 
   for slot, position in built.positions {
+    if slot.holder is :part(part) and built.replaced.has(outermost(built, part)) { continue }
     if not served.has(:fitted(slot)) { lines.push((position.kind, :fitted(slot))) }
   }
 

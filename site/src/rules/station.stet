@@ -39,6 +39,8 @@ pub type Station {
   pub readonly home: Layout,
   // The numbers of the parts that have gone, which may still be written on them.
   pub readonly struck_off: List<PartId> = [],
+  // The failed parts whose places have been given to new ones.
+  pub readonly replaced: List<PartId> = [],
 }
   // Every part has a place now and a place in spring, and those places exist.
   claim every id, part in @parts { @now.has(id) and @home.has(id) and @kinds.has(part.kind) }
@@ -49,6 +51,10 @@ pub type Station {
       :machine(machine) => @machines.has(machine)
       :part(part) => @parts.has(part)
     }
+  }
+  // A part that's sound, or that belongs in a position, never counts as replaced.
+  claim every id in @replaced {
+    @parts.has(id) and @parts[id].is_failed and @home.spots[id].place == :shelf
   }
   // No part drops out of the records unless it's struck off.
   claim every method except [remove_part, forget] {
@@ -67,6 +73,8 @@ pub type Station {
   ] { identical(@now, old @now) }
   claim every method except [
     settle,
+    rehome,
+    mark_replaced,
     add_part,
     remove_positions,
     remove_machine,
@@ -225,6 +233,7 @@ pub spec fn Station.has_records_of(self, other: Station) -> Bool {
     and identical(@parts, other.parts)
     and identical(@home, other.home)
     and @struck_off == other.struck_off
+    and @replaced == other.replaced
 }
 
 // Moves a part with everything inside it. Whatever was in its way goes to the shelf.
@@ -253,7 +262,34 @@ pub fn Station.can_settle(self, part: PartId) -> Bool {
 pub fn Station.settle(edit self, part: PartId) {
   require @can_settle(part)
   claim layout.is_move(old @home, part, @now.spots[part].place, @home)
-  claim identical(self, Station { ..old self, home: @home })
+  claim identical(self, Station { ..old self, home: @home, replaced: @replaced })
 
-  @home = @home.moved(part, @place_of(part))
+  @rehome(part, @place_of(part))
+}
+
+// Gives a part another home. Any part that belonged there now belongs on the shelf.
+pub fn Station.rehome(edit self, part: PartId, to: Place) {
+  require is_among(to, @positions) and @home.can_move(part, to)
+  claim layout.is_move(old @home, part, to, @home)
+  claim identical(self, Station { ..old self, home: @home, replaced: @replaced })
+
+  @home = @home.moved(part, to)
+  if to != :shelf { @replaced.retain(other => other != part) }
+}
+
+// Records that a new part has this one's place. There's no sense in refitting a dead module, so a
+// piece that has been taken out of it then belongs on the shelf.
+pub fn Station.mark_replaced(edit self, part: PartId) {
+  require @parts[part].is_failed and @home.spots[part].place == :shelf
+
+  taken = @home.contents(part)
+    .filter(piece => not @now.is_within(piece, part))
+    .sorted_by(piece => @home.spots[piece].depth)
+
+  // The outer ones go first, and an assembly that has gone keeps its own pieces.
+  for piece in taken {
+    if @home.is_within(piece, part) { @rehome(piece, :shelf) }
+  }
+
+  @replaced.push(part)
 }

@@ -1,3 +1,4 @@
+import ./helpers { home_of, station_of }
 import ./outline
 
 test "machines are listed by priority, and a new one comes last" {
@@ -117,6 +118,55 @@ test "a new type matches nothing, even if an opened file had a match for a type 
   expect station.interchanges.size == 1
   wood = station.add_kind(Kind { name: "Wood", minutes: 5 })
   expect not station.are_interchangeable(wood, station.parts[engine].kind)
+}
+
+// Engine #1 is still in its machine, and has been replaced after these pieces went to the shelf.
+fn replaced_without(pieces: [Int]) -> Station {
+  var built = station_of([("A", "Engine (failed)\n  Pump\n    Seal\n  Pump (missing)")])
+  for piece in pieces { built.move(PartId(piece), :shelf) }
+  built.rehome(PartId(1), :shelf)
+  built.mark_replaced(PartId(1))
+  built
+}
+
+fn spares_of(built: Station) -> List<Int> { built.restored().shelf().map(part => Int(part)) }
+
+test "what was taken out of a replaced module belongs on the shelf, and keeps its own pieces" {
+  expect spares_of(replaced_without([])) == [1]
+  expect spares_of(replaced_without([2])) == [1, 2]
+  expect spares_of(replaced_without([3])) == [1, 3]
+  expect spares_of(replaced_without([2, 3])) == [1, 2]
+}
+
+test "a piece that has only moved within a replaced module keeps its home" {
+  var built = station_of([], shelf: "Engine (failed)\n  Pump\n  Pump (missing)")
+  built.move(PartId(2), :fitted(Slot { ..home_of(built, 2), number: 2 }))
+  built.mark_replaced(PartId(1))
+  expect spares_of(built) == [1]
+}
+
+test "a part stays replaced until it's marked as sound, gets a position as its home or is struck off" {
+  (start, engine) = (replaced_without([]), PartId(1))
+  var edited = copy start, mended = copy start, left = copy start, struck = copy start
+  edited.set_part(engine, Part { ..start.parts[engine], note: "Seized" })
+  edited.move(engine, :shelf)
+  edited.settle(engine)
+  expect json.decode<Station>(json.encode(edited)).replaced == [engine]
+
+  mended.set_part(engine, Part { ..start.parts[engine], is_failed: false })
+  mended.set_part(engine, start.parts[engine])
+  left.settle(engine)
+  struck.remove_part(engine)
+  for built in [mended, left, struck] { expect built.replaced.is_empty() }
+}
+
+test "a file can't say that a sound part is replaced, or one that belongs in a machine or isn't there" {
+  text = json.encode(station_of([("A", "Pump (failed)")], shelf: "Pump\nPump (failed)"))
+  opens = [1, 2, 3, 4].map(
+    number => json.try_decode<Station>(text.replace(`"replaced":[]`, "\"replaced\":[{number}]"))
+      is not none
+  )
+  expect opens == [false, false, true, false]
 }
 
 type Edit = add_spare | add_outline | copy_module(u8) | strike_off(u8) | remove_machine | reopen

@@ -122,6 +122,7 @@ pub fn Station.set_part(edit self, id: PartId, part: Part) {
   }
 
   @parts[id] = part
+  if not part.is_failed { @replaced.retain(other => other != id) }
 }
 
 // Whatever these positions hold goes to the shelf, and so does the home of whatever belongs there.
@@ -202,6 +203,7 @@ fn Station.forget(edit self, id: PartId) {
   now.remove(id)
   home.remove(id)
   @parts.retain((other, _) => other != id)
+  @replaced.retain(other => other != id)
   @struck_off.push(id)
   (@now, @home) = (now, home)
 }

@@ -9,8 +9,8 @@
 .fault { color: var(--destructive); font-size: 0.7rem; font-weight: 600 }
 .optional .fault { color: var(--muted-foreground) }
 
-.line:is([data-state=failed], [data-state=misfit]) { background: var(--destructive-soft) }
-.line[data-state=failed] .name { text-decoration: line-through var(--destructive) }
+.line:is([data-state=failed], [data-state=replaced], [data-state=misfit]) { background: var(--destructive-soft) }
+.line:is([data-state=failed], [data-state=replaced]) .name { text-decoration: line-through var(--destructive) }
 .line[data-state=empty]:not(:has(.optional)) {
   background: repeating-linear-gradient(-45deg, var(--destructive-soft) 0 6px, transparent 6px 12px);
 }

@@ -58,6 +58,7 @@ pub view Assembly(label: Str, shown: List<Line>) {
 table State | label: Str {
   sound     | ""
   failed    | "failed"
+  replaced  | "replaced"
   empty     | "missing"
   lent      | "lent"
   shelved   | "on shelf"
@@ -68,6 +69,7 @@ table State | label: Str {
 
 fn state_of(station: Station, line: Line) -> State {
   part = line.part else return state_of_gap(station, line.place)
+  if station.replaced.has(part) { return :replaced }
   if station.parts[part].is_failed { return :failed }
   if line.place is :fitted(slot) and not station.fits(part, slot) { return :misfit }
   if condition.faults(station, :part(part)).is_empty() { :sound } else { :ailing }

@@ -68,7 +68,9 @@ view ErrandCard(errand: Errand, number: Int, stopping: List<MachineId>) {
     <div class="detail">
       <h3>{name} " " <small>{words.duration(errand.minutes())}</small></h3>
       <Route station={station} part={part} to={errand.to}/>
-      if station.parts[part].is_failed {
+      if station.replaced.has(part) {
+        <span class="badge">"Replaced"</span>
+      } else if station.parts[part].is_failed {
         <span class="badge danger">"Failed: mend or replace it first"</span>
       }
       if station.protector(part, errand.to) is some(machine) {

@@ -160,3 +160,20 @@ test "the order has the right type for a misfit, and the failed piece of a spare
   expect tab.texts(css("tbody td"))
     == ["P4", "1", "A › Pump", "Starter", "1", "Shelf › Engine #3 › Starter"]
 }
+
+test "a replaced part is marked wherever it is, and is ordered again if it's left in its machine" {
+  var built =
+    station_of([("A", "Engine (failed)\n  Pump (missing)")], shelf: "Engine\nFan (failed)")
+  built.rehome(PartId(2), :fitted(home_of(built, 1)))
+  built.mark_replaced(PartId(1))
+  built.mark_replaced(PartId(3))
+  tab = open_station(built)
+  expect outline_of(tab, "A") == ["Engine replaced #1", "Pump missing"]
+  expect shelf_of(tab) == ["Engine #2", "Fan replaced #3"]
+  tab.click("Spring 2")
+  expect tab.texts(css(".errand .badge")) == ["Replaced"]
+    and tab.is_visible("Nothing needs ordering.")
+  tab.click("Leave Engine #1 where it is")
+  expect tab.texts(css("tbody td"))
+    == ["Engine", "1", "A › Engine", "Pump", "1", "A › Engine › Pump"]
+}
