@@ -136,9 +136,7 @@ pub fn shortages(station: Station) -> Map<KindId, List<Place>> {
       }
     }
 
-    if condition.fault_at(home, slot) is not none and not is_in_replaced(station, slot) {
-      wanted.get_or_insert(position.kind, []).push(:fitted(slot))
-    }
+    if is_on_order(station, slot) { wanted.get_or_insert(position.kind, []).push(:fitted(slot)) }
   }
 
   spares = home.shelf()
@@ -161,10 +159,19 @@ pub fn shortages(station: Station) -> Map<KindId, List<Place>> {
   wanted
 }
 
-// Whether the position will be inside a replaced part, at any depth, once everything is home.
-fn is_in_replaced(station: Station, slot: Slot) -> Bool {
-  slot.holder is :part(holder)
-    and station.replaced.any(dead => station.home.is_within(holder, dead))
+// Whether the order has a part for this position.
+pub fn is_on_order(station: Station, slot: Slot) -> Bool {
+  require station.positions.has(slot)
+  claim result == is_wanting(station, slot)
+
+  if station.home.occupant(slot) is some(part)
+      and not station.parts[part].is_failed
+      and station.fits(part, slot) {
+    return false
+  }
+
+  :part(holder) = slot.holder else return true
+  not station.replaced.any(dead => station.home.is_within(holder, dead))
 }
 
 spec fn times_listed(wanted: Map<KindId, List<Place>>, kind: KindId, place: Place) -> Int {
@@ -173,7 +180,7 @@ spec fn times_listed(wanted: Map<KindId, List<Place>>, kind: KindId, place: Plac
 }
 
 // Once everything is home, the position will lack a good part, and won't be inside a replaced one.
-spec fn is_wanting(station: Station, slot: Slot) -> Bool {
+pub spec fn is_wanting(station: Station, slot: Slot) -> Bool {
   not condition.holds_good_part(station.restored(), slot) and every dead in station.replaced {
     not (slot.holder is :part(holder) and station.home.is_within(holder, dead))
   }

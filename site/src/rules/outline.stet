@@ -178,7 +178,10 @@ fn write_line(station: Station, slot: Slot) -> Text {
 
 // The first part of the named type that has pieces.
 pub fn model_of(station: Station, kind_name: Str) -> PartId? {
-  kind = try find_kind(station, kind_name)
+  model_for(station, try find_kind(station, kind_name))
+}
+
+pub fn model_for(station: Station, kind: KindId) -> PartId? {
   station.parts.keys().first_where(
     part => station.parts[part].kind == kind and not station.slots_of(:part(part)).is_empty()
   )
