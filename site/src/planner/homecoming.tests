@@ -1,30 +1,8 @@
 // Compares spring's lists with models that read only the station's records.
 import random
 import ../rules/station { Part }
-import ./model { random_station }
-
-// A random station after a winter of moves, failures, spares and parts that were left where they
-// are. Some of its failed spares have been replaced.
-fn wintered(seed: Int) -> Station {
-  var built = random_station(u32(seed), width: 3), rng = random.new(seed)
-  for _ in 0..rng.below(12) {
-    part = rng.choice(built.parts.keys()) else break
-    place = rng.choice(built.positions.keys()).map(slot => Place.fitted(slot)) else Place.shelf
-    match rng.below(8) {
-      0 => built.set_part(part, Part { ..built.parts[part], is_failed: true })
-      1 => if built.can_settle(part) { built.settle(part) }
-      2 => _ = built.add_part(Part { kind: built.parts[part].kind }, :shelf)
-      3 => built.move(part, :shelf)
-      else => if built.can_move(part, place) { built.move(part, place) }
-    }
-  }
-
-  for part in built.restored().shelf() {
-    if built.parts[part].is_failed and rng.below(3) == 0 { built.mark_replaced(part) }
-  }
-
-  built
-}
+import ./model
+import ./seasons { running_in, wintered }
 
 // Each part is handled once as it comes out of a position, and once as it goes into another.
 fn minutes_between(before: Station, after: Station) -> Int {
@@ -57,14 +35,6 @@ test "the list is made afresh after each Done, and in any order it takes the tim
   }
 
   expect out_of_turn > 200
-}
-
-// The machines that the model finds running, with the most important first.
-fn running_in(built: Station) -> List<MachineId> {
-  built.by_priority().filter(
-    machine => not model.required(built, :machine(machine)).is_empty()
-      and model.is_complete(built, :machine(machine))
-  )
 }
 
 test "the forecast is what comes of following the list, and each stop has a move that's flagged" {
