@@ -1,8 +1,10 @@
 // Which form is open, and the dialog that every form is drawn in.
 import widgets/dialog
+import ../planner/homecoming
 import ../records
 import ../rules/layout { Holder, MachineId, PartId, Place, Slot }
 import ../rules/station { KindId, Station }
+import ./delivery_form { DeliveryForm }
 import ./kind_form { KindForm }
 import ./machine_form { MachineForm, NewMachineForm }
 import ./part_form { PartForm }
@@ -16,6 +18,7 @@ pub type Form =
   | new_part(Place)
   | part(PartId)
   | kind(KindId)
+  | delivery
 
 var opened: Form? = none
 
@@ -33,6 +36,7 @@ fn still_applies(form: Form, station: Station) -> Bool {
     :new_part(:fitted(slot)) => station.positions.has(slot) and station.now.occupant(slot) is none
     :part(part) => station.parts.has(part)
     :kind(kind) => station.kinds.has(kind)
+    :delivery => not homecoming.shortages(station).is_empty()
   }
 }
 
@@ -56,6 +60,7 @@ pub view OpenForm() {
     :new_part(place) => <PartForm place={place} id={none}/>
     :part(part) => <PartForm place={records.current.place_of(part)} id={part}/>
     :kind(kind) => <KindForm id={kind}/>
+    :delivery => <DeliveryForm/>
   }
 }
 

@@ -10,6 +10,14 @@ import ./homecoming { is_on_order }
 // So many parts of one type, on order or in a delivery.
 pub data Lot { key kind: KindId, quantity: Int }
 
+// How much of this lot came, if what was typed is a whole number from none of it to all.
+pub fn Lot.share(self, typed: Str) -> Lot? {
+  claim if result is some(came) { came.kind == @kind and 0 <= came.quantity <= @quantity }
+
+  quantity = try typed.trim().to_int()
+  if 0 <= quantity <= @quantity { Lot { kind: @kind, quantity } } else { none }
+}
+
 // The types that are on order, alphabetically.
 pub fn ordered(station: Station) -> List<Lot> {
   var lots =

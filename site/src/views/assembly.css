@@ -39,4 +39,10 @@
 /* In a narrow card, a failed part's name is struck through, and only a screen reader gets the word. */
 @container (width < 190px) {
   .line[data-state=failed] .fault { position: absolute; width: 1px; height: 1px; overflow: hidden; clip-path: inset(50%) }
+
+  /* Nothing else shows that a part is replaced, so that word goes under its name. */
+  .line[data-state=replaced] .line-text { display: grid; grid-template-columns: minmax(0, 1fr) auto auto; gap: 0 5px }
+  .line[data-state=replaced] :is(.name, .fault) { grid-column: 1; line-height: 1.1; white-space: nowrap }
+  .line[data-state=replaced] .marks { grid-area: 1 / 2 / 3 }
+  .line[data-state=replaced] .tag { grid-area: 1 / 3 / 3 }
 }

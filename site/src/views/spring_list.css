@@ -1,4 +1,4 @@
-header { display: flex; align-items: start; justify-content: space-between; gap: 12px }
+header { display: flex; flex-wrap: wrap; align-items: start; justify-content: space-between; gap: 12px }
 ol { margin: 0; padding: 0; outline: 0; list-style: none }
 ol:empty { display: none }
 .forecast, .alert { margin: 0 }

@@ -2,6 +2,7 @@
 import fields
 import icons { Icon }
 import extra/data_table { Table, column }
+import ../forms/forms
 import ../planner/homecoming { Errand, Forecast }
 import ../records
 import ../rules/layout { MachineId }
@@ -25,7 +26,14 @@ pub view SpringList() {
           }
         </p>
       </hgroup>
-      <button on.click={Window.print()}><Icon name={icons.printer}/>"Print"</button>
+      <div class="row">
+        if not homecoming.shortages(records.current).is_empty() {
+          <button on.click={forms.open(:delivery)}>
+            <Icon name={icons.ship}/>"The ship has come"
+          </button>
+        }
+        <button on.click={Window.print()}><Icon name={icons.printer}/>"Print"</button>
+      </div>
     </header>
     if not errands.is_empty() { <Outcome forecast={forecast}/> }
     <ol tabindex="-1">
@@ -131,7 +139,9 @@ view Order() {
   <div class="sheet">
     <hgroup>
       <h2>"To order from the ship"</h2>
-      <p>"What will be failed, missing or of the wrong type once every part is home."</p>
+      <p>
+        "What will be failed, missing or of the wrong type once every part is home, and hasn't been replaced."
+      </p>
     </hgroup>
     <Table table={@table} label="Parts to order" empty="Nothing needs ordering."/>
   </div>
