@@ -1,5 +1,5 @@
 // What spring brings: the moves that put everything back, and the parts to order for them.
-import ../rules/condition
+import ../rules/condition { works }
 import ../rules/layout { Layout, MachineId, PartId, Place, Slot }
 import ../rules/spring
 import ../rules/station { KindId, Station }
@@ -22,6 +22,12 @@ pub fn Errand.minutes(self) -> Int { @before.minutes_to_move(@part, @to) }
 
 // The machine that the part comes out of, and the one that gives up a part to make room for it.
 pub fn Errand.takes_from(self, machine: MachineId) -> Bool {
+  claim if @before.now.moved(@part, @to) returns after {
+    result == any id, spot in @before.now.spots {
+      spot.site == :machine(machine) and after.spots[id] != spot
+    }
+  }
+
   @before.site_of(@part) == :machine(machine)
     or (@before.now.displaced(@part, @to) is some(outgoing)
       and @before.site_of(outgoing) == :machine(machine))
@@ -98,6 +104,13 @@ pub data Forecast {
 }
 
 pub fn forecast(station: Station) -> Forecast {
+  claim result.running.size == station.machines.keys().count(it => works(station.restored(), it))
+  claim every machine, _ in station.machines {
+    result.running.has(machine) == works(station.restored(), machine)
+      and result.down.has(machine) == not works(station.restored(), machine)
+      and result.stopping.has(machine) == (result.down.has(machine) and works(station, machine))
+  }
+
   (home, machines) = (station.restored(), station.by_priority())
   down = machines.filter(machine => not condition.is_working(home, machine))
   Forecast {
@@ -105,6 +118,17 @@ pub fn forecast(station: Station) -> Forecast {
     down,
     stopping: down.filter(machine => condition.is_working(station, machine)),
   }
+}
+
+// The forecast is for the station as `restored` gives it, and that's what the last errand leaves.
+pub proof fn forecast_comes_true(station: Station, end: Station, machine: MachineId) {
+  require station.machines.has(machine) and end.has_records_of(station)
+  require errands(station).last() is some(last) and last.leads_to(end.now)
+  claim forecast(station).running.has(machine) == works(end, machine)
+
+  last = errands(station).last() else return
+  prove last.leads_to(station.home) and last.leads_to(end.now)
+  condition.places_decide_working(end, station.restored(), machine)
 }
 
 // For each type, the places that will lack a good part once everything is home. A failed spare is

@@ -109,6 +109,21 @@ pub proof fn working_means_all_is_good(station: Station, machine: MachineId, slo
   claim if is_working(station, machine) { holds_good_part(station, slot) }
 }
 
+// How the parts came to their places makes no difference.
+pub proof fn places_decide_working(a: Station, b: Station, machine: MachineId) {
+  require a.has_records_of(b)
+  require every id, spot in a.now.spots { b.now.spots.get(id)?.place == spot.place }
+  claim works(a, machine) == works(b, machine)
+
+  prove every slot, _ in a.positions {
+    is_required_in(a, machine, slot) == is_required_in(b, machine, slot)
+  } by {
+    if slot.holder is :part(part) { layout.places_decide(a.now, b.now, part) }
+  }
+
+  prove every slot, _ in a.positions { holds_good_part(a, slot) == holds_good_part(b, slot) }
+}
+
 // Each of these lemmas goes outward, a level at a time, from the position to its machine.
 pub proof fn depends_just_on_required(station: Station, machine: MachineId, slot: Slot) {
   require station.positions.has(slot)

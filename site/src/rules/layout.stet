@@ -98,6 +98,16 @@ pub fn Layout.contents(self, outer: PartId) -> List<PartId> {
   @spots.keys().filter(part => @is_within(part, outer))
 }
 
+// Where the parts have the same places, they have the same sites, and are inside the same parts.
+pub proof fn places_decide(a: Layout, b: Layout, part: PartId) {
+  require a.has(part) and every id, spot in a.spots { b.spots.get(id)?.place == spot.place }
+  decreases a.spots[part].depth
+  claim a.spots[part] == b.spots[part]
+  claim every outer: PartId { a.is_within(part, outer) == b.is_within(part, outer) }
+
+  if a.spots[part].place.outer_part() is some(next) { places_decide(a, b, next) }
+}
+
 // A part can go anywhere that exists, other than inside itself.
 pub fn Layout.can_move(self, part: PartId, to: Place) -> Bool {
   if not @has(part) { return false }

@@ -56,6 +56,17 @@ pub type Station {
   claim every id in @replaced {
     @parts.has(id) and @parts[id].is_failed and @home.spots[id].place == :shelf
   }
+  // No part is marked as replaced by the way, and a mark lasts for as long as it can.
+  claim every method except [mark_replaced] {
+    every id in @replaced { (old @replaced).has(id) }
+  }
+  claim every method {
+    every id in old @replaced {
+      if @parts.has(id) and @parts[id].is_failed and @home.spots[id].place == :shelf {
+        @replaced.has(id)
+      }
+    }
+  }
   // No part drops out of the records unless it's struck off.
   claim every method except [remove_part, forget] {
     every id, _ in old @parts { @parts.has(id) }
@@ -281,15 +292,72 @@ pub fn Station.rehome(edit self, part: PartId, to: Place) {
 // piece that has been taken out of it then belongs on the shelf.
 pub fn Station.mark_replaced(edit self, part: PartId) {
   require @parts[part].is_failed and @home.spots[part].place == :shelf
+  claim identical(self, Station { ..old self, home: @home, replaced: @replaced })
+  claim every id: PartId { @replaced.has(id) == (id == part or (old @replaced).has(id)) }
 
-  taken = @home.contents(part)
-    .filter(piece => not @now.is_within(piece, part))
-    .sorted_by(piece => @home.spots[piece].depth)
-
-  // The outer ones go first, and an assembly that has gone keeps its own pieces.
-  for piece in taken {
-    if @home.is_within(piece, part) { @rehome(piece, :shelf) }
+  // Only a piece that's out of it loses its home, and all that belongs in it afterward is in it.
+  claim every id, spot in (old @home).spots {
+    @home.spots[id].place == spot.place
+      or (@home.spots[id].place == :shelf
+        and not @now.is_within(id, part)
+        and spot.place.outer_part() is some(holder)
+        and (old @home).is_within(holder, part)
+        and @home.is_within(holder, part))
   }
 
+  claim every id, _ in @parts {
+    if @home.is_within(id, part) { @now.is_within(id, part) }
+  }
+
+  vacated = @positions.keys().filter(slot => @is_robbed(slot, part))
+  home = @home.emptied(vacated)
+  prove every id, _ in @parts { home.is_within(id, part) == @remains_in(id, part) } by {
+    keeps_what_remains(self, part, vacated, home, id)
+  }
+
+  @home = home
   @replaced.push(part)
+}
+
+// The position's own piece has been taken out of the module. An assembly that has been taken out
+// keeps its own pieces, so its positions don't count.
+fn Station.is_robbed(self, slot: Slot, module: PartId) -> Bool {
+  slot.holder is :part(holder)
+    and @remains_in(holder, module)
+    and @home.occupant(slot) is some(piece)
+    and not @now.is_within(piece, module)
+}
+
+// The part belongs in the module, and neither it nor any assembly that it belongs in is out of it.
+fn Station.remains_in(self, part: PartId, module: PartId) -> Bool {
+  require @parts.has(part)
+  decreases @home.spots[part].depth
+  claim terminates
+  claim if result {
+    @home.is_within(part, module) and @now.is_within(part, module)
+  }
+
+  if part == module { return true }
+  holder = @home.spots[part].place.outer_part() else return false
+  @now.is_within(part, module) and @remains_in(holder, module)
+}
+
+proof fn keeps_what_remains(
+  station: Station,
+  module: PartId,
+  vacated: [Slot],
+  home: Layout,
+  part: PartId,
+) {
+  require station.parts.has(part) and layout.is_emptying(station.home, vacated, home)
+  require every slot, _ in station.positions {
+    vacated.has(slot) == station.is_robbed(slot, module)
+  }
+
+  decreases station.home.spots[part].depth
+  claim home.is_within(part, module) == station.remains_in(part, module)
+
+  if station.home.spots[part].place.outer_part() is some(holder) {
+    keeps_what_remains(station, module, vacated, home, holder)
+  }
 }
