@@ -5,7 +5,9 @@ import ../rules/condition
 import ../rules/layout { Holder, PartId, Slot }
 import ../rules/outline
 import ../rules/station { KindId, Part, Station }
-import ./homecoming { is_on_order }
+import ./homecoming { is_on_order, is_wanting }
+
+part delivery_proofs
 
 // So many parts of one type, on order or in a delivery.
 pub data Lot { key kind: KindId, quantity: Int }
@@ -28,17 +30,57 @@ pub fn ordered(station: Station) -> List<Lot> {
 
 // The new parts are numbered in the order of the lots.
 pub fn receive(edit station: Station, came: [Lot]) {
-  var new_parts = List<PartId>()
-  for lot in came {
-    for _ in 0..lot.quantity { new_parts.push(record(edit station, lot.kind)) }
+  // It moves, loses and mends no part that was there.
+  claim every id, part in old station.parts {
+    station.parts.get(id) == part and station.place_of(id) == (old station).place_of(id)
   }
 
+  claim keeps_good_homes(old station, station)
+
+  var new_parts = List<PartId>()
+  for lot in came {
+    invariant is_addition(old station, station) and are_unplaced(station, new_parts)
+
+    for _ in 0..lot.quantity {
+      invariant is_addition(old station, station) and are_unplaced(station, new_parts)
+
+      new_parts.push(record(edit station, lot.kind))
+    }
+  }
+
+  spec recorded = station
+  give_homes(edit station, new_parts)
+  proof addition_then_rehoming(old station, recorded, station)
+}
+
+fn give_homes(edit station: Station, new_parts: [PartId]) {
+  proved require are_unplaced(station, new_parts)
+  claim is_rehoming(old station, station)
+
   keep_spares_in_use(edit station)
+  spec kept = station
   give_places(edit station, new_parts)
+  proof rehomings_join(old station, kept, station)
+  spec placed = station
   keep_spares_in_use(edit station)
+  proof rehomings_join(old station, placed, station)
+}
+
+// A sound part keeps a home that it fits, unless it's a piece that's out of a replaced module.
+spec fn keeps_good_homes(before: Station, after: Station) -> Bool {
+  every id, spot in before.home.spots {
+    if spot.place is :fitted(slot) and not before.parts[id].is_failed and before.fits(id, slot) {
+      after.home.spots[id].place == spot.place
+        or (slot.holder is :part(holder) and any dead in after.replaced {
+          after.home.is_within(holder, dead) and not after.now.is_within(id, dead)
+        })
+    }
+  }
 }
 
 fn record(edit station: Station, kind: KindId) -> PartId {
+  claim is_addition(old station, station) and are_unplaced(station, [result])
+
   source = copy station
   part = station.add_part(Part { kind }, :shelf)
   if outline.model_for(source, kind) is some(model) {
@@ -51,8 +93,26 @@ fn record(edit station: Station, kind: KindId) -> PartId {
 // Leaving one spare where it is may make a spare of the misfit that belonged there, and that may be
 // in use too.
 fn keep_spares_in_use(edit station: Station) {
+  claim is_rehoming(old station, station)
+  claim every id, _ in station.parts {
+    if are_unplaced(old station, [id]) { are_unplaced(station, [id]) }
+  }
+
   while station.parts.keys().first_where(part => can_stay(station, part)) is some(spare) {
+    invariant is_rehoming(old station, station)
+    invariant every id, _ in station.parts {
+      if are_unplaced(old station, [id]) { are_unplaced(station, [id]) }
+    }
+
+    spec before = station
     station.settle(spare)
+    prove is_rehoming(old station, station) by {
+      if before.place_of(spare) is :fitted(slot) {
+        filling_is_rehoming(before, spare, slot, station)
+      }
+
+      rehomings_join(old station, before, station)
+    }
   }
 }
 
@@ -77,24 +137,58 @@ fn Need.kind_in(self, station: Station) -> KindId {
 // Replacing a module takes its positions off the order, and may make spares of its pieces. So the
 // order is worked out again after each place.
 fn give_places(edit station: Station, new_parts: [PartId]) {
+  proved require are_unplaced(station, new_parts)
+  claim is_rehoming(old station, station)
+
   var waiting = new_parts.list()
   while next_match(station, waiting) is some((need, part)) {
+    invariant is_rehoming(old station, station) and are_unplaced(station, waiting)
+
+    spec before = station
     waiting.retain(other => other != part)
     match need {
       :position(slot) => give_position(edit station, slot, part)
-      :failed_spare(spare) => station.mark_replaced(spare)
+      :failed_spare(spare) => retire(edit station, spare)
     }
+
+    proof rehomings_join(old station, before, station)
   }
 }
 
 fn give_position(edit station: Station, slot: Slot, part: PartId) {
+  proved require station.positions.has(slot)
+    and is_wanting(station, slot)
+    and are_unplaced(station, [part])
+  claim is_rehoming(old station, station)
+  claim every id, spot in old station.home.spots {
+    if id != part and spot.place == :shelf { station.home.spots[id].place == :shelf }
+  }
+
   outgoing = station.home.occupant(slot)
   station.rehome(part, :fitted(slot))
-  if outgoing is some(former) and station.parts[former].is_failed { station.mark_replaced(former) }
+  proof filling_is_rehoming(old station, part, slot, station)
+  if outgoing is some(former) and station.parts[former].is_failed {
+    spec filled = station
+    retire(edit station, former)
+    proof rehomings_join(old station, filled, station)
+  }
+}
+
+fn retire(edit station: Station, part: PartId) {
+  proved require not station.replaced.has(part)
+  claim is_rehoming(old station, station)
+  claim every id, spot in old station.home.spots {
+    if spot.place == :shelf { station.home.spots[id].place == :shelf }
+  }
+
+  station.mark_replaced(part)
+  proof marking_leaves_others_alone(old station, part, station)
 }
 
 // The first place that one of these parts is for, and the first such part.
 fn next_match(station: Station, waiting: [PartId]) -> (Need, PartId)? {
+  claim if result is some((need, part)) { need.is_open_in(station) and waiting.has(part) }
+
   for need in needs(station) {
     kind = need.kind_in(station)
     if waiting.first_where(it => station.parts[it].kind == kind) is some(part) {
@@ -107,10 +201,16 @@ fn next_match(station: Station, waiting: [PartId]) -> (Need, PartId)? {
 
 // The order's places, with the most pressing first. A module comes before the positions inside it.
 fn needs(station: Station) -> List<Need> {
+  claim are_open(station, result)
+
   home = station.restored()
   var required = List<Need>(), others = List<Need>()
   for machine in home.by_priority() {
+    invariant are_open(station, required) and are_open(station, others)
+
     for slot in gaps_in(station, :machine(machine)) {
+      invariant are_open(station, required) and are_open(station, others)
+
       if condition.depends_on(home, :machine(machine), slot) {
         required.push(:position(slot))
       } else {
@@ -120,9 +220,11 @@ fn needs(station: Station) -> List<Need> {
   }
 
   for spare in home.shelf().sorted_by(part => Int(part)) {
+    invariant are_open(station, others)
+
     if home.replaced.has(spare) { continue }
     if home.parts[spare].is_failed { others.push(:failed_spare(spare)) }
-    for slot in gaps_in(station, :part(spare)) { others.push(:position(slot)) }
+    others.extend(gaps_in(station, :part(spare)).map(slot => Need.position(slot)))
   }
 
   required + others
@@ -130,6 +232,8 @@ fn needs(station: Station) -> List<Need> {
 
 // The positions that are on order, down the outline as it will be when all is home.
 fn gaps_in(station: Station, holder: Holder) -> List<Slot> {
+  claim every slot in result { station.positions.has(slot) and is_wanting(station, slot) }
+
   var gaps = List<Slot>()
   for slot in station.slots_of(holder) {
     if is_on_order(station, slot) { gaps.push(slot) }

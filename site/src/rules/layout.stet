@@ -108,6 +108,32 @@ pub proof fn places_decide(a: Layout, b: Layout, part: PartId) {
   if a.spots[part].place.outer_part() is some(next) { places_decide(a, b, next) }
 }
 
+// A part is still inside another if nothing that was inside that has moved.
+pub proof fn stays_within(before: Layout, after: Layout, part: PartId, outer: PartId) {
+  require before.has(part) and before.is_within(part, outer)
+  require every id, spot in before.spots {
+    after.has(id)
+      and if id != outer and before.is_within(id, outer) { after.spots[id].place == spot.place }
+  }
+
+  decreases before.spots[part].depth
+  claim after.is_within(part, outer)
+
+  if part != outer and before.spots[part].place.outer_part() is some(next) {
+    stays_within(before, after, next, outer)
+  }
+}
+
+// No part is inside two that each lie on the shelf by themselves.
+pub proof fn has_one_outermost(layout: Layout, part: PartId, a: PartId, b: PartId) {
+  require layout.has(part) and layout.is_within(part, a) and layout.is_within(part, b)
+  require layout.spots[a].place == :shelf and layout.spots[b].place == :shelf
+  decreases layout.spots[part].depth
+  claim a == b
+
+  if layout.spots[part].place.outer_part() is some(next) { has_one_outermost(layout, next, a, b) }
+}
+
 // A part can go anywhere that exists, other than inside itself.
 pub fn Layout.can_move(self, part: PartId, to: Place) -> Bool {
   if not @has(part) { return false }

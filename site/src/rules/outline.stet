@@ -55,6 +55,12 @@ pub spec fn leaves_parts_alone(before: Station, after: Station) -> Bool {
   }
 }
 
+// Every position that was there before takes the types that it took.
+pub spec fn keeps_fits(before: Station, after: Station) -> Bool {
+  after.interchanges == before.interchanges
+    and every slot, position in before.positions { after.positions.get(slot) == position }
+}
+
 fn add_line(edit station: Station, holder: Holder, line: Line) -> Holder? {
   claim leaves_parts_alone(old station, station)
 
@@ -235,10 +241,10 @@ pub fn copy_pieces(
   part: PartId,
   around: [PartId] = [],
 ) {
-  claim leaves_parts_alone(old station, station)
+  claim leaves_parts_alone(old station, station) and keeps_fits(old station, station)
 
   for slot in source.slots_of(:part(model)) {
-    invariant leaves_parts_alone(old station, station)
+    invariant leaves_parts_alone(old station, station) and keeps_fits(old station, station)
 
     position = source.positions[slot]
     piece = station.add_part(
