@@ -41,11 +41,7 @@ pub fn receive(edit station: Station, came: [Lot]) {
   for lot in came {
     invariant is_addition(old station, station) and are_unplaced(station, new_parts)
 
-    for _ in 0..lot.quantity {
-      invariant is_addition(old station, station) and are_unplaced(station, new_parts)
-
-      new_parts.push(record(edit station, lot.kind))
-    }
+    for _ in 0..lot.quantity { new_parts.push(record(edit station, lot.kind)) }
   }
 
   spec recorded = station
@@ -61,9 +57,7 @@ fn give_homes(edit station: Station, new_parts: [PartId]) {
   spec kept = station
   give_places(edit station, new_parts)
   proof rehomings_join(old station, kept, station)
-  spec placed = station
   keep_spares_in_use(edit station)
-  proof rehomings_join(old station, placed, station)
 }
 
 // A sound part keeps a home that it fits, unless it's a piece that's out of a replaced module.
@@ -209,8 +203,6 @@ fn needs(station: Station) -> List<Need> {
     invariant are_open(station, required) and are_open(station, others)
 
     for slot in gaps_in(station, :machine(machine)) {
-      invariant are_open(station, required) and are_open(station, others)
-
       if condition.depends_on(home, :machine(machine), slot) {
         required.push(:position(slot))
       } else {
@@ -220,8 +212,6 @@ fn needs(station: Station) -> List<Need> {
   }
 
   for spare in home.shelf().sorted_by(part => Int(part)) {
-    invariant are_open(station, others)
-
     if home.replaced.has(spare) { continue }
     if home.parts[spare].is_failed { others.push(:failed_spare(spare)) }
     others.extend(gaps_in(station, :part(spare)).map(slot => Need.position(slot)))
