@@ -144,6 +144,18 @@ test "the form refuses a wrong number, or nothing at all, and says why" {
   expect tab.is_disabled("Receive") and saved_in(tab) == before
 }
 
+test "on a phone, the end of a long form can be reached" {
+  long = List.filled_by(90, at => "Bolt {at + 1} (failed)").join("\n")
+  tab = open_station(station_of([("A", long)]))
+  tab.resize(360, 740)
+  show_spring(tab)
+  tab.click("The ship has come")
+  expect not tab.overflows_horizontally(css("dialog"))
+  tab.type("Bolt 90", "0")
+  tab.click("Receive")
+  expect saved_in(tab).replaced.size == 89 and tab.count(css("tbody tr", showing: "Bolt 90")) == 1
+}
+
 test "what another tab has received meanwhile can't be received again" {
   first = open_station(station_of([("A", "Pump (missing)\nPump (missing)\nFan (missing)")]))
   second = open_tab("/")

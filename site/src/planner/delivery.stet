@@ -168,6 +168,7 @@ fn give_position(edit station: Station, slot: Slot, part: PartId) {
   }
 }
 
+// Marks the part as replaced, and claims what that means for the delivery as a whole.
 fn retire(edit station: Station, part: PartId) {
   proved require not station.replaced.has(part)
   claim is_rehoming(old station, station)

@@ -65,6 +65,13 @@ test "the whole order gets all five running, and the spare starter stays where i
   expect replaced_in(built) == [3, 6, 21, 35, 39, 44, 49]
 }
 
+test "the plan uses new parts like any others, wherever they belong" {
+  built = plan_for(after_all(winter())).after
+  expect built.machines.all((machine, _) => condition.is_working(built, machine))
+  expect words.path(built, built.place_of(PartId(50))) == "Generator 3 › Battery"
+  expect home_path(built, 50) == "Snowcat Petrel › Battery"
+}
+
 test "a short delivery leaves the rest on order, and another may follow" {
   first = after_all_but(winter(), "Rotor")
   expect spring_of(first) == ("19 h 15 min", 4) and forecast(first).stopping == [MachineId(1)]
