@@ -1,6 +1,7 @@
 import ../rules/helpers { home_of, interchange, protect, station_of }
 import ../rules/layout { PartId, Site }
 import ../rules/station { Machine }
+import ./optional
 import ./outlook { Outlook, outlook_for }
 
 fn running(built: Station) -> List<Text> {
@@ -163,4 +164,12 @@ test "so would a plan that gave a lesser machine what an unsettled one could use
 
     expect made.is_withheld == (number == 1)
   }
+}
+
+test "while the plan is withheld, nothing is proposed for an optional position" {
+  built =
+    station_of([("A", "Fan (failed)\nLamp (optional, failed)"), ("B", "Belt")], shelf: "Fan\nLamp")
+  lamp = home_of(built, 2)
+  expect optional.proposal_for(built, plan_after_choosing(built, [(1, 4)]), lamp) is not none
+  expect optional.proposal_for(built, plan_after_choosing(built, []), lamp) is none
 }

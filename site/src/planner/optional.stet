@@ -1,0 +1,68 @@
+// Proposes one part for an optional position, out of what the plan has no use for.
+import ../rules/condition
+import ../rules/layout { MachineId, PartId, Slot }
+import ../rules/station { Station }
+import ../rules/swap { Swap }
+import ./plan { Plan }
+
+// The position is in a machine that doesn't need it, and lacks a sound, compatible part.
+pub fn is_open(station: Station, slot: Slot) -> Bool {
+  require station.positions.has(slot)
+
+  :machine(machine) = station.now.spot_at(:fitted(slot)).site else return false
+  not condition.depends_on(station, :machine(machine), slot)
+    and condition.fault_at(station, slot) is not none
+}
+
+// The move that fills the position with the best part that will do, given the station's plan.
+pub fn proposal_for(station: Station, plan: Plan, slot: Slot) -> Swap? {
+  require station.positions.has(slot)
+
+  // Without a plan, there's no telling which parts it will need.
+  if not is_open(station, slot) or plan.is_withheld { return none }
+  :machine(receiver) = station.now.spot_at(:fitted(slot)).site else return none
+
+  parts = station.parts.keys().filter(
+    part => station.fits(part, slot)
+      and may_lend(station, plan, part, receiver)
+      and condition.faults(station, :part(part)).is_empty()
+      and not plan.steps().any(step => disturbs(step.swap, part))
+  )
+  for part in parts.sorted_by(part => preference(station, slot, part)) {
+    // This refuses a failed part, and any move that takes one from a protected machine.
+    if swap.propose(station, part, :fitted(slot)) is some(move) { return move }
+  }
+
+  none
+}
+
+// The part is on the shelf, or in another machine that's down both now and after the plan.
+fn may_lend(station: Station, plan: Plan, part: PartId, receiver: MachineId) -> Bool {
+  :machine(donor) = station.site_of(part) else return true
+  donor != receiver
+    and not condition.is_working(station, donor)
+    and not condition.is_working(plan.after, donor)
+}
+
+// Whether the swap carries or shelves the part, or anything that's inside it.
+fn disturbs(planned: Swap, part: PartId) -> Bool {
+  now = planned.before.now
+  overlaps(now, part, planned.part)
+    or (now.displaced(planned.part, planned.to) is some(out) and overlaps(now, part, out))
+}
+
+fn overlaps(now: layout.Layout, a: PartId, b: PartId) -> Bool {
+  now.is_within(a, b) or now.is_within(b, a)
+}
+
+// The lowest comes first: the position's own part, then the shelf's, and then those of the machine
+// that matters least.
+fn preference(station: Station, slot: Slot, part: PartId) -> (Bool, Int, Int) {
+  order = station.by_priority()
+  importance = match station.site_of(part) {
+    :shelf => 0
+    :machine(donor) => order.size - (order.find(donor) else panic("every machine has a priority"))
+  }
+
+  (station.home.spots[part].place != :fitted(slot), importance, Int(part))
+}
