@@ -1,6 +1,7 @@
 // Proposes one part for an optional position, out of what the plan has no use for.
 import ../rules/condition
 import ../rules/layout { MachineId, PartId, Slot }
+import ../rules/reserve
 import ../rules/station { Station }
 import ../rules/swap { Swap }
 import ./plan { Plan }
@@ -28,9 +29,11 @@ pub fn proposal_for(station: Station, plan: Plan, slot: Slot) -> Swap? {
       and condition.faults(station, :part(part)).is_empty()
       and not plan.steps().any(step => disturbs(step.swap, part))
   )
+  kept = kept_from(station, plan, [receiver] + carriers(plan, slot))
   for part in parts.sorted_by(part => preference(station, slot, part)) {
     // This refuses a failed part, and any move that takes one from a protected machine.
-    if swap.propose(station, part, :fitted(slot)) is some(move) { return move }
+    move = swap.propose(station, part, :fitted(slot)) else continue
+    if kept.all(id => move.after.now.spots.get(id) == station.now.spots.get(id)) { return move }
   }
 
   none
@@ -53,6 +56,27 @@ fn disturbs(planned: Swap, part: PartId) -> Bool {
 
 fn overlaps(now: layout.Layout, a: PartId, b: PartId) -> Bool {
   now.is_within(a, b) or now.is_within(b, a)
+}
+
+// The machines whose swaps carry this position, and so would carry a part that's put in it.
+fn carriers(plan: Plan, slot: Slot) -> List<MachineId> {
+  :part(module) = slot.holder else return []
+  plan.jobs
+    .filter(job => job.steps.any(step => step.swap.before.now.is_within(module, step.swap.part)))
+    .map(job => job.machine)
+}
+
+// What's kept for each unsettled machine that matters more than one of these.
+fn kept_from(station: Station, plan: Plan, machines: [MachineId]) -> List<PartId> {
+  order = station.by_priority()
+  var kept = List<PartId>()
+  for at, machine in order {
+    if plan.undecided.has(machine) and machines.any(other => order[at + 1..].has(other)) {
+      kept.extend(reserve.parts_for(station, machine))
+    }
+  }
+
+  kept
 }
 
 // The lowest comes first: the position's own part, then the shelf's, and then those of the machine

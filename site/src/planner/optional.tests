@@ -102,3 +102,47 @@ test "nothing is taken from a protected machine, not even a failed part that's i
   protect(edit blocked, 1)
   expect proposed(blocked) is none
 }
+
+// With a patience of one, the search gives up on this machine, if the shelf has a cog.
+const unsettled = ("U", "Gearbox\n  Cog (failed)\nHeater (optional)")
+
+fn hastily_proposed(built: Station, slot: Slot) -> Int? {
+  made = plan_for(built, patience: 1)
+  expect made.undecided.size == 1
+  proposal_for(built, made, slot).map(move => Int(move.part))
+}
+
+test "only a more important machine is offered what an unsettled one holds" {
+  var built = station_of([unheated, unsettled], shelf: "Cog")
+  expect hastily_proposed(built, slot_named(built, "Heater")) == 4
+  built.set_priorities([MachineId(2), MachineId(1)])
+  expect hastily_proposed(built, slot_named(built, "Heater")) is none
+}
+
+test "a lesser machine's proposal neither carries nor shelves what an unsettled one could use" {
+  (own, shelf) = each(
+    ("Winch (optional, missing)", "Winch\n  Cog"),
+    ("Winch (optional, failed)\n  Cog", "Winch"),
+  )
+  for piece in ["Cog", "Hook"] {
+    built = station_of(
+      [unsettled, ("B", "Fan\n{own.replace("Cog", piece)}")],
+      shelf: "Cog\n{shelf.replace("Cog", piece)}",
+    )
+    expect (hastily_proposed(built, slot_named(built, "Winch")) is none) == (piece == "Cog")
+  }
+}
+
+// A cog in A's winch would keep the plan from moving the winch, and B would no longer run.
+test "what an unsettled machine could use isn't put in a module that a lesser one is to get" {
+  first = ("A", "Fan\nWinch (optional)\n  Spare cog: Cog (optional, missing)")
+  for lesser in ["Winch (missing)", "Fan"] {
+    built = station_of([first, unsettled, ("B", lesser)], shelf: "Cog")
+    slot = slot_named(built, "Spare cog")
+    if proposal_for(built, plan_for(built, patience: 1), slot) is some(move) {
+      expect condition.is_working(plan_for(move.after, patience: 1).after, MachineId(3))
+    }
+
+    expect (hastily_proposed(built, slot) is none) == (lesser != "Fan")
+  }
+}
