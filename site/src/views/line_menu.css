@@ -1,5 +1,6 @@
 .about {
   display: grid;
+  min-width: 100%;
   max-width: 16rem;
   margin: 0 0 4px;
   padding: 6px 8px 8px;
@@ -10,3 +11,4 @@
 }
 
 strong { color: var(--foreground); font-size: 0.9rem }
+.offer { max-width: 22rem; white-space: normal; overflow-wrap: anywhere }

@@ -3,10 +3,12 @@ import icons { Icon }
 import widgets/menus { ContextMenu, MenuItem, Submenu }
 import ../forms/forms
 import ../lines { Line }
+import ../planner/optional
 import ../records
 import ../rules/dropping
 import ../rules/layout { PartId, Place, Slot }
 import ../rules/station { Part }
+import ../rules/swap { Swap }
 import ../words
 import ./carrying
 
@@ -80,6 +82,7 @@ view Destinations(part: PartId) {
 }
 
 view PositionItems(slot: Slot) {
+  if optional.is_open(records.current, slot) { <Proposal slot={slot}/> }
   if records.current.now.occupant(slot) is none {
     <MenuItem on.click={forms.open(:new_part(:fitted(slot)))}>
       <Icon name={icons.package_plus}/>"Record a part here…"
@@ -91,6 +94,31 @@ view PositionItems(slot: Slot) {
   <MenuItem on.click={remove_position(slot)}>
     <Icon name={icons.list_x}/>"Remove the position"
   </MenuItem>
+}
+
+view Proposal(slot: Slot) {
+  if optional.proposal_for(records.current, records.proposal, slot) is some(move) {
+    <MenuItem on.click={take_proposal(move)}>
+      <Icon name={icons.hand_helping}/><span class="offer">{offer(move)}</span>
+    </MenuItem>
+  } else {
+    <MenuItem disabled><Icon name={icons.hand_helping}/>"Nothing to borrow"</MenuItem>
+  }
+}
+
+fn offer(move: Swap) -> Text {
+  station = move.before
+  name = words.part_name(station, move.part)
+  time = words.duration(station.minutes_to_move(move.part, move.to))
+  match station.site_of(move.part) {
+    :shelf => "Fit {name} from the shelf, {time}"
+    :machine(donor) => "Borrow {name} from {station.machines[donor].name}, {time}"
+  }
+}
+
+fn take_proposal(move: Swap) {
+  notice = carrying.shelving_notice(records.current.now.displaced(move.part, move.to))
+  records.change((edit station) => move.make_in(edit station), notice: notice)
 }
 
 fn toggle_failed(id: PartId) {
