@@ -12,7 +12,7 @@ import ./outlook { outlook_for }
 import ./plan { Plan }
 
 // This is enough for the random machines, and too little for the puzzle.
-const patience = 40
+pub const patience = 40
 
 // Four injectors are needed, and there are only nozzles for two. A count doesn't show that, since
 // one spare needs none, so the search has to try them all.
@@ -25,7 +25,7 @@ const puzzling = MachineId(4)
 
 // The fourth machine can't run, and also has random positions, for which the others compete. It's
 // none if there are too many parts for the model.
-fn puzzling_station(seed: Int) -> Station? {
+pub fn puzzling_station(seed: Int) -> Station? {
   var built = random_station(u32(seed)), rng = random.new(-1 - seed)
   holder = Holder.machine(built.add_machine("Puzzle", :other))
   built = outline.with_outline(built, holder, random_outline(edit rng, 0, 2))
@@ -48,7 +48,7 @@ fn required_within(built: Station, holder: Holder) -> List<Slot> {
 }
 
 // What the machine holds, and what could go in its required positions or in a borrowed module's.
-fn wanted_by(built: Station, machine: MachineId) -> List<PartId> {
+pub fn wanted_by(built: Station, machine: MachineId) -> List<PartId> {
   var slots = required_within(built, :machine(machine)), usable = Set<PartId>()
   while slots.pop() is some(slot) {
     for part, _ in built.parts {
