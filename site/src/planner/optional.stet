@@ -4,7 +4,8 @@ import ../rules/layout { MachineId, PartId, Slot }
 import ../rules/reserve
 import ../rules/station { Station }
 import ../rules/swap { Swap }
-import ./plan { Plan }
+import ./plan { Plan, plan_for }
+import ./search
 
 // The position is in a machine that doesn't need it, and lacks a sound, compatible part.
 pub fn is_open(station: Station, slot: Slot) -> Bool {
@@ -16,7 +17,12 @@ pub fn is_open(station: Station, slot: Slot) -> Bool {
 }
 
 // The move that fills the position with the best part that will do, given the station's plan.
-pub fn proposal_for(station: Station, plan: Plan, slot: Slot) -> Swap? {
+pub fn proposal_for(
+  station: Station,
+  plan: Plan,
+  slot: Slot,
+  patience: Int = search.usual_patience,
+) -> Swap? {
   require station.positions.has(slot)
 
   // Without a plan, there's no telling which parts it will need.
@@ -29,11 +35,12 @@ pub fn proposal_for(station: Station, plan: Plan, slot: Slot) -> Swap? {
       and condition.faults(station, :part(part)).is_empty()
       and not plan.steps().any(step => disturbs(step.swap, part))
   )
-  kept = kept_from(station, plan, [receiver] + carriers(plan, slot))
+  kept = kept_from(station, plan, receiver)
   for part in parts.sorted_by(part => preference(station, slot, part)) {
     // This refuses a failed part, and any move that takes one from a protected machine.
     move = swap.propose(station, part, :fitted(slot)) else continue
-    if kept.all(id => move.after.now.spots.get(id) == station.now.spots.get(id)) { return move }
+    if kept.any(id => move.after.now.spots.get(id) != station.now.spots.get(id)) { continue }
+    if loses_no_machine(plan, plan_for(move.after, patience: patience)) { return move }
   }
 
   none
@@ -58,25 +65,25 @@ fn overlaps(now: layout.Layout, a: PartId, b: PartId) -> Bool {
   now.is_within(a, b) or now.is_within(b, a)
 }
 
-// The machines whose swaps carry this position, and so would carry a part that's put in it.
-fn carriers(plan: Plan, slot: Slot) -> List<MachineId> {
-  :part(module) = slot.holder else return []
-  plan.jobs
-    .filter(job => job.steps.any(step => step.swap.before.now.is_within(module, step.swap.part)))
-    .map(job => job.machine)
-}
-
-// What's kept for each unsettled machine that matters more than one of these.
-fn kept_from(station: Station, plan: Plan, machines: [MachineId]) -> List<PartId> {
+// What's kept for each unsettled machine that matters more than this one.
+fn kept_from(station: Station, plan: Plan, receiver: MachineId) -> List<PartId> {
   order = station.by_priority()
   var kept = List<PartId>()
   for at, machine in order {
-    if plan.undecided.has(machine) and machines.any(other => order[at + 1..].has(other)) {
+    if plan.undecided.has(machine) and order[at + 1..].has(receiver) {
       kept.extend(reserve.parts_for(station, machine))
     }
   }
 
   kept
+}
+
+// Even a part that the plan has no use for can change what's kept for an unsettled machine, and so
+// cost the next plan another.
+fn loses_no_machine(plan: Plan, next: Plan) -> Bool {
+  plan.after.machines.all(
+    (id, _) => not condition.is_working(plan.after, id) or condition.is_working(next.after, id)
+  )
 }
 
 // The lowest comes first: the position's own part, then the shelf's, and then those of the machine

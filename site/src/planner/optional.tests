@@ -109,7 +109,7 @@ const unsettled = ("U", "Gearbox\n  Cog (failed)\nHeater (optional)")
 fn hastily_proposed(built: Station, slot: Slot) -> Int? {
   made = plan_for(built, patience: 1)
   expect made.undecided.size == 1
-  proposal_for(built, made, slot).map(move => Int(move.part))
+  proposal_for(built, made, slot, patience: 1).map(move => Int(move.part))
 }
 
 test "only a more important machine is offered what an unsettled one holds" {
@@ -139,10 +139,6 @@ test "what an unsettled machine could use isn't put in a module that a lesser on
   for lesser in ["Winch (missing)", "Fan"] {
     built = station_of([first, unsettled, ("B", lesser)], shelf: "Cog")
     slot = slot_named(built, "Spare cog")
-    if proposal_for(built, plan_for(built, patience: 1), slot) is some(move) {
-      expect condition.is_working(plan_for(move.after, patience: 1).after, MachineId(3))
-    }
-
     expect (hastily_proposed(built, slot) is none) == (lesser != "Fan")
   }
 }

@@ -94,10 +94,15 @@ test "the proposal is the model's, and taking it costs no machine, now or in the
   expect taken > 500 and with_a_plan > 100
 }
 
+// On these stations, a part that will do otherwise would cost the next plan a machine. In the first
+// and last, it frees a module for one that was held back. In the second, it shelves a wrong part,
+// which gives a more important machine a quicker repair, and leaves a module to be kept.
+const upsetting_seeds = [27_280, 61_427, 94_222]
+
 test "beside an unsettled machine, a proposal spares its parts and costs no other machine" {
   set_time_limit(120s)
   var taken = 0
-  for seed in 0..1500 {
+  for seed in List.filled_by(1500, seed => seed) + upsetting_seeds {
     built = puzzling_station(seed) else continue
     made = plan_for(built, patience: patience)
     order = built.by_priority()
@@ -106,7 +111,7 @@ test "beside an unsettled machine, a proposal spares its parts and costs no othe
         .filter(other => made.undecided.has(other))
         .flat_map(other => wanted_by(built, other))
       for slot in unneeded(built, :machine(machine)) {
-        move = optional.proposal_for(built, made, slot) else continue
+        move = optional.proposal_for(built, made, slot, patience: patience) else continue
         moved = with_pieces(built, move.part) + parts_at(built, move.to)
         expect not moved.any(part => kept.has(part))
         next = running_in(plan_for(move.after, patience: patience).after)
