@@ -1,6 +1,6 @@
 // Proposes one part for an optional position, out of what the plan has no use for.
 import ../rules/condition
-import ../rules/layout { MachineId, PartId, Slot }
+import ../rules/layout { Layout, MachineId, PartId, Slot }
 import ../rules/reserve
 import ../rules/station { Station }
 import ../rules/swap { Swap }
@@ -10,8 +10,13 @@ import ./search
 // The position is in a machine that doesn't need it, and lacks a sound, compatible part.
 pub fn is_open(station: Station, slot: Slot) -> Bool {
   require station.positions.has(slot)
+  claim result
+    == (station.now.spot_at(:fitted(slot)).site is :machine(owner)
+      and not condition.is_required_in(station, owner, slot)
+      and not condition.holds_good_part(station, slot))
 
   :machine(machine) = station.now.spot_at(:fitted(slot)).site else return false
+  proof condition.depends_just_on_required(station, machine, slot)
   not condition.depends_on(station, :machine(machine), slot)
     and condition.fault_at(station, slot) is not none
 }
@@ -25,6 +30,34 @@ pub fn proposal_for(
 ) -> Swap? {
   require station.positions.has(slot)
 
+  // As with any Swap, the part is sound and fits, no home changes, and nothing protected moves.
+  claim if result is some(move) {
+    identical(move.before, station)
+      and move.to == :fitted(slot)
+      and is_open(station, slot)
+      and condition.is_complete(station, move.part)
+  }
+
+  // No running machine stops, and the next plan runs all that this one would have.
+  claim if result is some(move) {
+    every machine, _ in station.machines {
+      if condition.works(station, machine) { condition.works(move.after, machine) }
+    }
+  }
+
+  claim if result is some(move) {
+    every machine, _ in plan.after.machines {
+      if condition.works(plan.after, machine) {
+        condition.works(plan_for(move.after, patience: patience).after, machine)
+      }
+    }
+  }
+
+  // It spares each unsettled machine that matters more than the one that it's for.
+  claim if result is some(move) and station.now.spot_at(move.to).site is :machine(owner) {
+    spares_unsettled(station, plan, owner, move)
+  }
+
   // Without a plan, there's no telling which parts it will need.
   if not is_open(station, slot) or plan.is_withheld { return none }
   :machine(receiver) = station.now.spot_at(:fitted(slot)).site else return none
@@ -32,15 +65,24 @@ pub fn proposal_for(
   parts = station.parts.keys().filter(
     part => station.fits(part, slot)
       and may_lend(station, plan, part, receiver)
-      and condition.faults(station, :part(part)).is_empty()
+      and condition.has_all_pieces(station, part)
       and not plan.steps().any(step => disturbs(step.swap, part))
   )
-  kept = kept_from(station, plan, receiver)
   for part in parts.sorted_by(part => preference(station, slot, part)) {
     // This refuses a failed part, and any move that takes one from a protected machine.
     move = swap.propose(station, part, :fitted(slot)) else continue
-    if kept.any(id => move.after.now.spots.get(id) != station.now.spots.get(id)) { continue }
-    if loses_no_machine(plan, plan_for(move.after, patience: patience)) { return move }
+    if not respects_reserves(station, plan, receiver, move) { continue }
+    if not loses_no_machine(plan, plan_for(move.after, patience: patience)) { continue }
+
+    prove every machine, _ in station.machines {
+      if condition.works(station, machine) { condition.works(move.after, machine) }
+    } by {
+      if condition.works(station, machine) {
+        condition.unneeded_move_keeps_working(station, part, slot, move.after, machine)
+      }
+    }
+
+    return move
   }
 
   none
@@ -61,21 +103,30 @@ fn disturbs(planned: Swap, part: PartId) -> Bool {
     or (now.displaced(planned.part, planned.to) is some(out) and overlaps(now, part, out))
 }
 
-fn overlaps(now: layout.Layout, a: PartId, b: PartId) -> Bool {
+fn overlaps(now: Layout, a: PartId, b: PartId) -> Bool {
   now.is_within(a, b) or now.is_within(b, a)
 }
 
-// What's kept for each unsettled machine that matters more than this one.
-fn kept_from(station: Station, plan: Plan, receiver: MachineId) -> List<PartId> {
+// The move takes nothing that's kept for an unsettled machine which matters more than this one.
+spec fn spares_unsettled(station: Station, plan: Plan, receiver: MachineId, move: Swap) -> Bool {
   order = station.by_priority()
-  var kept = List<PartId>()
-  for at, machine in order {
+  every at, machine in order {
     if plan.undecided.has(machine) and order[at + 1..].has(receiver) {
-      kept.extend(reserve.parts_for(station, machine))
+      reserve.is_spared(station, machine, move)
     }
   }
+}
 
-  kept
+fn respects_reserves(station: Station, plan: Plan, receiver: MachineId, move: Swap) -> Bool {
+  claim if result { spares_unsettled(station, plan, receiver, move) }
+
+  (order, moves) = (station.by_priority(), [move])
+  for at, machine in order {
+    if not plan.undecided.has(machine) or not order[at + 1..].has(receiver) { continue }
+    if not reserve.is_spared_by(station, machine, moves) { return false }
+  }
+
+  true
 }
 
 // Even a part that the plan has no use for can change what's kept for an unsettled machine, and so

@@ -63,6 +63,19 @@ pub fn is_outlined(station: Station, machine: MachineId) -> Bool {
   station.positions.any((slot, it) => slot.holder == :machine(machine) and it.is_required)
 }
 
+pub fn has_all_pieces(station: Station, part: PartId) -> Bool {
+  require station.parts.has(part)
+  claim result == is_complete(station, part)
+
+  prove every slot, _ in station.positions {
+    depends_on(station, :part(part), slot) == is_required_within(station, part, slot)
+  } by {
+    module_depends_just_on_required(station, part, slot)
+  }
+
+  faults(station, :part(part)).is_empty()
+}
+
 pub fn is_working(station: Station, machine: MachineId) -> Bool {
   claim result == works(station, machine)
 
@@ -103,6 +116,28 @@ pub spec fn is_required_in(station: Station, machine: MachineId, slot: Slot) -> 
   }
 }
 
+// The part's own required positions hold sound, compatible parts, at every depth.
+pub spec fn is_complete(station: Station, part: PartId) -> Bool {
+  every slot, _ in station.positions {
+    if is_required_within(station, part, slot) { holds_good_part(station, slot) }
+  }
+}
+
+// The position is somewhere in the module, and neither it nor any between the two is optional.
+spec fn is_required_within(station: Station, module: PartId, slot: Slot) -> Bool {
+  position = station.positions.get(slot) else return false
+  position.is_required
+    and slot.holder is :part(part)
+    and station.now.is_within(part, module)
+    and every outer, spot in station.now.spots {
+      if station.now.is_within(part, outer)
+          and not station.now.is_within(module, outer)
+          and spot.place is :fitted(around) {
+        station.positions[around].is_required
+      }
+    }
+}
+
 // No fault can hide, however deep it is.
 pub proof fn working_means_all_is_good(station: Station, machine: MachineId, slot: Slot) {
   require is_required_in(station, machine, slot)
@@ -124,7 +159,41 @@ pub proof fn places_decide_working(a: Station, b: Station, machine: MachineId) {
   prove every slot, _ in a.positions { holds_good_part(a, slot) == holds_good_part(b, slot) }
 }
 
-// Each of these lemmas goes outward, a level at a time, from the position to its machine.
+// A machine doesn't stop when a part from elsewhere goes to a position that it doesn't need.
+pub proof fn unneeded_move_keeps_working(
+  before: Station,
+  part: PartId,
+  to: Slot,
+  after: Station,
+  machine: MachineId,
+) {
+  require is_unneeded_move(before, part, to, after, machine)
+  claim if works(before, machine) { works(after, machine) }
+
+  prove every slot, _ in before.positions {
+    is_required_in(before, machine, slot) == is_required_in(after, machine, slot)
+  } by {
+    unneeded_move_keeps_needs(before, part, to, after, machine, slot)
+    depends_just_on_required(before, machine, slot)
+    depends_just_on_required(after, machine, slot)
+  }
+}
+
+pub spec fn is_unneeded_move(
+  before: Station,
+  part: PartId,
+  to: Slot,
+  after: Station,
+  machine: MachineId,
+) -> Bool {
+  before.parts.has(part)
+    and after.has_records_of(before)
+    and layout.is_move(before.now, part, :fitted(to), after.now)
+    and before.now.spots[part].site != :machine(machine)
+    and not is_required_in(before, machine, to)
+}
+
+// Each of these lemmas goes outward, a level at a time, from the position to its machine or module.
 pub proof fn depends_just_on_required(station: Station, machine: MachineId, slot: Slot) {
   require station.positions.has(slot)
   decreases if slot.holder is :part(part) { station.now.spots[part].depth + 1 } else { 0 }
@@ -132,6 +201,35 @@ pub proof fn depends_just_on_required(station: Station, machine: MachineId, slot
 
   if slot.holder is :part(part) and station.now.spots[part].place is :fitted(outer) {
     depends_just_on_required(station, machine, outer)
+  }
+}
+
+proof fn module_depends_just_on_required(station: Station, module: PartId, slot: Slot) {
+  require station.positions.has(slot) and station.parts.has(module)
+  decreases if slot.holder is :part(part) { station.now.spots[part].depth + 1 } else { 0 }
+  claim depends_on(station, :part(module), slot) == is_required_within(station, module, slot)
+
+  if slot.holder is :part(part) and station.now.spots[part].place is :fitted(outer) {
+    module_depends_just_on_required(station, module, outer)
+  }
+}
+
+proof fn unneeded_move_keeps_needs(
+  before: Station,
+  part: PartId,
+  to: Slot,
+  after: Station,
+  machine: MachineId,
+  slot: Slot,
+) {
+  require is_unneeded_move(before, part, to, after, machine) and before.positions.has(slot)
+  decreases if slot.holder is :part(holder) { after.now.spots[holder].depth + 1 } else { 0 }
+  claim depends_on(before, :machine(machine), slot) == depends_on(after, :machine(machine), slot)
+
+  depends_just_on_required(before, machine, to)
+  depends_just_on_required(before, machine, slot)
+  if slot.holder is :part(holder) and after.now.spots[holder].place is :fitted(outer) {
+    unneeded_move_keeps_needs(before, part, to, after, machine, outer)
   }
 }
 
