@@ -4,7 +4,7 @@ import ./rules/station { Station }
 import ./words
 
 // A position, which may be empty, or a part that's loose on the shelf.
-pub data Line { id: Text, parent: Text?, label: Text, place: Place, part: PartId? }
+pub data Line { id: Text, parent: Text?, depth: Int, label: Text, place: Place, part: PartId? }
 
 // The id of the line that shows a position.
 pub fn slot_id(slot: Slot) -> Text {
@@ -21,12 +21,20 @@ pub fn part_id(station: Station, part: PartId) -> Text {
 }
 
 // A line for each position in a machine or a part, each followed by those inside it.
-pub fn inside(station: Station, holder: Holder, parent: Text? = none) -> List<Line> {
+pub fn inside(station: Station, holder: Holder, parent: Line? = none) -> List<Line> {
   var lines = List<Line>()
   for slot in station.slots_of(holder) {
-    (id, part) = (slot_id(slot), station.now.occupant(slot))
-    lines.push(Line { id, parent, label: station.positions[slot].name, place: :fitted(slot), part })
-    if part is some(held) { lines.extend(inside(station, :part(held), parent: id)) }
+    line = Line {
+      id: slot_id(slot),
+      parent: parent?.id,
+      depth: parent.map(outer => outer.depth + 1) else 0,
+      label: station.positions[slot].name,
+      place: :fitted(slot),
+      part: station.now.occupant(slot),
+    }
+
+    lines.push(line)
+    if line.part is some(held) { lines.extend(inside(station, :part(held), parent: line)) }
   }
 
   lines
@@ -34,6 +42,6 @@ pub fn inside(station: Station, holder: Holder, parent: Text? = none) -> List<Li
 
 pub fn of_loose(station: Station, part: PartId) -> List<Line> {
   id = part_id(station, part)
-  top = Line { id, parent: none, label: station.kind_of(part).name, place: :shelf, part }
-  [top] + inside(station, :part(part), parent: id)
+  top = Line { id, parent: none, depth: 0, label: station.kind_of(part).name, place: :shelf, part }
+  [top] + inside(station, :part(part), parent: top)
 }

@@ -1,7 +1,14 @@
 .assembly { overflow: visible; border: 0; outline: 0; border-radius: 0; background: none; font-size: 0.82rem }
+
+/* The tree's rows have a fixed height, but these grow with their names. */
+.assembly .line { height: auto; min-height: 1.75rem }
+@media (pointer: coarse) { .assembly .line { min-height: 2.5rem } }
 .line :global(.tree-text) { flex: 1; min-width: 0 }
-.line-text { display: flex; flex: 1; align-items: center; gap: 5px; min-width: 0 }
-.name { min-width: 0; overflow: hidden; text-overflow: ellipsis }
+
+/* A name wraps at its spaces. What follows it goes to the next line before any word is broken. */
+.line-text { display: flex; flex: 1; flex-wrap: wrap; align-items: center; gap: 0 5px; min-width: 0; padding-block: 4px; line-height: 1.2 }
+.name { flex: 1 1 min-content; min-width: 0; max-width: max-content; overflow-wrap: break-word }
+.numbers { display: flex; flex-wrap: wrap; align-items: center; justify-content: end; gap: 0 5px; margin-left: auto }
 .line[aria-expanded] .name { font-weight: 600 }
 .optional .name { color: var(--muted-foreground); font-style: italic }
 .tag { color: var(--muted-foreground); font-size: 0.72rem; font-variant-numeric: tabular-nums }
@@ -23,7 +30,7 @@
 /* A folded assembly still shows that something inside it is wrong. */
 .line[data-state=ailing][aria-expanded=false] .name { color: var(--destructive) }
 
-.marks { display: flex; gap: 2px; margin-left: auto; font-style: normal }
+.marks { display: flex; gap: 2px; font-style: normal }
 .marks i { font-style: normal }
 [data-takes]::before { content: attr(data-takes) }
 [data-gives]::before { content: attr(data-gives) }
@@ -39,10 +46,4 @@
 /* In a narrow card, a failed part's name is struck through, and only a screen reader gets the word. */
 @container (width < 190px) {
   .line[data-state=failed] .fault { position: absolute; width: 1px; height: 1px; overflow: hidden; clip-path: inset(50%) }
-
-  /* Nothing else shows that a part is replaced, so that word goes under its name. */
-  .line[data-state=replaced] .line-text { display: grid; grid-template-columns: minmax(0, 1fr) auto auto; gap: 0 5px }
-  .line[data-state=replaced] :is(.name, .fault) { grid-column: 1; line-height: 1.1; white-space: nowrap }
-  .line[data-state=replaced] .marks { grid-area: 1 / 2 / 3 }
-  .line[data-state=replaced] .tag { grid-area: 1 / 3 / 3 }
 }

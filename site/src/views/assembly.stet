@@ -55,6 +55,9 @@ pub view Assembly(label: Str, shown: List<Line>) {
   }
 }
 
+// How wide an outline has to be, in rem, to have room for a long word at its deepest level.
+pub fn least_width(shown: [Line]) -> F64 { 8.5 + F64(shown.map(line => line.depth).max() else 0) }
+
 table State | label: Str {
   sound     | ""
   failed    | "failed"
@@ -90,8 +93,10 @@ view LineText(line: Line) {
     <span class="name">{line.label}</span>
     if is_optional { <span class="sr-only">" (optional)"</span> }
     if state.label != "" { " " <span class="fault">{state.label}</span> }
-    <SwapMarks line={line}/>
-    if line.part is some(part) { " " <Tag part={part}/> }
+    <span class="numbers">
+      <SwapMarks line={line}/>
+      if line.part is some(part) { " " <Tag part={part}/> }
+    </span>
   </span>
 }
 

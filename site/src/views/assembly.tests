@@ -131,8 +131,8 @@ test "however a row is crowded, its name is whole, covers nothing, and breaks on
       expect rows.count(row => row.overlaps(box)) == 1
       expect not marks.any(mark => mark.width > 1.0 and mark.overlaps(box))
 
-      // No line of text is more than 20 pixels high.
-      most_lines = names[at].split(' ').list().sum(word => 1 + word.size / 12 * 6)
+      // A line may end at a space or a hyphen, and none is more than 20 pixels high.
+      most_lines = names[at].replace("-", " ").split(' ').list().sum(word => 1 + word.size / 12 * 6)
       expect box.height <= 20.0 * F64(most_lines)
     }
   }

@@ -11,7 +11,7 @@
 .machines {
   display: grid;
   grid-auto-flow: column;
-  grid-auto-columns: minmax(172px, 300px);
+  grid-auto-columns: minmax(min-content, 300px);
   gap: 10px;
   margin: 0;
   padding: 4px 0 0;
@@ -19,6 +19,6 @@
 }
 
 /* A machine's card fills its row of the sortable list, whose handle sits in the night sky. */
-.machines > :global(li) { position: relative; display: block; padding: 0; border: 0; border-radius: 10px; background: none }
+.machines > :global(li) { position: relative; display: block; min-width: 172px; padding: 0; border: 0; border-radius: 10px; background: none }
 .machines > :global(li > button) { position: absolute; top: 4px; left: 3px; z-index: 1; width: 24px; height: 24px; min-height: 0; padding: 5px 7px; color: #dce7f5 }
 .machines > :global(li > button:hover) { color: white }

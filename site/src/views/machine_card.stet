@@ -13,8 +13,9 @@ import ./portrait { Portrait }
 pub view MachineCard(id: MachineId) {
   station = records.current
   machine = station.machines.get(id) else return
+  shown = lines.inside(station, :machine(id))
 
-  <article class="machine" aria-label={machine.name} data-site={Int(id)}>
+  <article class="machine" style.min-width="{assembly.least_width(shown)}rem" aria-label={machine.name} data-site={Int(id)}>
     <Portrait shape={machine.shape} is_working={condition.is_working(station, id)}/>
     <div class="corner">
       <span class="priority">"Priority {(station.by_priority().find(id) else 0) + 1}"</span>
@@ -33,7 +34,7 @@ pub view MachineCard(id: MachineId) {
       <Condition id={id}/>
       <p class="outlook">{forecast(outlook_for(station, records.proposal, id))}</p>
     </header>
-    <Assembly label="Parts of {machine.name}" shown={lines.inside(station, :machine(id))}/>
+    <Assembly label="Parts of {machine.name}" shown={shown}/>
     <button
       class="add ghost small"
       aria-label="Add a position to {machine.name}"

@@ -28,8 +28,9 @@ pub view Shelf() {
     </header>
     <ul>
       for part in station.shelf() {
-        <li>
-          <Assembly label={words.part_name(station, part)} shown={lines.of_loose(station, part)}/>
+        shown = lines.of_loose(station, part)
+        <li style.min-width="{assembly.least_width(shown)}rem">
+          <Assembly label={words.part_name(station, part)} shown={shown}/>
         </li>
       }
     </ul>
