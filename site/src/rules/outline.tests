@@ -34,6 +34,14 @@ test "a name may have brackets or a ratio in it" {
   expect write(read(text), truck) == text
 }
 
+test "however a line is spaced, and whatever colons end its names, it reads the same" {
+  space = each(" ", "   ", "\t", "\u{a0}", "\u{2009} ", "\u{200b}", "\u{feff}")
+  names = each("Fuel pump", "Left pump: Fuel pump", "Gearbox 3:1")
+  marks = each("", " (failed)", "(optional)", " (9 min, missing)", " ()", " () (failed)")
+  typed = "{names}{each("", ":", " :", ": ", "::", ": :")}{marks}"
+  expect read(typed.replace(" ", space)) == read("{names}{marks}")
+}
+
 test "a mistake is reported with its line" {
   expect read("Engine\n\n: Pump") fails Mistake { line_number: 3, .. }
   expect read("Engine (broken)") fails Mistake { line_number: 1, .. }

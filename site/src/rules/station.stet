@@ -1,6 +1,7 @@
 // All that the technician has recorded: the machines, their outlines, the parts and their types.
 import json { Json }
 import ./layout { Holder, Layout, MachineId, PartId, Place, Site, Slot }
+import ./naming
 
 part station_edits
 

@@ -103,7 +103,7 @@ test "whatever numbers an opened file uses, one of everything can be added, and 
   var order = [truck].list()
   for count in 2..=3 {
     order.push(station.add_machine("Sledge", :other))
-    wood = station.add_kind(Kind { name: "Wood", minutes: 5 })
+    wood = station.add_kind(Kind { name: "Wood {count}", minutes: 5 })
     slot = station.add_position(:machine(truck), Position { name: "Seat", kind: wood })
     _ = station.add_part(Part { kind: wood }, :fitted(slot))
     expect station.by_priority() == order

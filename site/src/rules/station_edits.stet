@@ -39,6 +39,9 @@ pub fn Station.set_priorities(edit self, order: [MachineId]) {
 }
 
 pub fn Station.add_kind(edit self, kind: Kind) -> KindId {
+  // A second type that looked like a known one would quietly fit nothing.
+  proved require every _, known in @kinds { naming.key(known.name) != naming.key(kind.name) }
+
   id = KindId(unused_number(@kinds.keys().map(other => Int(other))))
   @set_interchanges(id, [])  // An opened file may have a match that's left over from this number.
   @kinds[id] = kind

@@ -15,7 +15,12 @@ pub view MachineCard(id: MachineId) {
   machine = station.machines.get(id) else return
   shown = lines.inside(station, :machine(id))
 
-  <article class="machine" style.min-width="{assembly.least_width(shown)}rem" aria-label={machine.name} data-site={Int(id)}>
+  <article
+    class="machine"
+    style.min-width="{assembly.least_width(shown)}rem"
+    aria-label={machine.name}
+    data-site={Int(id)}
+  >
     <Portrait shape={machine.shape} is_working={condition.is_working(station, id)}/>
     <div class="corner">
       <span class="priority">"Priority {(station.by_priority().find(id) else 0) + 1}"</span>
