@@ -1,11 +1,10 @@
 // Changes a type of part: its name, its time, and which other types can stand in for it.
-import text_search
-import unicode
 import widgets/combobox { MultiSelect, Option }
 import ../records
-import ../rules/outline
+import ../rules/naming
 import ../rules/station { Kind, KindId, Minutes, Name }
 import ./forms { Frame, merged }
+import ./kind_field { is_found }
 
 pub view KindForm(id: KindId) {
   var at_opening = records.current.kinds[id]
@@ -15,11 +14,14 @@ pub view KindForm(id: KindId) {
   var chosen = @first_stand_ins.map(option_for)
   var search = ""
 
-  live is_taken = outline.find_kind(records.current, @name) is some(other) and other != id
+  // A saved station may have twins, and each may keep the name that it has.
+  live is_renamed = @name != @at_opening.name
+  live is_taken = @is_renamed
+    and @others.any(other => naming.key(records.current.kinds[other].name) == naming.key(@name))
   live valid_kind: Kind? = if @is_taken {
     none
   } else {
-    Kind { name: try Name.of(unicode.trim(@name)), minutes: try @minutes }
+    Kind { name: try Name.of(naming.tidy(@name)), minutes: try @minutes }
   }
 
   live others = records.current.kinds.keys().filter(other => other != id)
@@ -27,7 +29,7 @@ pub view KindForm(id: KindId) {
   fn save() {
     (entered, now) = (@valid_kind else return, records.current.kinds[id])
     kind = Kind {
-      name: merged(@at_opening.name, entered.name, now.name),
+      name: if @is_renamed { entered.name } else { now.name },
       minutes: merged(@at_opening.minutes, entered.minutes, now.minutes),
     }
 
@@ -58,7 +60,7 @@ pub view KindForm(id: KindId) {
         id="stand-ins"
         chosen={@chosen}
         options={@others.map(option_for)
-          .filter(option => text_search.contains(option.label, @search))}
+          .filter(option => is_found(option.label, @search))}
         on.search={@search = value}
         on.change={@chosen = value}
       />

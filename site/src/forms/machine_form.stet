@@ -1,9 +1,9 @@
 // Adds a machine with its whole outline, or renames or removes one.
 import json { Json }
 import storage
-import unicode
 import ../records
 import ../rules/layout { MachineId }
+import ../rules/naming
 import ../rules/outline { Mistake }
 import ../rules/station { Kind, Machine, Name, Shape, Station }
 import ./forms { Frame, merged }
@@ -32,7 +32,7 @@ pub view NewMachineForm() {
     @draft.set(Draft { name: @name, shape: @shape, text: @text })
   }
 
-  live valid_name = Name.of(unicode.trim(@name))
+  live valid_name = Name.of(naming.tidy(@name))
   live attempt = with_machine(records.current, @valid_name else "Unnamed", @shape, @text)
 
   fn copy_outline(model: MachineId) {
@@ -125,13 +125,13 @@ pub view MachineForm(id: MachineId) {
   var name: Text = @at_opening.name
   var shape = @at_opening.shape
 
-  live valid_name = Name.of(unicode.trim(@name))
+  live valid_name = Name.of(naming.tidy(@name))
 
   fn save() {
     now = records.current.machines[id]
     changed = Machine {
       ..now,
-      name: merged(@at_opening.name, @valid_name else return, now.name),
+      name: if @name == @at_opening.name { now.name } else { @valid_name else return },
       shape: merged(@at_opening.shape, @shape, now.shape),
     }
 

@@ -1,7 +1,7 @@
 // Typing a name, in any of the forms.
 import json
-import test_tabs { BrowserTab, css }
-import ../browsing { open_station, outline_of, pick, saved_in }
+import test_tabs { BrowserTab, css, open_tab, role }
+import ../browsing { conditions_of, open_station, outline_of, pick, saved_in }
 import ../rules/helpers { station_of }
 import ../rules/station { Station }
 
@@ -82,10 +82,9 @@ test "wherever a name is typed, any run of spaces does just what one plain space
   for name in ["fuel pump", "Oil cooler fan"] {
     var outcomes = List<Station>()
     for space in [" ", "  ", "\u{a0}", " \u{202f}\t\u{200b}\u{3000}"] {
-      tab.store(:unsent, "station", json.encode(start))
-      tab.reload()
       enter(tab, place, name.replace(" ", space))
       outcomes.push(saved_in(tab))
+      tab.click(if tab.count(css("dialog")) == 0 { "Undo" } else { "Cancel" })
     }
 
     expect outcomes.all(outcome => outcome == outcomes[0])
@@ -93,4 +92,63 @@ test "wherever a name is typed, any run of spaces does just what one plain space
     // Only giving a type another's name is refused.
     expect (outcomes[0] == start) == (place == "Fan" and name == "fuel pump")
   }
+}
+
+// A saved station in which B's type is a twin of A's, and has the lower number.
+fn twins(name: Str) -> Station {
+  var built = station_of([("B", "Twin\nSpare: Twin (missing)"), ("A", "Fuel pump (failed)")])
+  built.set_priorities(built.by_priority().reversed())
+  json.decode<Station>(json.encode(built).replace("Twin", name))
+}
+
+test "twins that were saved both open, and each can be timed, matched and renamed" {
+  name = each("Fuel  pump", "Fuel\u{a0}pump", "Fuel pump:")
+  row = each(1, 2)
+  tab = open_station(twins(name))
+  tab.click("Part types")
+  expect tab.count(css("tbody button")) == 2
+  tab.click(css("tbody tr:nth-of-type({row}) button"))
+  tab.type("Minutes to remove", "5")
+  tab.type("Interchangeable with", "fuel \u{a0}pump")
+  tab.click(role(:option))
+  tab.click("Save")
+  kinds = saved_in(tab).kinds.values()
+  expect kinds.map(kind => kind.name) == [name, "Fuel pump"]
+  expect kinds.map(kind => kind.minutes).sorted() == [5, 30]
+
+  tab.click(css("tbody tr:nth-of-type({row}) button"))
+  tab.type("Name", "Lift pump")
+  tab.click("Save")
+  expect tab.texts(css("tbody button")).has("Lift pump")
+  tab.click("Workshop")
+  expect tab.count(css(".step")) == 1
+}
+
+test "recording a part or copying an outline keeps to the twin that's there" {
+  start = twins(each("Fuel  pump", "Fuel\u{a0}pump", "Fuel pump:"))
+  tab = open_station(start)
+  tab.click(css(".name", text: "Spare"))
+  tab.click("Record a part here…")
+  tab.click("Add")
+  expect conditions_of(tab) == ["Down, 1 fault", "Running"]
+
+  tab.click("Add a machine")
+  tab.click(css(".models button", text: "B"))
+  tab.type("Name", "C")
+  tab.click("Add")
+
+  // Any other spacing means the one with plain spaces.
+  add_machine(tab, "D", "Fuel   pump")
+  saved = saved_in(tab)
+  expect saved.kinds == start.kinds
+  expect saved.parts.map((_, part) => Int(part.kind)) == [1, 2, 1, 1, 1, 2]
+}
+
+test "a name that wasn't edited stays as another tab left it, whatever spaces it had" {
+  tab = open_station(twins("Fuel  pump"))
+  other = open_tab("/")
+  for it in [tab, other] { pick(it, 1, "Edit the position…") }
+  other.type("Name", "Main pump")
+  for it in [other, tab] { it.click("Save") }
+  expect outline_of(tab, "B")[0] == "Main pump #1"
 }

@@ -1,7 +1,7 @@
 // Adds a position to a machine or a part, or changes one.
-import unicode
 import ../records
 import ../rules/layout { Holder, Slot }
+import ../rules/naming
 import ../rules/station { Name, Part, Position }
 import ../words
 import ./forms { Frame, merged }
@@ -22,7 +22,7 @@ pub view PositionForm(holder: Holder, slot: Slot?) {
   var holding = Holding.sound
   var at_opening = (@name, @entry.name, @is_required)
 
-  live valid_name = Name.of(unicode.trim(@name))
+  live valid_name = Name.of(naming.tidy(@name))
   live valid_kind = @entry.read(records.current, usual_name: @name)
 
   fn save() {
@@ -32,7 +32,7 @@ pub view PositionForm(holder: Holder, slot: Slot?) {
         (first_name, kind_name, was_required) = @at_opening
         now = station.positions[existing]
         position = Position {
-          name: merged(first_name, title, now.name),
+          name: if @name == first_name { now.name } else { title },
           kind: if @entry.name == kind_name {
             now.kind
           } else {

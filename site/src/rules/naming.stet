@@ -4,6 +4,8 @@ import unicode
 // Unicode's own spaces, and the two of no width that come along with pasted text.
 pub fn is_space(char: Char) -> Bool { char.is_space() or char is '\u{200b}' | '\u{feff}' }
 
+pub fn trim(typed: Str) -> Str { unicode.trim_where(typed, is_space) }
+
 // The name with one plain space for each run of spaces, and none at either end.
 pub fn tidy(typed: Str) -> Text {
   unicode.split_where(typed, is_space).filter(word => word != "").join(" ")

@@ -5,9 +5,11 @@
 //     Cab heater (optional, missing)
 //
 // A line names a position, and then its type of part if that has another name. Empty brackets after
-// the names say that they're just as written, as in "Mains failed lamp () (10 min)".
+// the names say that they're just as written, as in "Mains failed lamp () (10 min)". A colon with
+// no type after it is dropped, unless those brackets come straight after it.
 import unicode
 import ./layout { Holder, PartId, Slot }
+import ./naming
 import ./station { Kind, KindId, Minutes, Name, Part, Position, Station }
 
 pub const default_minutes: Minutes = 30
@@ -18,6 +20,8 @@ data Line {
   indent: Int,
   position: Name,
   kind: Name,
+  // The type's name with the spaces that it was typed with.
+  spelling: Text,
   minutes: Minutes? = none,
   is_required: Bool = true,
   is_failed: Bool = false,
@@ -64,7 +68,8 @@ pub spec fn keeps_fits(before: Station, after: Station) -> Bool {
 fn add_line(edit station: Station, holder: Holder, line: Line) -> Holder? {
   claim leaves_parts_alone(old station, station)
 
-  kind = find_kind(station, line.kind)
+  kind = kind_spelled(station, line.spelling)
+    else find_kind(station, line.kind)
     else station.add_kind(Kind { name: line.kind, minutes: default_minutes })
   if line.minutes is some(minutes) {
     station.set_kind(kind, Kind { ..station.kinds[kind], minutes })
@@ -76,13 +81,21 @@ fn add_line(edit station: Station, holder: Holder, line: Line) -> Holder? {
   :part(station.add_part(Part { kind, is_failed: line.is_failed }, :fitted(slot)))
 }
 
+// A saved station may have twins, whose names differ only in their spaces. A form or a copied
+// outline that's filled in with one of them has to find that one, so an exact match comes first.
 pub fn find_kind(station: Station, name: Str) -> KindId? {
-  wanted = unicode.name_key(name)
-  station.kinds.keys().first_where(kind => unicode.name_key(station.kinds[kind].name) == wanted)
+  wanted = naming.key(name)
+  kind_spelled(station, name)
+    else kind_spelled(station, naming.tidy(name))
+    else station.kinds.keys().first_where(kind => naming.key(station.kinds[kind].name) == wanted)
+}
+
+fn kind_spelled(station: Station, name: Str) -> KindId? {
+  station.kinds.keys().first_where(kind => station.kinds[kind].name == name)
 }
 
 fn read_line(written: Str, line_number: Int) -> Line {
-  (names, marks, is_as_written) = split_marks(unicode.trim(written))
+  (names, marks, is_as_written) = split_marks(naming.trim(written))
   if not is_as_written and mark_among(names) is some(mark) {
     fail Mistake {
       line_number,
@@ -90,12 +103,14 @@ fn read_line(written: Str, line_number: Int) -> Line {
     }
   }
 
-  (before, after) = names.cut_text(": ")
-  position = Name.of(unicode.trim(before))
+  keeps_colon = is_as_written and names.ends_with(":")
+  (before, after) = cut_at_colon(if keeps_colon { names } else { without_last_colons(names) })
+  position = Name.of(naming.tidy(before))
     else fail Mistake { line_number, reason: "The position needs a name." }
-  kind = Name.of(unicode.trim(after else "")) else position
+  spelling = naming.trim(after else before)
+  kind = Name.of(naming.tidy(spelling)) else position
 
-  var line = Line { indent: indent_of(written), position, kind }
+  var line = Line { indent: indent_of(written), position, kind, spelling }
   for mark in marks {
     match mark {
       "optional" => line.is_required = false
@@ -108,14 +123,30 @@ fn read_line(written: Str, line_number: Int) -> Line {
   line
 }
 
+fn without_last_colons(names: Str) -> Str {
+  unicode.split_suffix_where(names, char => char == ':' or naming.is_space(char)).0
+}
+
+// Only a colon that has a space after it ends the position's name, so "Gearbox 3:1" is one name.
+fn cut_at_colon(names: Str) -> (Str, Str?) {
+  for (at, char) in unicode.char_indices(names) {
+    if naming.is_space(char) and names[..at].strip_suffix(":") is some(before) {
+      return (before, names[at..])
+    }
+  }
+
+  (names, none)
+}
+
 // Returns the names, what's in the last pair of brackets if the line ends with one, and whether
 // empty brackets follow the names.
 fn split_marks(line: Str) -> (Str, List<Text>, Bool) {
   (front, some(inside)) =
     (line.strip_suffix(")") else "").cut_last('(') else return (line, [], false)
-  marks = inside.split(',').list().map(mark => mark.trim().lower_ascii()).filter(mark => mark != "")
+  marks =
+    inside.split(',').list().map(mark => naming.tidy(mark).lower_ascii()).filter(mark => mark != "")
   if inside == "" { return (front, marks, true) }
-  if front.trim().strip_suffix("()") is some(names) { return (names, marks, true) }
+  if naming.trim(front).strip_suffix("()") is some(names) { return (names, marks, true) }
   (front, marks, false)
 }
 
@@ -174,11 +205,21 @@ pub fn write(station: Station, holder: Holder, around: [PartId] = []) -> Text {
 fn write_line(station: Station, slot: Slot) -> Text {
   position = station.positions[slot]
   kind = station.kinds[position.kind].name
-  name = position.name.replace(": ", " - ")  // The first colon ends the position's name.
+
+  // The first colon ends the position's name.
+  name = naming.tidy(position.name).replace(": ", " - ")
   names = if kind == name { kind } else { "{name}: {kind}" }
 
-  // Empty brackets keep a name's own, and its words, from being read as marks.
-  guarded = if names.ends_with(")") or mark_among(names) is not none { "{names} ()" } else { names }
+  // Empty brackets keep a name's own, and its words, from being read as marks. They keep its last
+  // colon too.
+  guarded = if names.ends_with(":") {
+    "{names}()"
+  } else if names.ends_with(")") or mark_among(names) is not none {
+    "{names} ()"
+  } else {
+    names
+  }
+
   if position.is_required { guarded } else { "{guarded} (optional)" }
 }
 

@@ -71,10 +71,12 @@ test "however a line says that its part is failed, missing or optional, it's rec
 }
 
 test "a copied outline reads back the same, whatever brackets and words its names have" {
-  names = ["Pump", "Lamp (12 V)", "Mains failed lamp", "Fan (optional)", "Odd ()", "Gear 3:1"]
+  names = [
+    "Pump", "Lamp (12 V)", "Mains failed lamp", "Fan (optional)", "Odd ()", "Gear 3:1", "Engine:",
+  ]
   var built = read("")
-  kind = built.add_kind(Kind { name: names[each(0..6)], minutes: default_minutes })
-  position = Position { name: names[each(0..6)], kind, is_required: each(true, false) }
+  kind = built.add_kind(Kind { name: names[each(0..7)], minutes: default_minutes })
+  position = Position { name: names[each(0..7)], kind, is_required: each(true, false) }
   _ = built.add_part(Part { kind }, :fitted(built.add_position(truck, position)))
   expect read(write(built, truck)) == built
 }
