@@ -177,3 +177,11 @@ test "a replaced part is marked wherever it is, and is ordered again if it's lef
   expect tab.texts(css("tbody td"))
     == ["Engine", "1", "A › Engine", "Pump", "1", "A › Engine › Pump"]
 }
+
+// The browser takes its printout from the page as it stands when Print is pressed.
+test "all 90 types of a long order are on the page before Print is pressed" {
+  names = List.filled_by(90, at => "Part {at + 1}x")
+  tab = open_station(station_of([("A", names.map(name => "{name} (failed)").join("\n"))]))
+  tab.click("Spring")
+  expect tab.texts(css("tbody td:first-child")) == names
+}
