@@ -2,6 +2,7 @@ import test_tabs { BrowserTab, css }
 import ../browsing { open_example, open_station, outline_of, shelf_of }
 import ../rules/helpers { home_of, station_of }
 import ../rules/layout { PartId }
+import ../rules/station { Part, Station }
 
 with test_tabs
 
@@ -184,4 +185,40 @@ test "all 90 types of a long order are on the page before Print is pressed" {
   tab = open_station(station_of([("A", names.map(name => "{name} (failed)").join("\n"))]))
   tab.click("Spring")
   expect tab.texts(css("tbody td:first-child")) == names
+}
+
+// So many types are on order, and every tenth has a spare in use, which makes two moves.
+fn long_spring(types: Int) -> Station {
+  names = List.filled_by(types, at => "Part {at + 1}x")
+  var built = station_of([("A", names.map(name => "{name} (failed)").join("\n"))])
+  for number in 1..=types by 10 {
+    spare = built.add_part(Part { kind: built.parts[PartId(number)].kind }, :shelf)
+    built.move(spare, :fitted(home_of(built, number)))
+  }
+
+  built
+}
+
+test "at any length, width and scroll, every move and type is on the page, and none is cut off" {
+  set_time_limit(120s)
+  types = each(10, 90, 160)
+  tab = open_station(long_spring(types))
+  tab.click(css("[role=tab]", showing: "Spring"))
+  for (width, scroller) in [(1440, ".screen"), (390, "html")] {
+    tab.resize(width, 800)
+    for distance in [0.0, 1500.0, 100_000.0] {
+      tab.scroll_by(css(scroller), 0.0, distance)
+      expect tab.count(css(".errand")) == types / 5
+      expect tab.texts(css("tbody td:first-child")) == List.filled_by(types, at => "Part {at + 1}x")
+    }
+
+    // On paper, a box that scrolls would hide whatever is below its edge.
+    tab.set_printing(true)
+    last = tab.bounding_boxes(css("tbody td")).last() else panic("the order has rows")
+    for box in tab.bounding_boxes(css(".page :has(tbody)")) {
+      expect box.y + box.height >= last.y + last.height - 1.0
+    }
+
+    tab.set_printing(false)
+  }
 }
