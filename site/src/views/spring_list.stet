@@ -1,7 +1,7 @@
 // The list for putting everything back, and the order for the supply ship.
 import fields
 import icons { Icon }
-import extra/data_table { Table, column }
+import extra/data_table { Table, TableRow, column }
 import ../forms/forms
 import ../planner/homecoming { Errand, Forecast }
 import ../records
@@ -143,6 +143,13 @@ view Order() {
         "What will be failed, missing or of the wrong type once every part is home, and hasn't been replaced."
       </p>
     </hgroup>
-    <Table table={@table} label="Parts to order" empty="Nothing needs ordering."/>
+    <Table table={@table} label="Parts to order" empty="Nothing needs ordering.">
+      // The table's own body has only the rows in view, and those are all that Print would get.
+      view body() {
+        for index, row in @table.page key row.id {
+          <TableRow table={@table} index={index} row={row}/>
+        }
+      }
+    </Table>
   </div>
 }
