@@ -178,3 +178,40 @@ test "a type that another tab puts on order meanwhile isn't taken to have come" 
   second.click("Receive")
   expect second.texts(css("tbody td")) == ["Fan", "1", "A › Fan"]
 }
+
+fn start_spare(tab: BrowserTab, kind: Str) {
+  tab.click("Workshop")
+  tab.click("Add a spare")
+  tab.type("Type of part", kind)
+  tab.press("tab")
+}
+
+test "a new engine has the turbo that only the second engine has, whether it's delivered or added" {
+  tab = open_station(station_of([
+    ("A", "Engine\n  Pump"),
+    ("B", "Engine (failed)\n  Pump\n  Turbo"),
+  ]))
+  show_spring(tab)
+  receive(tab)
+  while tab.count(css(".errand")) > 0 { tab.click(css(".errand .primary")) }
+  start_spare(tab, "Engine")
+  expect outline_of(tab, "B") == ["Engine #6", "Pump #7", "Turbo #8"]
+  expect conditions_of(tab) == ["Running", "Running"]
+
+  tab.click("It has sound pieces, outlined as in #3")
+  tab.click("Add")
+  expect shelf_of(tab)[3..] == ["Engine #9", "Pump missing", "Turbo missing"]
+}
+
+test "a spare's pump has a seal, though the pump of the engine that it's modeled on has gone" {
+  tab = open_station(station_of([
+    ("A", "Engine (failed, 240 min)\n  Pump\n    Seal\nFan (missing)"),
+    ("B", "Engine\n  Pump (failed)\n    Seal"),
+  ]))
+  tab.click("Done with swap 1")
+  show_spring(tab)
+  receive(tab, entries: [("Fan", "0"), ("Pump", "0")])
+  start_spare(tab, "Engine")
+  tab.click("Add")
+  expect shelf_of(tab).reversed()[..3] == ["Seal #12", "Pump #11", "Engine #10"]
+}

@@ -75,6 +75,20 @@ test "a spare module has the pieces of a piece that the other has lent" {
   expect shelf_of(tab) == ["Pump #2", "Seal #3", "Engine #4", "Pump #5", "Seal #6"]
 }
 
+test "a spare's bare piece is modeled on its own type, unless it's inside a new part of that type" {
+  tab = open_station(station_of([("A", "Engine\n  Pump"), ("B", "Engine\n  Pump\n    Seal")]))
+  tab.click("Add a spare")
+  tab.type("Type of part", "Engine")
+  tab.press("enter")
+  expect shelf_of(tab) == ["Engine #6", "Pump #7", "Seal #8"]
+
+  tab.store(:unsent, "station", json.encode(station_of([("A", "Box\n  Box")])))
+  tab.click("Add a spare")
+  tab.type("Type of part", "Box")
+  tab.press("enter")
+  expect shelf_of(tab) == ["Box #3", "Box #4"]
+}
+
 // Fills in the open form for a part, and says that it has none of its pieces.
 fn add_stripped(tab: BrowserTab, kind: Str) {
   tab.type("Type of part", kind)
