@@ -229,10 +229,26 @@ pub fn model_of(station: Station, kind_name: Str) -> PartId? {
 }
 
 pub fn model_for(station: Station, kind: KindId) -> PartId? {
+  claim if result is some(model) {
+    station.parts.get(model)?.kind == kind and width_of(station, model) > 0
+  }
+
+  // No part of the type has more positions, or as many and a lower number.
+  claim every id, part in station.parts {
+    if part.kind == kind and width_of(station, id) > 0 {
+      result is some(model)
+        and (width_of(station, id) < width_of(station, model)
+          or (width_of(station, id) == width_of(station, model) and Int(model) <= Int(id)))
+    }
+  }
+
   station.parts.keys().first_where(
     part => station.parts[part].kind == kind and not station.slots_of(:part(part)).is_empty()
   )
 }
+
+// How many positions are directly inside the part.
+fn width_of(station: Station, part: PartId) -> Int { station.slots_of(:part(part)).size }
 
 // The part has no positions, though another of its type has. So it counts as complete, and may not
 // be.
