@@ -8,7 +8,7 @@
 // the names say that they're just as written, as in "Mains failed lamp () (10 min)". A colon with
 // no type after it is dropped, unless those brackets come straight after it.
 import unicode
-import ./layout { Holder, PartId, Slot }
+import ./layout { Holder, PartId, Place, Slot }
 import ./naming
 import ./station { Kind, KindId, Minutes, Name, Part, Position, Station }
 
@@ -223,11 +223,11 @@ fn write_line(station: Station, slot: Slot) -> Text {
   if position.is_required { guarded } else { "{guarded} (optional)" }
 }
 
-// The first part of the named type that has pieces.
 pub fn model_of(station: Station, kind_name: Str) -> PartId? {
   model_for(station, try find_kind(station, kind_name))
 }
 
+// The part that a new one of this type is modeled on. It's none if no such part has positions.
 pub fn model_for(station: Station, kind: KindId) -> PartId? {
   claim if result is some(model) {
     station.parts.get(model)?.kind == kind and width_of(station, model) > 0
@@ -242,9 +242,10 @@ pub fn model_for(station: Station, kind: KindId) -> PartId? {
     }
   }
 
-  station.parts.keys().first_where(
-    part => station.parts[part].kind == kind and not station.slots_of(:part(part)).is_empty()
-  )
+  station.positions.keys()
+    .filter_map(slot => Place.fitted(slot).outer_part())
+    .filter(part => station.parts[part].kind == kind)
+    .min_by(part => (-width_of(station, part), Int(part)))
 }
 
 // How many positions are directly inside the part.
@@ -290,16 +291,20 @@ spec fn has_empty(station: Station, part: PartId, position: Position) -> Bool {
   }
 }
 
-// Gives `part` the positions that `model` has in `source`, with a sound part in each.
+// Gives `part` the positions that `model` has in `source`, with a sound part in each. A piece
+// that this leaves with no positions is modeled on its own type, unless it's inside a new part of
+// that type. `outer_kinds` has the types of the new parts that `part` is inside.
 pub fn copy_pieces(
   source: Station,
   model: PartId,
   edit station: Station,
   part: PartId,
   around: [PartId] = [],
+  outer_kinds: [KindId] = [],
 ) {
   claim leaves_parts_alone(old station, station) and keeps_fits(old station, station)
 
+  (models, kinds) = (around + [model], outer_kinds + [station.parts[part].kind])
   for slot in source.slots_of(:part(model)) {
     invariant leaves_parts_alone(old station, station) and keeps_fits(old station, station)
 
@@ -308,7 +313,10 @@ pub fn copy_pieces(
       Part { kind: position.kind },
       :fitted(station.add_position(:part(part), position)),
     )
-    inner = pattern_for(source, slot, around + [model]) else continue
-    copy_pieces(source, inner, edit station, piece, around: around + [model])
+    if pattern_for(source, slot, models) is some(inner) and width_of(source, inner) > 0 {
+      copy_pieces(source, inner, edit station, piece, around: models, outer_kinds: kinds)
+    } else if not kinds.has(position.kind) and model_for(source, position.kind) is some(own) {
+      copy_pieces(source, own, edit station, piece, outer_kinds: kinds)
+    }
   }
 }
