@@ -1,5 +1,5 @@
-import test_tabs { becomes_true, css }
-import ../browsing { conditions_of, open_example, open_station, outline_of, shelf_of }
+import test_tabs { BrowserTab, becomes_true, css }
+import ../browsing { conditions_of, open_example, open_station, outline_of, pick, shelf_of }
 import ../rules/helpers { interchange, protect, station_of }
 
 with test_tabs
@@ -72,6 +72,52 @@ test "the plan says when it stops a machine, and when protection is in the way" 
     "B It runs now, but a more important machine needs its parts.",
     "C It's protected, so no swap takes out its Fan. Move that to the shelf yourself, or lift the protection.",
   ]
+}
+
+fn advice_on(tab: BrowserTab) -> Text { tab.texts(css(".stranded span"))[0] }
+
+fn advice(parts: Str) -> Text {
+  "It's protected, so no swap takes out its {parts}. Move that to the shelf yourself, or lift the protection."
+}
+
+fn open_protected(machines: [(Str, Str)]) -> BrowserTab {
+  var built = station_of(machines)
+  protect(edit built, 1)
+  open_station(built)
+}
+
+fn shelve(tab: BrowserTab, number: Int) {
+  tab.drag(css(".tag", text: "#{number}"), css(".shelf h2"))
+  tab.click("Take it")
+}
+
+test "the plan names a protected machine's engine, if only a whole one will do" {
+  tab = open_protected([
+    ("A", "Engine\n  Pump: Old pump (failed)"),
+    ("B", "Belt (missing)\nEngine\n  Pump: New pump"),
+  ])
+  expect advice_on(tab) == advice("Engine #1")
+  shelve(tab, 2)
+  expect advice_on(tab) == advice("Engine #1")
+  shelve(tab, 1)
+  expect tab.texts(css(".plan header p")) == ["1 swap, 1 h of work"]
+  tab.click("Done with swap 1")
+  expect conditions_of(tab)[0] == "Running"
+}
+
+test "the plan names a failed pump alone, and then the engine alone once that has failed too" {
+  tab = open_protected([
+    ("A", "Engine (240 min)\n  Pump (failed)"),
+    ("B", "Belt (missing)\nEngine\n  Pump"),
+  ])
+  expect advice_on(tab) == advice("Pump #2")
+  pick(tab, 1, "Mark as failed")
+  expect advice_on(tab) == advice("Engine #1")
+}
+
+test "the plan names a sound part that a protected machine needs in another position" {
+  tab = open_protected([("A", "Battery (missing)\nRadio battery: Battery (optional)")])
+  expect advice_on(tab) == advice("Radio battery #1")
 }
 
 const caution = "Its pieces aren't recorded, and should be checked first."
