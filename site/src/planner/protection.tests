@@ -1,0 +1,92 @@
+// Compares the parts that are named for a protected machine with the model, on random stations.
+import ../rules/helpers { protect }
+import ../rules/layout { MachineId, PartId, Place, Slot }
+import ../rules/station { Machine, Station }
+import ./model { is_complete, least_minutes, most_parts, random_station, required }
+import ./outlook { outlook_for }
+import ./plan { plan_for }
+
+fn shelved(built: Station, parts: [PartId]) -> Station {
+  var changed = copy built
+  for part in parts { changed.move(part, :shelf) }
+  changed
+}
+
+// With these parts on the shelf, the positions can all be filled, and none of the parts could stay.
+fn is_just_enough(built: Station, parts: [PartId], slots: [Slot]) -> Bool {
+  least_minutes(shelved(built, parts), slots, []) is not none
+    and parts.all(
+      part => least_minutes(shelved(built, parts.filter(other => other != part)), slots, []) is none
+    )
+}
+
+// The time to fill the positions, if only these of the machine's parts and their pieces may move.
+fn minutes_with(built: Station, machine: MachineId, parts: [PartId], slots: [Slot]) -> Int? {
+  var lifted = copy built, fixed = Map<PartId, Place>()
+  lifted.set_machine(machine, Machine { ..built.machines[machine], is_protected: false })
+  for part in parts_in(built, machine) {
+    if not parts.any(outer => built.now.is_within(part, outer)) {
+      fixed[part] = built.place_of(part)
+    }
+  }
+
+  least_minutes(lifted, slots, [], fixed: fixed)
+}
+
+fn parts_in(built: Station, machine: MachineId) -> List<PartId> {
+  built.parts.keys().filter(part => built.site_of(part) == :machine(machine))
+}
+
+fn is_apart(built: Station, part: PartId, others: [PartId]) -> Bool {
+  others.all(other => not built.now.is_within(part, other) and not built.now.is_within(other, part))
+}
+
+// Every set of the machine's parts in which none is inside another.
+fn choices_in(built: Station, machine: MachineId) -> List<List<PartId>> {
+  var choices = [List<PartId>()].list()
+  for part in parts_in(built, machine) {
+    choices += choices
+      .filter(others => is_apart(built, part, others))
+      .map(others => others + [part])
+  }
+
+  choices
+}
+
+test "the named parts are enough, none could stay or is in another, and no such set is quicker" {
+  set_time_limit(120s)
+  var blocked = 0, with_a_choice = 0, with_several = 0
+  for seed in 0..12_000 {
+    var built = random_station(u32(seed), width: 3)
+    if built.parts.size > most_parts { continue }
+    machine = MachineId(1 + seed % 3)
+    protect(edit built, Int(machine))
+    made = plan_for(built)
+    :blocked(positions) = outlook_for(built, made, machine) else continue
+
+    named = positions.map(slot => built.now.occupant(slot) else panic("an empty position is named"))
+    ahead = built.by_priority()
+      .filter(other => Int(other) < Int(machine) and is_complete(made.after, :machine(other)))
+    slots = (ahead + [machine]).flat_map(it => required(built, :machine(it)))
+    choices = choices_in(built, machine).filter(parts => is_just_enough(built, parts, slots))
+    expect choices.has(named.sorted_by(part => Int(part)))
+    expect minutes_with(built, machine, named, slots)
+      == choices.filter_map(parts => minutes_with(built, machine, parts, slots)).min()
+
+    // The plan then runs it, unless a more important machine can now run in its place.
+    after = plan_for(shelved(built, named)).after
+    expect is_complete(after, :machine(machine))
+      or built.by_priority().any(
+        other => Int(other) < Int(machine)
+          and not ahead.has(other)
+          and is_complete(after, :machine(other))
+      )
+
+    blocked += 1
+    with_a_choice += Int(choices.size > 1)
+    with_several += Int(named.size > 1)
+  }
+
+  // Most random stations could be trivial, and then this would show little.
+  expect blocked > 300 and with_a_choice > 50 and with_several > 30
+}
