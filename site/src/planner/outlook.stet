@@ -1,10 +1,9 @@
 // What a plan means for each machine.
 import ../rules/condition
 import ../rules/layout { MachineId, PartId, Slot }
-import ../rules/station { Machine, Station }
+import ../rules/station { Station }
 import ./plan { Plan }
-import ./search
-import ./stock { Stock }
+import ./protection { Trial }
 
 pub type Outlook =
   | not_outlined
@@ -12,9 +11,9 @@ pub type Outlook =
   | repaired(swaps: Int)
   // It runs now, but a more important machine needs its parts.
   | sacrificed
-  // It could run but for its protection. The faulty parts in these positions would have to come
-  // out.
-  | blocked(List<Slot>)
+  // It could run but for its protection. These parts would have to come out, or it's none if the
+  // search can't tell which.
+  | blocked(List<PartId>?)
   // It can't run while it's protected, and might not be settled if it weren't.
   | perhaps_blocked
   // No part is left for these positions. If there are none, the parts just don't go round.
@@ -45,40 +44,18 @@ pub fn outlook_for(station: Station, plan: Plan, machine: MachineId) -> Outlook 
   if stops { return :sacrificed }
   if plan.is_withheld { return :withheld }
 
-  faults = condition.faults(station, :machine(machine))
   if station.is_protected(:machine(machine)) {
-    could_run = could_run_unprotected(station, plan, machine) else return :perhaps_blocked
-    if could_run {
-      return :blocked(faults.filter(slot => station.now.occupant(slot) is not none))
+    trial = Trial(station, plan, machine)
+    match trial.quickest() {
+      :found(repair) => return :blocked(trial.parts_to_shelve(repair))
+      :gave_up => return :perhaps_blocked
+      :impossible => {}
     }
   }
 
+  faults = condition.faults(station, :machine(machine))
   spares = station.parts.keys().filter(part => is_spare(plan.after, part, machine))
   :short_of(faults.filter(slot => not spares.any(part => station.fits(part, slot))))
-}
-
-// Whether the machine could run along with the more important ones that will, if its parts were
-// free to move. It's none if the machine wouldn't be settled then.
-fn could_run_unprotected(station: Station, plan: Plan, machine: MachineId) -> Bool? {
-  var lifted = copy station
-  lifted.set_machine(machine, Machine { ..station.machines[machine], is_protected: false })
-  stock = Stock(lifted)
-  var slots = List<Slot>(), unreserved = copy stock
-  for other in station.by_priority() {
-    if other == machine or condition.is_working(plan.after, other) {
-      slots.extend(stock.needs_of(:machine(other)))
-    }
-
-    if other == machine { break }
-    if plan.undecided.has(other) { unreserved = unreserved.reserving(lifted, plan.after, other) }
-  }
-
-  match search.quickest(unreserved, slots, search.usual_patience) {
-    :found(_) => true
-    :impossible if plan.undecided.is_empty() => false
-    :impossible if search.quickest(stock, slots, search.usual_patience) is :impossible => false
-    else => none
-  }
 }
 
 // The part is sound and may be taken, and neither a running machine nor `seeker` needs it where it

@@ -21,6 +21,7 @@ fn is_just_enough(built: Station, parts: [PartId], slots: [Slot]) -> Bool {
 }
 
 // The time to fill the positions, if only these of the machine's parts and their pieces may move.
+// It's none if the quickest way would leave one of them in place, and only change its pieces.
 fn minutes_with(built: Station, machine: MachineId, parts: [PartId], slots: [Slot]) -> Int? {
   var lifted = copy built, fixed = Map<PartId, Place>()
   lifted.set_machine(machine, Machine { ..built.machines[machine], is_protected: false })
@@ -30,7 +31,9 @@ fn minutes_with(built: Station, machine: MachineId, parts: [PartId], slots: [Slo
     }
   }
 
-  least_minutes(lifted, slots, [], fixed: fixed)
+  minutes = try least_minutes(lifted, slots, [], fixed: fixed)
+  shelving = parts.sum(part => built.kind_of(part).minutes)
+  if least_minutes(shelved(built, parts), slots, []) == minutes - shelving { minutes } else { none }
 }
 
 fn parts_in(built: Station, machine: MachineId) -> List<PartId> {
@@ -53,25 +56,31 @@ fn choices_in(built: Station, machine: MachineId) -> List<List<PartId>> {
   choices
 }
 
-test "the named parts are enough, none could stay or is in another, and no such set is quicker" {
-  set_time_limit(120s)
-  var blocked = 0, with_a_choice = 0, with_several = 0
-  for seed in 0..12_000 {
+test "the named parts are enough, none could stay or is in another, and they follow the quickest repair" {
+  set_time_limit(240s)
+  var blocked = 0, with_a_choice = 0, with_several = 0, with_needless = 0
+  for seed in 0..3000 {
     var built = random_station(u32(seed), width: 3)
     if built.parts.size > most_parts { continue }
     machine = MachineId(1 + seed % 3)
     protect(edit built, Int(machine))
     made = plan_for(built)
-    :blocked(positions) = outlook_for(built, made, machine) else continue
+    :blocked(answer) = outlook_for(built, made, machine) else continue
 
-    named = positions.map(slot => built.now.occupant(slot) else panic("an empty position is named"))
+    named = answer else panic("the search settles such a small station")
     ahead = built.by_priority()
       .filter(other => Int(other) < Int(machine) and is_complete(made.after, :machine(other)))
     slots = (ahead + [machine]).flat_map(it => required(built, :machine(it)))
-    choices = choices_in(built, machine).filter(parts => is_just_enough(built, parts, slots))
-    expect choices.has(named.sorted_by(part => Int(part)))
-    expect minutes_with(built, machine, named, slots)
-      == choices.filter_map(parts => minutes_with(built, machine, parts, slots)).min()
+    every_set = choices_in(built, machine)
+    choices = every_set.filter(parts => is_just_enough(built, parts, slots))
+    expect choices.has(named)
+
+    // They're a quickest repair's own, unless one of those moves a part that could stay.
+    repairs = every_set.filter_map(parts => (parts, try minutes_with(built, machine, parts, slots)))
+    least = repairs.map(repair => repair.1).min()
+    quickest = repairs.filter(repair => repair.1 == least).map(repair => repair.0)
+    expect repairs.any(repair => repair.0 == named)
+    expect quickest.has(named) or quickest.any(parts => not choices.has(parts))
 
     // The plan then runs it, unless a more important machine can now run in its place.
     after = plan_for(shelved(built, named)).after
@@ -85,8 +94,9 @@ test "the named parts are enough, none could stay or is in another, and no such 
     blocked += 1
     with_a_choice += Int(choices.size > 1)
     with_several += Int(named.size > 1)
+    with_needless += Int(not quickest.has(named))
   }
 
   // Most random stations could be trivial, and then this would show little.
-  expect blocked > 300 and with_a_choice > 50 and with_several > 30
+  expect blocked > 300 and with_a_choice > 50 and with_several > 30 and with_needless > 5
 }

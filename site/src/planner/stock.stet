@@ -112,6 +112,11 @@ pub fn Stock.reserving(self, station: Station, planned: Station, machine: Machin
     if inside.outer_part() is some(module) { waiting.push(module) }
   }
 
+  @fixing(places)
+}
+
+// The same stock, in which each of these parts has to end in this place.
+pub fn Stock.fixing(self, places: Map<PartId, Place>) -> Stock {
   filled = Set.of(places.values())
   var stock = copy self
   for slot, edit parts in stock.candidates {

@@ -2,7 +2,7 @@
 import icons { Icon }
 import ../forms/forms
 import ../lines
-import ../planner/outlook { Outlook, outlook_for }
+import ../planner/outlook { Outlook }
 import ../records
 import ../rules/condition
 import ../rules/layout { MachineId }
@@ -37,7 +37,7 @@ pub view MachineCard(id: MachineId) {
         <Icon name={icons.pencil}/>
       </button>
       <Condition id={id}/>
-      <p class="outlook">{forecast(outlook_for(station, records.proposal, id))}</p>
+      <p class="outlook">{forecast(records.outlooks[id])}</p>
     </header>
     <Assembly label="Parts of {machine.name}" shown={shown}/>
     <button

@@ -1,9 +1,9 @@
 // The proposed swaps, machine by machine, and what has to wait for the ship.
-import ../planner/outlook { Outlook, outlook_for }
+import ../planner/outlook { Outlook }
 import ../planner/plan { Job, Step }
 import ../planner/reasons { Reason }
 import ../records
-import ../rules/layout { Slot }
+import ../rules/layout { PartId, Slot }
 import ../rules/outline
 import ../rules/station { Station }
 import ../words
@@ -140,9 +140,8 @@ view Extra(minutes: Int) {
 
 view Stranded() {
   station = records.current
-  stranded = station.by_priority().filter_map(id => {
-    (id, try explain(station, outlook_for(station, records.proposal, id)))
-  })
+  stranded =
+    station.by_priority().filter_map(id => { (id, try explain(station, records.outlooks[id])) })
 
   if stranded.is_empty() { return }
 
@@ -161,8 +160,8 @@ fn explain(station: Station, outlook: Outlook) -> Text? {
   match outlook {
     :not_outlined | :keeps_running | :repaired(_) => none
     :sacrificed => why_it_stops
-    :blocked([]) => "It's protected, so no swap moves a part that's in it. It could run if one did."
-    :blocked(slots) => "It's protected, so no swap takes out its {names(station, slots)}. Move that to the shelf yourself, or lift the protection."
+    :blocked(none) => "It's protected, and could run if it weren't. The search couldn't tell which parts have to come out."
+    :blocked(some(parts)) => "It's protected, so no swap takes out its {numbered(station, parts)}. Move that to the shelf yourself, or lift the protection."
     :perhaps_blocked =>
       "It can't run while it's protected. The search couldn't tell whether lifting that would help."
     :short_of([]) => "There aren't enough sound parts to mend all of it."
@@ -182,4 +181,12 @@ table why_undecided(is_held_back: Bool) -> Str {
 
 fn names(station: Station, slots: [Slot]) -> Text {
   words.listed(slots.map(slot => station.positions[slot].name))
+}
+
+// Each of these fitted parts as its row shows it, by its position and its number.
+fn numbered(station: Station, parts: [PartId]) -> Text {
+  words.listed(parts.map(part => {
+    :fitted(slot) = station.place_of(part) else panic("it's in a machine")
+    "{station.positions[slot].name} {words.tag(part)}"
+  }))
 }

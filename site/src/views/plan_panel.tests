@@ -70,7 +70,7 @@ test "the plan says when it stops a machine, and when protection is in the way" 
   protect(edit built, 3)
   expect open_station(built).texts(css(".stranded li")) == [
     "B It runs now, but a more important machine needs its parts.",
-    "C It's protected, so no swap takes out its Fan. Move that to the shelf yourself, or lift the protection.",
+    "C It's protected, so no swap takes out its Fan #3. Move that to the shelf yourself, or lift the protection.",
   ]
 }
 
@@ -215,6 +215,19 @@ test "the page says if it can't tell whether protection is to blame" {
   tab = open_station(built)
   expect tab.texts(css(".outlook"))[2] == "Can't run while protected"
   expect tab.has_text(css(".stranded"), "couldn't tell whether lifting that would help")
+}
+
+test "the page says if it can't tell which parts have to come out of a protected machine" {
+  set_time_limit(120s)
+
+  // The radio's cell could only stay if D had the battery that's kept for C.
+  sledge = ("D", "Track (failed)\nCell (missing)\nRadio: Dry cell (optional)")
+  var built = short_of_nozzles([sledge])
+  interchange(edit built, "Cell", ["Battery", "Dry cell"])
+  protect(edit built, 4)
+  expect open_station(built).texts(css(".stranded li"))[1..] == [
+    "D It's protected, and could run if it weren't. The search couldn't tell which parts have to come out.",
+  ]
 }
 
 test "a long plan with no swap to press can be read by the keys alone" {
