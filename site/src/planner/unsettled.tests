@@ -102,16 +102,26 @@ fn checked_places(
   places
 }
 
-// Without its protection the machine runs, unless that changes a more important one's lot.
-fn check_lifting_helps(built: Station, made: Plan, machine: MachineId, ahead: [MachineId]) {
-  var lifted = copy built
+// Without its protection, or with the named parts on the shelf, the machine runs, unless that
+// changes a more important one's lot.
+fn check_advice(
+  built: Station,
+  made: Plan,
+  machine: MachineId,
+  named: [PartId]?,
+  ahead: [MachineId],
+) {
+  var lifted = copy built, shelved = copy built
   lifted.set_machine(machine, Machine { ..built.machines[machine], is_protected: false })
-  again = plan.plan_for(lifted, patience: patience)
-  expect is_complete(again.after, :machine(machine))
-    or ahead.any(
-      other => again.undecided.has(other) != made.undecided.has(other)
-        or is_complete(again.after, :machine(other)) != is_complete(made.after, :machine(other))
-    )
+  for part in named else [] { shelved.move(part, :shelf) }
+  for changed in if named is none { [lifted].list() } else { [lifted, shelved].list() } {
+    again = plan.plan_for(changed, patience: patience)
+    expect is_complete(again.after, :machine(machine))
+      or ahead.any(
+        other => again.undecided.has(other) != made.undecided.has(other)
+          or is_complete(again.after, :machine(other)) != is_complete(made.after, :machine(other))
+      )
+  }
 }
 
 test "lesser machines run just when they can without what an unsettled one holds or could use" {
@@ -139,7 +149,7 @@ test "lesser machines run just when they can without what an unsettled one holds
       } else if least_minutes(built, slots + own, []) is none {
         outlook = outlook_for(built, made, machine)
         expect outlook is not :undecided(_, _)
-        if outlook is :blocked(_) { check_lifting_helps(built, made, machine, order[..at]) }
+        if outlook is :blocked(named) { check_advice(built, made, machine, named, order[..at]) }
         continue
       } else {
         held_back += 1
