@@ -59,8 +59,7 @@ pub view KindForm(id: KindId) {
       <MultiSelect
         id="stand-ins"
         chosen={@chosen}
-        options={@others.map(option_for)
-          .filter(option => is_found(option.label, @search))}
+        options={@others.map(option_for).filter(option => is_found(option.label, @search))}
         on.search={@search = value}
         on.change={@chosen = value}
       />
