@@ -68,8 +68,10 @@ pub spec fn keeps_fits(before: Station, after: Station) -> Bool {
 fn add_line(edit station: Station, holder: Holder, line: Line) -> Holder? {
   claim leaves_parts_alone(old station, station)
 
+  // A saved type may still end in the colon that this line has lost.
   kind = kind_spelled(station, line.spelling)
     else find_kind(station, line.kind)
+    else kind_spelled(station, "{line.kind}:")
     else station.add_kind(Kind { name: line.kind, minutes: default_minutes })
   if line.minutes is some(minutes) {
     station.set_kind(kind, Kind { ..station.kinds[kind], minutes })

@@ -42,6 +42,13 @@ test "however a line is spaced, and whatever colons end its names, it reads the 
   expect read(typed.replace(" ", space)) == read("{names}{marks}")
 }
 
+test "dropping a colon makes no twin of a saved type that has one" {
+  start = read("Engine:()")
+  outlined = with_outline(start, truck, "Engine:")
+  expect outlined.kinds == start.kinds
+  expect outlined.positions.map((_, position) => position.name) == ["Engine:", "Engine"]
+}
+
 test "a mistake is reported with its line" {
   expect read("Engine\n\n: Pump") fails Mistake { line_number: 3, .. }
   expect read("Engine (broken)") fails Mistake { line_number: 1, .. }
