@@ -14,6 +14,16 @@ pub fn open_station(saved: Station) -> BrowserTab {
 
 pub fn open_example() -> BrowserTab { open_station(example.midwinter) }
 
+// The example, once its plan's five swaps have been made.
+pub fn after_the_plan() -> BrowserTab {
+  tab = open_example()
+  for _ in 0..5 { tab.click("Done with swap 1") }
+  tab
+}
+
+// The tab's label also has a count, while any part is away from its home.
+pub fn show_spring(tab: BrowserTab) { tab.click(css("[role=tab]", showing: "Spring")) }
+
 // The lines of a machine's outline, as they read.
 pub fn outline_of(tab: BrowserTab, machine: Str) -> List<Text> {
   tab.texts(css(".machine[aria-label='{machine}'] .line-text"))
@@ -26,6 +36,30 @@ pub fn conditions_of(tab: BrowserTab) -> List<Text> { tab.texts(css(".machine .s
 pub fn pick(tab: BrowserTab, number: Int, item: Str) {
   tab.click(css(".line .tag", text: "#{number}"))
   tab.click(item)
+}
+
+pub fn add_machine(tab: BrowserTab, name: Str, text: Str) {
+  tab.click("Add a machine")
+  tab.type("Name", name)
+  tab.type("Outline", text)
+  tab.click("Add")
+}
+
+// Opens the form for a spare of this type, and leaves it open.
+pub fn start_spare(tab: BrowserTab, kind: Str) {
+  tab.click("Add a spare")
+  tab.type("Type of part", kind)
+}
+
+pub fn add_spare(tab: BrowserTab, kind: Str) {
+  start_spare(tab, kind)
+  tab.press("enter")
+}
+
+// Ticks or unticks one of the open form's boxes. Tab first closes any list of types that's over it.
+pub fn toggle(tab: BrowserTab, label: Str) {
+  tab.press("tab")
+  tab.click(css("label", showing: label))
 }
 
 pub fn saved_in(tab: BrowserTab) -> Station {

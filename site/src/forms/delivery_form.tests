@@ -1,17 +1,15 @@
 import test_tabs { BrowserTab, css, open_tab }
 import ../browsing {
-  conditions_of, open_example, open_station, outline_of, pick, saved_in, shelf_of,
+  add_spare, after_the_plan, conditions_of, open_station, outline_of, pick, saved_in, shelf_of,
+  show_spring, start_spare, toggle,
 }
 import ../rules/helpers { station_of }
 
 with test_tabs
 
-fn show_spring(tab: BrowserTab) { tab.click(css("[role=tab]", showing: "Spring")) }
-
 // The example's spring list, after its five swaps.
 fn winter() -> BrowserTab {
-  tab = open_example()
-  for _ in 0..5 { tab.click("Done with swap 1") }
+  tab = after_the_plan()
   show_spring(tab)
   tab
 }
@@ -179,13 +177,6 @@ test "a type that another tab puts on order meanwhile isn't taken to have come" 
   expect second.texts(css("tbody td")) == ["Fan", "1", "A › Fan"]
 }
 
-fn start_spare(tab: BrowserTab, kind: Str) {
-  tab.click("Workshop")
-  tab.click("Add a spare")
-  tab.type("Type of part", kind)
-  tab.press("tab")
-}
-
 test "a new engine has the turbo that only the second engine has, whether it's delivered or added" {
   tab = open_station(station_of([
     ("A", "Engine\n  Pump"),
@@ -194,11 +185,12 @@ test "a new engine has the turbo that only the second engine has, whether it's d
   show_spring(tab)
   receive(tab)
   while tab.count(css(".errand")) > 0 { tab.click(css(".errand .primary")) }
-  start_spare(tab, "Engine")
+  tab.click("Workshop")
   expect outline_of(tab, "B") == ["Engine #6", "Pump #7", "Turbo #8"]
   expect conditions_of(tab) == ["Running", "Running"]
 
-  tab.click("It has sound pieces, outlined as in #3")
+  start_spare(tab, "Engine")
+  toggle(tab, "It has sound pieces, outlined as in #3")
   tab.click("Add")
   expect shelf_of(tab)[3..] == ["Engine #9", "Pump missing", "Turbo missing"]
 }
@@ -211,7 +203,7 @@ test "a spare's pump has a seal, though the pump of the engine that it's modeled
   tab.click("Done with swap 1")
   show_spring(tab)
   receive(tab, entries: [("Fan", "0"), ("Pump", "0")])
-  start_spare(tab, "Engine")
-  tab.click("Add")
+  tab.click("Workshop")
+  add_spare(tab, "Engine")
   expect shelf_of(tab).reversed()[..3] == ["Seal #12", "Pump #11", "Engine #10"]
 }

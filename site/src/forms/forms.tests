@@ -2,7 +2,8 @@ import json
 import random
 import test_tabs { BrowserTab, css, open_tab, role }
 import ../browsing {
-  conditions_of, open_example, open_station, outline_of, pick, saved_in, shelf_of,
+  add_spare, conditions_of, open_example, open_station, outline_of, pick, saved_in, shelf_of,
+  start_spare, toggle,
 }
 import ../rules/condition
 import ../rules/helpers { station_of }
@@ -25,9 +26,7 @@ test "a position of a new type is added inside a part, and its time is used by t
   tab.click("Add")
   expect outline_of(tab, "A") == ["Engine #1", "Belt failed #2"]
 
-  tab.click("Add a spare")
-  tab.type("Type of part", "belt")
-  tab.press("enter")
+  add_spare(tab, "belt")
   expect shelf_of(tab) == ["Belt #3"] and tab.texts(css(".step h4")) == ["Belt #3 24 min"]
 }
 
@@ -60,48 +59,33 @@ test "a part can be recorded in an empty position, and one of the wrong type doe
 
 test "a spare module comes with pieces like another's" {
   tab = open_station(truck())
-  tab.click("Add a spare")
-  tab.type("Type of part", "Engine")
-  tab.press("enter")
+  add_spare(tab, "Engine")
   expect shelf_of(tab) == ["Engine #3", "Pump #4"]
 }
 
 test "a spare module has the pieces of a piece that the other has lent" {
   tab = open_station(station_of([("A", "Engine\n  Pump\n    Seal")]))
   tab.drag(css(".tag", text: "#2"), css("h2", text: "Shelf"))
-  tab.click("Add a spare")
-  tab.type("Type of part", "Engine")
-  tab.press("enter")
+  add_spare(tab, "Engine")
   expect shelf_of(tab) == ["Pump #2", "Seal #3", "Engine #4", "Pump #5", "Seal #6"]
 }
 
 test "a spare's bare piece is modeled on its own type, unless it's inside a new part of that type" {
   tab = open_station(station_of([("A", "Engine\n  Pump"), ("B", "Engine\n  Pump\n    Seal")]))
-  tab.click("Add a spare")
-  tab.type("Type of part", "Engine")
-  tab.press("enter")
+  add_spare(tab, "Engine")
   expect shelf_of(tab) == ["Engine #6", "Pump #7", "Seal #8"]
 
   tab.store(:unsent, "station", json.encode(station_of([("A", "Box\n  Box")])))
-  tab.click("Add a spare")
-  tab.type("Type of part", "Box")
-  tab.press("enter")
+  add_spare(tab, "Box")
   expect shelf_of(tab) == ["Box #3", "Box #4"]
-}
-
-// Fills in the open form for a part, and says that it has none of its pieces.
-fn add_stripped(tab: BrowserTab, kind: Str) {
-  tab.type("Type of part", kind)
-  tab.press("tab")
-  tab.click(css("label", showing: "It has sound pieces"))
-  expect tab.is_visible("If this is unticked, it has the same positions, and they're all empty.")
-  tab.click("Add")
 }
 
 test "a spare that's only a housing has its pieces missing, and the plan doesn't count on them" {
   tab = open_example()
-  tab.click("Add a spare")
-  add_stripped(tab, "Alternator")
+  start_spare(tab, "Alternator")
+  toggle(tab, "It has sound pieces")
+  expect tab.is_visible("If this is unticked, it has the same positions, and they're all empty.")
+  tab.click("Add")
   expect shelf_of(tab)[2..] == ["Alternator #50", "Rotor missing", "Regulator missing"]
   expect tab.texts(css(".plan header p")) == ["5 swaps, 7 h 55 min of work"]
   expect not tab.has_text(css(".plan"), "#50")
@@ -109,13 +93,12 @@ test "a spare that's only a housing has its pieces missing, and the plan doesn't
 
 test "a stripped spare gets a machine running only once there's a piece for it" {
   tab = open_station(station_of([("A", "Engine (240 min, failed)\n  Pump (50 min, failed)")]))
-  tab.click("Add a spare")
-  add_stripped(tab, "Engine")
+  start_spare(tab, "Engine")
+  toggle(tab, "It has sound pieces")
+  tab.click("Add")
   expect tab.count(css(".step")) == 0 and tab.texts(css(".stranded strong")) == ["A"]
 
-  tab.click("Add a spare")
-  tab.type("Type of part", "Pump")
-  tab.press("enter")
+  add_spare(tab, "Pump")
   expect tab.texts(css(".plan header p")) == ["2 swaps, 8 h 50 min of work"]
   tab.click("Done with swap 1")
   expect conditions_of(tab) == ["Down, 1 fault"]
@@ -149,19 +132,15 @@ test "however a module is outlined or recorded, unticking the box only empties i
   var recorded = List<Station>()
   for has_pieces in [true, false] {
     if is_spare {
-      tab.click("Add a spare")
+      start_spare(tab, "Engine")
     } else {
       tab.click(css(".name", text: "Bay"))
       tab.click("Record a part here…")
     }
 
-    if has_pieces {
-      tab.type("Type of part", "Engine")
-      tab.press("enter")
-    } else {
-      add_stripped(tab, "Engine")
-    }
-
+    if not has_pieces { toggle(tab, "It has sound pieces") }
+    expect tab.is_visible("If this is unticked, it has the same positions, and they're all empty.")
+    tab.click("Add")
     recorded.push(saved_in(tab))
     tab.click("Undo")
   }

@@ -1,18 +1,13 @@
 // Typing a name, in any of the forms.
 import json
 import test_tabs { BrowserTab, css, open_tab, role }
-import ../browsing { conditions_of, open_station, outline_of, pick, saved_in }
+import ../browsing {
+  add_machine, add_spare, conditions_of, open_station, outline_of, pick, saved_in,
+}
 import ../rules/helpers { station_of }
 import ../rules/station { Station }
 
 with test_tabs
-
-fn add_machine(tab: BrowserTab, name: Str, text: Str) {
-  tab.click("Add a machine")
-  tab.type("Name", name)
-  tab.type("Outline", text)
-  tab.click("Add")
-}
 
 fn plan_of(tab: BrowserTab) -> List<Text> { tab.texts(css(".step :is(h4, dd)")) }
 
@@ -28,9 +23,7 @@ test "a doubled or no-break space in an outline makes no second type" {
 
 test "a spare whose type is typed with two spaces is fitted" {
   tab = open_station(station_of([("A", "Fuel pump (failed)")]))
-  tab.click("Add a spare")
-  tab.type("Type of part", "Fuel  pump")
-  tab.press("enter")
+  add_spare(tab, "Fuel  pump")
   expect plan_of(tab) == ["Fuel pump #2 1 h", "Shelf", "A › Fuel pump", "Fuel pump #1"]
 }
 

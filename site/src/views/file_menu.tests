@@ -1,5 +1,5 @@
 import test_tabs { BrowserTab, TabStorageArea, css, open_tab }
-import ../browsing { open_example, open_station, pick, shelf_of }
+import ../browsing { add_spare, open_example, open_station, pick, shelf_of }
 import ../rules/helpers { station_of }
 
 with test_tabs
@@ -26,28 +26,23 @@ test "a downloaded copy opens in another browser, with its spring list" {
   expect other.texts(css(".tag.away")) == ["#46"]
 }
 
-// Adds a spare battery, and returns its line on the shelf.
-fn add_battery(tab: BrowserTab) -> Text? {
-  tab.click("Add a spare")
-  tab.type("Type of part", "Battery")
-  tab.press("enter")
-  shelf_of(tab).last()
-}
-
 test "a struck-off part's number isn't given again, after a reload or in a downloaded copy" {
   tab = open_example()
   pick(tab, 49, "Strike off the records")
   tab.reload()
-  expect add_battery(tab) == "Battery #50"
+  add_spare(tab, "Battery")
+  expect shelf_of(tab).last() == "Battery #50"
 
   pick(tab, 50, "Strike off the records")
   choose(tab, "Download a copy")
   choose(tab, "Start empty")
   tab.click("Replace")
-  expect add_battery(tab) == "Battery #1"
+  add_spare(tab, "Battery")
+  expect shelf_of(tab).last() == "Battery #1"
   open_copy(tab, tab.downloads()[0].text())
   tab.click("Replace")
-  expect add_battery(tab) == "Battery #51"
+  add_spare(tab, "Battery")
+  expect shelf_of(tab).last() == "Battery #51"
 }
 
 // The example as earlier versions wrote it, which had only these fields.
@@ -68,7 +63,8 @@ test "a station that an earlier version saved or downloaded goes on from its hig
 
   expect tab.count(css(".alert")) == 0
   pick(tab, 49, "Strike off the records")
-  expect add_battery(tab) == "Battery #50"
+  add_spare(tab, "Battery")
+  expect shelf_of(tab).last() == "Battery #50"
 }
 
 test "a file that's something else, or that puts a part in no machine, is refused" {

@@ -1,6 +1,7 @@
 import test_tabs { BrowserTab, css, open_tab, role }
 import ../browsing {
-  conditions_of, open_example, open_station, outline_of, pick, saved_in, shelf_of,
+  add_spare, conditions_of, open_example, open_station, outline_of, pick, saved_in, shelf_of,
+  show_spring,
 }
 import ../example
 import ../rules/helpers { protect, station_of }
@@ -89,7 +90,7 @@ test "borrowing a block heater leaves the plan as it was, is listed for spring, 
   expect tab.texts(css(".plan header > *")) == ["3 of 5 can run", "5 swaps, 7 h 55 min of work"]
   expect saved_in(tab).home == example.midwinter.home
 
-  tab.click(css("[role=tab]", showing: "Spring"))
+  show_spring(tab)
   expect tab.texts(css(".summary")) == ["1 move, 40 min of work"]
   expect tab.texts(css(".errand h3")) == ["Block heater #47 40 min"]
   tab.click("Undo")
@@ -112,9 +113,7 @@ test "the time includes taking out a failed part, which goes to the shelf" {
   expect offer_at(tab, "Generator 1", "Block heater")
     == "Borrow Block heater #47 from Generator 3, 1 h"
   tab.press("escape")
-  tab.click("Add a spare")
-  tab.type("Type of part", "Block heater")
-  tab.press("enter")
+  add_spare(tab, "Block heater")
   expect offer_at(tab, "Generator 1", "Block heater")
     == "Fit Block heater #50 from the shelf, 40 min"
   tab.click("Fit Block heater #50 from the shelf, 40 min")

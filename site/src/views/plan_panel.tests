@@ -1,5 +1,7 @@
 import test_tabs { BrowserTab, becomes_true, css }
-import ../browsing { conditions_of, open_example, open_station, outline_of, pick, shelf_of }
+import ../browsing {
+  after_the_plan, conditions_of, open_example, open_station, outline_of, pick, shelf_of,
+}
 import ../rules/helpers { interchange, protect, station_of }
 
 with test_tabs
@@ -41,8 +43,7 @@ test "the example's plan reads as it should" {
 }
 
 test "following the plan gets three machines running, and that lasts through a reload" {
-  tab = open_example()
-  for _ in 0..5 { tab.click("Done with swap 1") }
+  tab = after_the_plan()
   tab.reload()
   expect conditions_of(tab) == ["Running", "Running", "Running", "Down, 2 faults", "Down, 4 faults"]
   expect tab.texts(css(".plan header > *"))

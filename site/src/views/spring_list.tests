@@ -1,16 +1,10 @@
 import test_tabs { BrowserTab, css }
-import ../browsing { open_example, open_station, outline_of, shelf_of }
+import ../browsing { after_the_plan, open_station, outline_of, shelf_of, show_spring }
 import ../rules/helpers { home_of, station_of }
 import ../rules/layout { PartId }
 import ../rules/station { Part, Station }
 
 with test_tabs
-
-fn after_the_plan() -> BrowserTab {
-  tab = open_example()
-  for _ in 0..5 { tab.click("Done with swap 1") }
-  tab
-}
 
 test "the board marks what's borrowed and what's lent" {
   tab = after_the_plan()
@@ -21,7 +15,7 @@ test "the board marks what's borrowed and what's lent" {
 
 test "the list undoes the winter's swaps, and asks before it takes from a protected machine" {
   tab = after_the_plan()
-  tab.click(css("[role=tab]", showing: "Spring"))
+  show_spring(tab)
   expect tab.texts(css(".summary")) == ["9 moves, 7 h 55 min of work"]
   expect tab.texts(css(".errand h3")) == [
     "Alternator #42 2 h",
@@ -62,7 +56,7 @@ fn flags_of(tab: BrowserTab) -> List<Text> {
 
 test "before the ship comes, the list warns that it stops all three machines, on paper too" {
   tab = after_the_plan()
-  tab.click(css("[role=tab]", showing: "Spring"))
+  show_spring(tab)
   tab.set_printing(each(false, true))
   expect tab.texts(css(".forecast")) == [
     "0 of 5 will run after these moves. Generator 1, Snowcat Petrel, Generator 2, Snowcat Skua and Generator 3 won't.",
@@ -110,7 +104,7 @@ test "a machine that will run again isn't warned of, and a list with no moves ha
 
 test "the order is for what has failed or was never there, and not for what's lent" {
   tab = after_the_plan()
-  tab.click(css("[role=tab]", showing: "Spring"))
+  show_spring(tab)
   expect tab.texts(css("tbody td")) == [
     "Battery",
     "1",
@@ -203,7 +197,7 @@ test "at any length, width and scroll, every move and type is on the page, and n
   set_time_limit(120s)
   types = each(10, 90, 160)
   tab = open_station(long_spring(types))
-  tab.click(css("[role=tab]", showing: "Spring"))
+  show_spring(tab)
   for (width, scroller) in [(1440, ".screen"), (390, "html")] {
     tab.resize(width, 800)
     for distance in [0.0, 1500.0, 100_000.0] {
