@@ -14,6 +14,14 @@ pub fn open_station(saved: Station) -> BrowserTab {
 
 pub fn open_example() -> BrowserTab { open_station(example.midwinter) }
 
+// Presses Start your own, and types each machine's name and outline as a newcomer would.
+pub fn start_own(machines: [(Str, Str)]) -> BrowserTab {
+  tab = open_example()
+  tab.click("Start your own")
+  for (name, text) in machines { add_machine(tab, name, text) }
+  tab
+}
+
 // The example, once its plan's five swaps have been made.
 pub fn after_the_plan() -> BrowserTab {
   tab = open_example()

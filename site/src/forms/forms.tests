@@ -3,7 +3,7 @@ import random
 import test_tabs { BrowserTab, css, open_tab, role }
 import ../browsing {
   add_spare, conditions_of, open_example, open_station, outline_of, pick, saved_in, shelf_of,
-  start_spare, toggle,
+  start_own, start_spare, toggle,
 }
 import ../rules/condition
 import ../rules/helpers { station_of }
@@ -28,6 +28,27 @@ test "a position of a new type is added inside a part, and its time is used by t
 
   add_spare(tab, "belt")
   expect shelf_of(tab) == ["Belt #3"] and tab.texts(css(".step h4")) == ["Belt #3 24 min"]
+}
+
+test "a new position's part has no pieces, and a failed spare's pieces are sound" {
+  tab = start_own([("A", "Engine\n  Pump")])
+  tab.click("Add a position to A")
+  tab.type("Name", "Reserve")
+  tab.type("Type of part", "Engine")
+  tab.press("enter")
+  expect outline_of(tab, "A") == ["Engine #1", "Pump #2", "Reserve #3"]
+
+  tab.click("Add a position to A")
+  tab.type("Name", "Fan")
+  tab.type("It now holds", "Nothing")
+  tab.click("Add")
+  expect outline_of(tab, "A")[3..] == ["Fan missing"] and conditions_of(tab) == ["Down, 1 fault"]
+
+  start_spare(tab, "Engine")
+  toggle(tab, "It has failed")
+  tab.click("Add")
+  expect shelf_of(tab) == ["Engine failed #4", "Pump #5"]
+  expect saved_in(tab).contents(PartId(4)) == [PartId(4), PartId(5)]
 }
 
 test "a position can be renamed and made optional" {

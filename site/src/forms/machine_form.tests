@@ -1,5 +1,7 @@
 import test_tabs { css, open_tab }
-import ../browsing { conditions_of, open_example, open_station, outline_of, shelf_of }
+import ../browsing {
+  conditions_of, open_example, open_station, outline_of, pick, shelf_of, start_own,
+}
 import ../rules/helpers { protect, station_of }
 
 with test_tabs
@@ -69,6 +71,20 @@ test "a copied outline has the pieces of a module that its machine has lent" {
   tab.click("Add a machine")
   tab.click(css(".models button", text: "Generator 3"))
   expect tab.value("Outline").contains("Alternator\n  Rotor\n  Regulator\n")
+}
+
+test "a copied outline keeps the type of a position whose name has a colon" {
+  tab = start_own([("A", "Pump")])
+  pick(tab, 1, "Edit the position…")
+  tab.type("Name", "Left: front")
+  tab.click("Save")
+  tab.click("Add a machine")
+  tab.click(css(".models button", text: "A"))
+  expect tab.value("Outline") == "Left - front: Pump\n"
+  tab.type("Name", "B")
+  tab.click("Add")
+  tab.click("Part types")
+  expect tab.texts(css("tbody td")) == ["Pump", "", "30 min", "2", "0"]
 }
 
 test "a half-typed outline outlasts Escape" {

@@ -1,6 +1,7 @@
 import test_tabs { BrowserTab, becomes_true, css }
 import ../browsing {
-  after_the_plan, conditions_of, open_example, open_station, outline_of, pick, shelf_of,
+  add_spare, after_the_plan, conditions_of, open_example, open_station, outline_of, pick, shelf_of,
+  start_own,
 }
 import ../rules/helpers { interchange, protect, station_of }
 
@@ -59,10 +60,41 @@ test "a swap waits for one that it depends on, but others can be done in any ord
   expect conditions_of(tab)[..2] == ["Down, 2 faults", "Running"]
 }
 
+test "a swap that has to wait says why, and a borrowed part says where it belongs" {
+  tab = open_example()
+  expect tab.attribute("Done with swap 3", "data-tip") == "An earlier swap comes first."
+  tab.click("Done with swap 4")
+  expect tab.attribute(css(".tag", text: "#46"), "data-tip") == "Home: Generator 3 › Battery"
+}
+
 test "a double click makes one swap" {
   tab = open_example()
   tab.double_click("Done with swap 1")
   expect tab.count(css(".step")) == 4
+}
+
+test "a whole module is changed if there's no piece to mend the old one" {
+  tab = start_own([("A", "Engine\n  Pump (failed)"), ("B", "Belt (missing)\nEngine\n  Turbo")])
+  expect tab.texts(css(".step h4")) == ["Engine #3 1 h 30 min"]
+  expect tab.texts(css(".why")) == ["Whole module. The pieces to mend the old one can't be spared."]
+}
+
+test "a machine with two failed fans gets no swap until there are two spares" {
+  tab = start_own([("A", "Fan (failed)\nFan (failed)")])
+  add_spare(tab, "Fan")
+  expect tab.count(css(".step")) == 0
+  expect tab.texts(css(".stranded li")) == ["A There aren't enough sound parts to mend all of it."]
+  add_spare(tab, "Fan")
+  expect tab.texts(css(".plan header p")) == ["2 swaps, 2 h of work"]
+  for _ in 0..2 { tab.click("Done with swap 1") }
+  expect tab.texts(css(".plan header > *")) == ["1 of 1 running", "Nothing needs borrowing."]
+}
+
+test "a machine with an empty outline doesn't run, and isn't listed as left down" {
+  tab = start_own([("A", "Pump"), ("B", "")])
+  expect tab.texts(css(".machine[aria-label=B] :is(.status, .outlook)"))
+    == ["No required positions", "Add what it needs to run"]
+  expect tab.texts(css(".plan h2")) == ["1 of 2 running"] and tab.count(css(".stranded")) == 0
 }
 
 test "the plan says when it stops a machine, and when protection is in the way" {
@@ -119,6 +151,32 @@ test "the plan names a failed pump alone, and then the engine alone once that ha
 test "the plan names a sound part that a protected machine needs in another position" {
   tab = open_protected([("A", "Battery (missing)\nRadio battery: Battery (optional)")])
   expect advice_on(tab) == advice("Radio battery #1")
+}
+
+test "the plan names each part that holds up a protected machine, until it's on the shelf" {
+  tab = start_own([("A", "Pump (failed)\nFan (failed)")])
+  for kind in ["Pump", "Fan"] { add_spare(tab, kind) }
+  tab.click("Protect A")
+  expect tab.texts(css(".outlook")) == ["Held up by its protection"]
+  expect advice_on(tab) == advice("Pump #1 and Fan #2")
+  shelve(tab, 1)
+  expect advice_on(tab) == advice("Fan #2")
+  shelve(tab, 2)
+  expect tab.texts(css(".plan header p")) == ["2 swaps, 1 h of work"]
+}
+
+test "a failed piece comes out of a module before that goes into a protected machine" {
+  tab = start_own([("A", "Engine (missing)"), ("B", "Belt (missing)\nEngine\n  Pump (failed)")])
+  add_spare(tab, "Pump")
+  tab.click("Protect A")
+  expect tab.texts(css(".step h4")) == ["Pump #2 30 min", "Engine #1 1 h", "Pump #3 30 min"]
+  expect tab.texts(css(".route dd")) == [
+    "B › Engine › Pump", "Shelf",
+    "B › Engine", "A › Engine",
+    "Shelf", "A › Engine › Pump",
+  ]
+  expect tab.texts(css(".step:first-child .why"))
+    == ["It has to come out before its module goes into a protected machine."]
 }
 
 const caution = "Its pieces aren't recorded, and should be checked first."
