@@ -5,9 +5,9 @@ import ../rules/layout { Holder, PartId, Place, Slot }
 import ../rules/station { KindId, Station }
 import ./delivery { Lot, ordered, receive }
 import ./homecoming { errands }
-import ./model
+import ./model { running_in }
 import ./plan { plan_for }
-import ./seasons { running_in, wintered }
+import ./random_stations { wintered }
 
 // Only `built`'s records and present places are read, and never its homes or marks.
 data Ledger { built: Station, homes: Map<PartId, Place>, replaced: Set<PartId> }

@@ -1,8 +1,8 @@
 // Compares spring's lists with models that read only the station's records.
 import random
 import ../rules/station { Part }
-import ./model
-import ./seasons { running_in, wintered }
+import ./model { running_in }
+import ./random_stations { wintered }
 
 // Each part is handled once as it comes out of a position, and once as it goes into another.
 fn minutes_between(before: Station, after: Station) -> Int {

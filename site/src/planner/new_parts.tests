@@ -2,7 +2,7 @@
 import ../rules/layout { PartId, Slot }
 import ../rules/station { KindId, Part, Position, Station }
 import ./delivery { Lot, receive }
-import ./seasons { wintered }
+import ./random_stations { wintered }
 
 // A position, and those that are inside its part.
 data Piece { position: Position, inside: List<Piece> }

@@ -3,11 +3,10 @@
 import random
 import ../rules/layout { Holder, MachineId, PartId, Place, Site, Slot }
 import ../rules/station { Position, Station }
-import ./model { is_complete, is_good, is_guarded }
+import ./model { is_complete, is_good, is_guarded, running_in, wanted_by }
 import ./optional
 import ./plan { Plan, plan_for }
-import ./seasons { running_in, wintered }
-import ./unsettled { patience, puzzling_station, wanted_by }
+import ./random_stations { patience, puzzling_station, wintered }
 
 // The positions in a machine or a part that are optional, or are inside one that is.
 fn unneeded(built: Station, holder: Holder, is_in_optional: Bool = false) -> List<Slot> {

@@ -2,9 +2,10 @@
 import ../rules/helpers { protect }
 import ../rules/layout { MachineId, PartId, Place, Slot }
 import ../rules/station { Machine, Station }
-import ./model { is_complete, least_minutes, most_parts, random_station, required }
+import ./model { is_complete, least_minutes, most_parts, required }
 import ./outlook { outlook_for }
 import ./plan { plan_for }
+import ./random_stations { random_station }
 
 fn shelved(built: Station, parts: [PartId]) -> Station {
   var changed = copy built

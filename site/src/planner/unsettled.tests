@@ -1,65 +1,11 @@
 // Compares plans with the model, on random stations that have a machine which can't be settled.
-import random
-import ../rules/helpers { protect }
-import ../rules/layout { Holder, MachineId, PartId, Place, Slot }
+import ../rules/layout { MachineId, PartId, Place, Slot }
 import ../rules/outline
 import ../rules/station { Machine, Station }
-import ./model {
-  is_complete, is_good, is_guarded, least_minutes, most_parts, random_outline, random_station,
-  required,
-}
+import ./model { is_complete, least_minutes, required, wanted_by }
 import ./outlook { outlook_for }
 import ./plan { Plan }
-
-// This is enough for the random machines, and too little for the puzzle.
-pub const patience = 40
-
-// Four injectors are needed, and there are only nozzles for two. A count doesn't show that, since
-// one spare needs none, so the search has to try them all.
-const puzzle = "Injector\n  Nozzle (missing)\n".repeat(4)
-  + "Injector (optional)\n  Nozzle (missing)\n".repeat(3)
-  + "Injector (optional)\n"
-  + "Nozzle (optional)\n".repeat(2)
-
-const puzzling = MachineId(4)
-
-// The fourth machine can't run, and also has random positions, for which the others compete. It's
-// none if there are too many parts for the model.
-pub fn puzzling_station(seed: Int) -> Station? {
-  var built = random_station(u32(seed)), rng = random.new(-1 - seed)
-  holder = Holder.machine(built.add_machine("Puzzle", :other))
-  built = outline.with_outline(built, holder, random_outline(edit rng, 0, 2))
-  if built.parts.size > most_parts { return none }
-  built = outline.with_outline(built, holder, puzzle)
-  if rng.below(8) == 0 { protect(edit built, 4) }
-
-  var order = built.by_priority()
-  rng.shuffle(edit order)
-  built.set_priorities(order)
-  built
-}
-
-// The required positions in a machine or a part, and those of whatever is in them now.
-fn required_within(built: Station, holder: Holder) -> List<Slot> {
-  required(built, holder).flat_map(slot => {
-    part = built.now.occupant(slot) else return [slot]
-    [slot] + required_within(built, :part(part))
-  })
-}
-
-// What the machine holds, and what could go in its required positions or in a borrowed module's.
-pub fn wanted_by(built: Station, machine: MachineId) -> List<PartId> {
-  var slots = required_within(built, :machine(machine)), usable = Set<PartId>()
-  while slots.pop() is some(slot) {
-    for part, _ in built.parts {
-      if is_good(built, part, slot) and usable.add(part) and not is_guarded(built, part) {
-        slots.extend(required(built, :part(part)))
-      }
-    }
-  }
-
-  built.parts.keys().filter(part => usable.has(part) or built.site_of(part) == :machine(machine))
-}
+import ./random_stations { patience, puzzling, puzzling_station }
 
 // The station after the plan, if nothing could be done for these machines.
 fn planned_without(built: Station, lesser: [MachineId]) -> Station {

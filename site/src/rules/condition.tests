@@ -1,3 +1,5 @@
+import ../planner/model
+import ../planner/random_stations { random_station }
 import ./helpers { home_of, interchange, station_of }
 
 const truck = MachineId(1)
@@ -33,4 +35,20 @@ test "a machine's faults are its own, and an assembly's are those inside it" {
     station_of([("Truck", "Engine\n  Pump (failed)\nTrack (failed)"), ("Van", "Cab (failed)")])
   expect faults(built, :machine(truck)) == [home_of(built, 2), home_of(built, 3)]
   expect faults(built, :part(PartId(1))) == [home_of(built, 2)]
+}
+
+// The rule that's proved goes outward from each position, and the model goes inward.
+test "a machine counts as working just when the model finds it complete" {
+  var working = 0
+  for seed in 0..1500 {
+    built = random_station(u32(seed), width: 3)
+    for machine, _ in built.machines {
+      holder = Holder.machine(machine)
+      is_whole = not model.required(built, holder).is_empty() and model.is_complete(built, holder)
+      expect is_working(built, machine) == is_whole
+      working += Int(is_whole)
+    }
+  }
+
+  expect working > 500
 }

@@ -1,4 +1,4 @@
-import ../planner/model { random_station }
+import ../planner/random_stations { random_station }
 import ./helpers { home_of, station_of }
 
 test "a borrowed part goes back before the failed one that it replaced" {
