@@ -1,4 +1,4 @@
-import ../rules/helpers { home_of, interchange, protect, station_of }
+import ../rules/helpers { home_of, interchange, protect, short_of_nozzles, station_of }
 import ./plan { plan_for }
 
 fn outlooks(built: Station) -> List<Outlook> {
@@ -89,12 +89,7 @@ test "a machine's right track is no spare for its left" {
 }
 
 test "a protected machine that can't run is settled, even if the blame for that isn't" {
-  worn = "Injector\n  Nozzle (failed)\n"
-  generator = worn + "Injector\n  Nozzle\n".repeat(3)
-  var built = station_of(
-    ["A", "B", "C"].map(name => (name, generator[..])),
-    shelf: worn.repeat(3) + "Injector\nNozzle",
-  )
+  var built = short_of_nozzles("Injector\nNozzle")
   protect(edit built, 3)
   expect plan_for(built).undecided.is_empty() and outlooks(built)[2] == :perhaps_blocked
 }

@@ -1,4 +1,4 @@
-import ../rules/helpers { home_of, interchange, protect, station_of }
+import ../rules/helpers { home_of, interchange, protect, short_of_nozzles, station_of }
 import ../rules/layout { PartId, Site }
 import ../rules/station { Machine }
 import ./optional
@@ -113,13 +113,7 @@ test "a repair is changed to let a lesser machine run, unless it would take an u
 }
 
 test "a shortage of small pieces doesn't keep a lesser machine from its spare" {
-  worn = "Injector\n  Nozzle (failed)\n"
-  generator = worn + "Injector\n  Nozzle\n".repeat(3)
-  built = station_of(
-    [("A", generator[..]), ("B", generator[..]), ("C", generator[..]), ("D", "Track (failed)")],
-    shelf: worn.repeat(3) + "Track",
-  )
-  made = plan_for(built)
+  made = plan_for(short_of_nozzles("Track", lesser: [("D", "Track (failed)")]))
   expect made.undecided.is_empty() and running(made.after) == ["A", "B", "D"]
 }
 

@@ -1,7 +1,8 @@
 // Compares plans for small random stations with the model.
 import random
+import ../rules/helpers { with_protection_lifted }
 import ../rules/layout { MachineId }
-import ../rules/station { Machine, Station }
+import ../rules/station { Station }
 import ./model { best_for, is_complete, is_guarded, most_parts }
 import ./outlook { outlook_for }
 import ./plan { Plan }
@@ -39,8 +40,7 @@ fn checked_plan(built: Station, order: [MachineId]) -> Plan {
     expect (outlook is :keeps_running | :repaired(_)) == running.has(machine)
     if running.has(machine) { continue }
 
-    var lifted = copy built
-    lifted.set_machine(machine, Machine { ..built.machines[machine], is_protected: false })
+    lifted = with_protection_lifted(built, machine)
     ahead = order[..at].filter(other => running.has(other))
     could_run = lifted != built and best_for(lifted, ahead + [machine]).0.has(machine)
     expect (outlook is :blocked(_)) == could_run

@@ -1,7 +1,7 @@
 // Compares the parts that are named for a protected machine with the model, on random stations.
-import ../rules/helpers { protect }
+import ../rules/helpers { protect, with_protection_lifted }
 import ../rules/layout { MachineId, PartId, Place, Slot }
-import ../rules/station { Machine, Station }
+import ../rules/station { Station }
 import ./model { is_complete, least_minutes, most_parts, required }
 import ./outlook { outlook_for }
 import ./plan { plan_for }
@@ -24,8 +24,8 @@ fn is_just_enough(built: Station, parts: [PartId], slots: [Slot]) -> Bool {
 // The time to fill the positions, if only these of the machine's parts and their pieces may move.
 // It's none if the quickest way would leave one of them in place, and only change its pieces.
 fn minutes_with(built: Station, machine: MachineId, parts: [PartId], slots: [Slot]) -> Int? {
-  var lifted = copy built, fixed = Map<PartId, Place>()
-  lifted.set_machine(machine, Machine { ..built.machines[machine], is_protected: false })
+  lifted = with_protection_lifted(built, machine)
+  var fixed = Map<PartId, Place>()
   for part in parts_in(built, machine) {
     if not parts.any(outer => built.now.is_within(part, outer)) {
       fixed[part] = built.place_of(part)

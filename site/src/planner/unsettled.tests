@@ -1,7 +1,8 @@
 // Compares plans with the model, on random stations that have a machine which can't be settled.
+import ../rules/helpers { with_protection_lifted }
 import ../rules/layout { MachineId, PartId, Place, Slot }
 import ../rules/outline
-import ../rules/station { Machine, Station }
+import ../rules/station { Station }
 import ./model { is_complete, least_minutes, required, wanted_by }
 import ./outlook { outlook_for }
 import ./plan { Plan }
@@ -57,8 +58,8 @@ fn check_advice(
   named: [PartId]?,
   ahead: [MachineId],
 ) {
-  var lifted = copy built, shelved = copy built
-  lifted.set_machine(machine, Machine { ..built.machines[machine], is_protected: false })
+  lifted = with_protection_lifted(built, machine)
+  var shelved = copy built
   for part in named else [] { shelved.move(part, :shelf) }
   for changed in if named is none { [lifted].list() } else { [lifted, shelved].list() } {
     again = plan.plan_for(changed, patience: patience)

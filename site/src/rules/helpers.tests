@@ -17,9 +17,25 @@ pub fn station_of(machines: [(Str, Str)], shelf: Str = "") -> Station {
   built
 }
 
+// A, B and C each have `extra` and four injectors, the first of which has a failed nozzle. So have
+// three injectors on the shelf. The search can't settle C if the other spares include an injector
+// with no positions, since that needs no nozzle, and a count then can't show that there are too
+// few.
+pub fn short_of_nozzles(spares: Str, lesser: [(Str, Str)] = [], extra: Str = "") -> Station {
+  worn = "Injector\n  Nozzle (failed)\n"
+  generator = "{extra}\n" + worn + "Injector\n  Nozzle\n".repeat(3)
+  generators = ["A", "B", "C"].map(name => (name, generator[..]))
+  station_of(generators + lesser, shelf: worn.repeat(3) + spares)
+}
+
 pub fn protect(edit built: Station, number: Int) {
   id = MachineId(number)
   built.set_machine(id, Machine { ..built.machines[id], is_protected: true })
+}
+
+pub fn with_protection_lifted(take built: Station, machine: MachineId) -> Station {
+  built.set_machine(machine, Machine { ..built.machines[machine], is_protected: false })
+  built
 }
 
 pub fn interchange(edit built: Station, name: Str, others: [Str]) {

@@ -3,7 +3,7 @@ import ../browsing {
   add_spare, after_the_plan, conditions_of, open_example, open_station, outline_of, pick, shelf_of,
   start_own,
 }
-import ../rules/helpers { interchange, protect, station_of }
+import ../rules/helpers { interchange, protect, short_of_nozzles, station_of }
 
 with test_tabs
 
@@ -210,29 +210,21 @@ test "no card says so of a part that only goes to the shelf" {
 
 test "the page says which machines the search couldn't settle" {
   set_time_limit(120s)
-
-  // The spare with no outline needs no nozzle, so a count can't show that there are too few.
-  worn = "Injector\n  Nozzle (failed)\n"
-  generator = worn + "Injector\n  Nozzle\n".repeat(3)
-  machines = ["A", "B", "C"].map(name => (name, generator[..]))
-  tab = open_station(station_of(machines, shelf: worn.repeat(3) + "Injector"))
+  tab = open_station(short_of_nozzles("Injector"))
   expect tab.count(css(".outlook", text: "Not settled by the plan")) == 1
   expect tab.has_text(css(".stranded"), "the search stopped before settling this one")
 }
 
-// Three generators that are short of nozzles, so that the last isn't settled, and these machines.
-fn short_of_nozzles(lesser: [(Str, Str)], spares: Str = "Track") -> Station {
-  worn = "Injector\n  Nozzle (failed)\n"
-  generator = "Battery\n" + worn + "Injector\n  Nozzle\n".repeat(3)
-  generators = ["A", "B", "C"].map(name => (name, generator[..]))
-  station_of(generators + lesser, shelf: worn.repeat(3) + "Injector\n{spares}")
+// Three generators with batteries, the last of which isn't settled, and then these machines.
+fn beside_unsettled(lesser: [(Str, Str)], spares: Str = "Track") -> Station {
+  short_of_nozzles("Injector\n{spares}", lesser: lesser, extra: "Battery")
 }
 
 const vehicle = ("D", "Track (failed)\nBattery")
 
 test "a vehicle gets the spare track, though a generator before it isn't settled" {
   set_time_limit(120s)
-  tab = open_station(short_of_nozzles([vehicle]))
+  tab = open_station(beside_unsettled([vehicle]))
   expect tab.texts(css(".plan header > *"))[..2]
     == ["3 of 4 can run", "3 swaps, 3 h 30 min of work"]
   expect tab.texts(css(".job h3")) == ["A 1 h 30 min", "B 1 h", "D 1 h"]
@@ -251,7 +243,7 @@ test "a vehicle gets the spare track, though a generator before it isn't settled
 
 test "a machine that needs what an unsettled one could use isn't settled either" {
   set_time_limit(120s)
-  tab = open_station(short_of_nozzles([vehicle, ("E", "Nozzle (failed)")]))
+  tab = open_station(beside_unsettled([vehicle, ("E", "Nozzle (failed)")]))
   expect tab.texts(css(".job h3")) == ["A 1 h 30 min", "B 1 h", "D 1 h"]
   expect tab.texts(css(".outlook"))[2..]
     == ["Not settled by the plan", "Runs after 1 swap", "Not settled by the plan"]
@@ -262,14 +254,14 @@ test "a machine that needs what an unsettled one could use isn't settled either"
 
 test "the page says if it stops a machine that isn't settled" {
   set_time_limit(120s)
-  tab = open_station(short_of_nozzles([("D", "Nozzle")]))
+  tab = open_station(beside_unsettled([("D", "Nozzle")]))
   expect tab.texts(css(".outlook"))[3] == "Stops, to lend its parts. Not settled by the plan"
   expect tab.has_text(css(".stranded li:last-child"), "needs its parts. It's not settled")
 }
 
 test "the page says if it can't tell whether protection is to blame" {
   set_time_limit(120s)
-  var built = short_of_nozzles([], spares: "Nozzle")
+  var built = beside_unsettled([], spares: "Nozzle")
   protect(edit built, 3)
   tab = open_station(built)
   expect tab.texts(css(".outlook"))[2] == "Can't run while protected"
@@ -281,7 +273,7 @@ test "the page says if it can't tell which parts have to come out of a protected
 
   // The radio's cell could only stay if D had the battery that's kept for C.
   sledge = ("D", "Track (failed)\nCell (missing)\nRadio: Dry cell (optional)")
-  var built = short_of_nozzles([sledge])
+  var built = beside_unsettled([sledge])
   interchange(edit built, "Cell", ["Battery", "Dry cell"])
   protect(edit built, 4)
   expect open_station(built).texts(css(".stranded li"))[1..] == [
