@@ -1,4 +1,4 @@
-import test_tabs { css, open_tab, wait }
+import test_tabs { css, open_tab }
 import ./browsing { conditions_of, open_example, open_station, outline_of, shelf_of }
 import ./rules/helpers { station_of }
 
@@ -38,17 +38,6 @@ test "all five machines are in view on a small laptop, and no screen is too wide
     expect not tab.overflows_horizontally(css("html"))
       and not tab.overflows_horizontally(css(".screen"))
   }
-}
-
-test "the end of a long outline can be reached, and a long order is printed whole" {
-  long = List.filled_by(90, at => "Bolt {at + 1} (failed)").join("\n")
-  tab = open_station(station_of([("A", long)]))
-  tab.scroll_by(css(".yard"), 0.0, 5000.0)
-  wait(1s)
-  expect outline_of(tab, "A").last() == "Bolt 90 failed #90"
-  tab.click("Spring")
-  tab.set_printing(true)
-  expect tab.count(css("tbody tr", showing: "Bolt")) == 90
 }
 
 test "random use never breaks the page" {

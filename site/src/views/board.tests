@@ -1,5 +1,5 @@
-import test_tabs { css, open_tab }
-import ../browsing { conditions_of, open_example, open_station }
+import test_tabs { css, open_tab, wait }
+import ../browsing { conditions_of, open_example, open_station, outline_of }
 import ../rules/helpers { station_of }
 
 with test_tabs
@@ -43,4 +43,12 @@ test "two tabs share the station, and neither can undo over the other's work" {
   second.click("Protect Snowcat Skua")
   expect first.is_disabled("Undo")
   expect first.texts(css(".plan h2")) == ["2 of 5 can run"]
+}
+
+test "the end of a long outline can be reached" {
+  long = List.filled_by(90, at => "Bolt {at + 1} (failed)").join("\n")
+  tab = open_station(station_of([("A", long)]))
+  tab.scroll_by(css(".yard"), 0.0, 5000.0)
+  wait(1s)
+  expect outline_of(tab, "A").last() == "Bolt 90 failed #90"
 }

@@ -173,19 +173,11 @@ test "a replaced part is marked wherever it is, and is ordered again if it's lef
     == ["Engine", "1", "A › Engine", "Pump", "1", "A › Engine › Pump"]
 }
 
-// The browser takes its printout from the page as it stands when Print is pressed.
-test "all 90 types of a long order are on the page before Print is pressed" {
-  names = List.filled_by(90, at => "Part {at + 1}x")
-  tab = open_station(station_of([("A", names.map(name => "{name} (failed)").join("\n"))]))
-  tab.click("Spring")
-  expect tab.texts(css("tbody td:first-child")) == names
-}
-
-// So many types are on order, and every tenth has a spare in use, which makes two moves.
-fn long_spring(types: Int) -> Station {
-  names = List.filled_by(types, at => "Part {at + 1}x")
+// These types are on order. So many of them, one in ten, have a spare in use, which makes two
+// moves.
+fn long_spring(names: [Text], spares: Int) -> Station {
   var built = station_of([("A", names.map(name => "{name} (failed)").join("\n"))])
-  for number in 1..=types by 10 {
+  for number in 1..=spares * 10 by 10 {
     spare = built.add_part(Part { kind: built.parts[PartId(number)].kind }, :shelf)
     built.move(spare, :fitted(home_of(built, number)))
   }
@@ -193,21 +185,25 @@ fn long_spring(types: Int) -> Station {
   built
 }
 
+// The browser takes its printout from the page as it stands when Print is pressed, so all of it has
+// to be there before the styles for paper apply.
 test "at any length, width and scroll, every move and type is on the page, and none is cut off" {
   set_time_limit(120s)
-  types = each(10, 90, 160)
-  tab = open_station(long_spring(types))
+  (types, spares) = each((10, 1), (90, 0), (90, 9), (160, 16))
+  names = List.filled_by(types, at => "Part {at + 1}x")
+  tab = open_station(long_spring(names, spares))
   show_spring(tab)
   for (width, scroller) in [(1440, ".screen"), (390, "html")] {
     tab.resize(width, 800)
     for distance in [0.0, 1500.0, 100_000.0] {
       tab.scroll_by(css(scroller), 0.0, distance)
-      expect tab.count(css(".errand")) == types / 5
-      expect tab.texts(css("tbody td:first-child")) == List.filled_by(types, at => "Part {at + 1}x")
+      expect tab.count(css(".errand")) == spares * 2
+      expect tab.texts(css("tbody td:first-child")) == names
     }
 
     // On paper, a box that scrolls would hide whatever is below its edge.
     tab.set_printing(true)
+    expect tab.texts(css("tbody td:first-child")) == names
     last = tab.bounding_boxes(css("tbody td")).last() else panic("the order has rows")
     for box in tab.bounding_boxes(css(".page :has(tbody)")) {
       expect box.y + box.height >= last.y + last.height - 1.0
