@@ -30,9 +30,9 @@ pub live is_unreadable = if @is_earlier {
 }
 
 pub live is_example = @current.kinds == example.midwinter.kinds
-pub live proposal = plan_for(@current)
-pub live outlooks = Map.of(@current.by_priority(), id => (id, outlook_for(@current, @proposal, id)))
-pub live planned_moves = @proposal.steps().map(step => (step.swap.part, step.swap.to))
+pub live plan = plan_for(@current)
+pub live outlooks = Map.of(@current.by_priority(), id => (id, outlook_for(@current, @plan, id)))
+pub live planned_moves = @plan.steps().map(step => (step.swap.part, step.swap.to))
 pub live can_undo = @history.can_undo()
 pub live can_redo = @history.can_redo()
 

@@ -99,7 +99,7 @@ fn keep_spares_in_use(edit station: Station) {
     }
 
     spec before = station
-    station.settle(spare)
+    station.leave_in_place(spare)
     prove is_rehoming(old station, station) by {
       if before.place_of(spare) is :fitted(slot) {
         filling_is_rehoming(before, spare, slot, station)
@@ -115,7 +115,7 @@ fn can_stay(station: Station, part: PartId) -> Bool {
     and station.place_of(part) is :fitted(slot)
     and condition.fault_at(station, slot) is none
     and is_on_order(station, slot)
-    and station.can_settle(part)
+    and station.can_leave_in_place(part)
 }
 
 // A place on the order.

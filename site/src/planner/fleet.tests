@@ -49,7 +49,7 @@ test "the search is finished for eight badly broken generators" {
   set_time_limit(120s)
   for seed in 0..4 {
     made = plan.plan_for(fleet(8, 5, seed))
-    expect made.is_quickest and made.undecided.is_empty() and made.jobs.size >= 3
+    expect made.is_quickest and made.unsettled.is_empty() and made.jobs.size >= 3
   }
 }
 
@@ -79,7 +79,7 @@ test "with five machines short of small pieces, as many run as there are pieces 
   for seed in 0..30 {
     built = worn_station(3 + seed % 6, seed)
     made = plan.plan_for(built)
-    expect made.undecided.is_empty()
+    expect made.unsettled.is_empty()
 
     (nozzles, tyres) = (sound_count(built, "Nozzle"), sound_count(built, "Tyre"))
     expect built.by_priority().map(machine => condition.is_working(made.after, machine))
@@ -90,6 +90,6 @@ test "with five machines short of small pieces, as many run as there are pieces 
 test "a search that's cut short still gives swaps that get their machines running" {
   set_time_limit(120s)
   made = plan.plan_for(fleet(12, 5, 1), patience: 10)
-  expect not made.undecided.is_empty() and not made.jobs.is_empty()
+  expect not made.unsettled.is_empty() and not made.jobs.is_empty()
   expect made.jobs.all(job => condition.is_working(made.after, job.machine))
 }

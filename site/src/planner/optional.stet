@@ -111,7 +111,7 @@ fn overlaps(now: Layout, a: PartId, b: PartId) -> Bool {
 spec fn spares_unsettled(station: Station, plan: Plan, receiver: MachineId, move: Swap) -> Bool {
   order = station.by_priority()
   every at, machine in order {
-    if plan.undecided.has(machine) and order[at + 1..].has(receiver) {
+    if plan.unsettled.has(machine) and order[at + 1..].has(receiver) {
       reserve.is_spared(station, machine, move)
     }
   }
@@ -122,7 +122,7 @@ fn respects_reserves(station: Station, plan: Plan, receiver: MachineId, move: Sw
 
   (order, moves) = (station.by_priority(), [move])
   for at, machine in order {
-    if not plan.undecided.has(machine) or not order[at + 1..].has(receiver) { continue }
+    if not plan.unsettled.has(machine) or not order[at + 1..].has(receiver) { continue }
     if not reserve.is_spared_by(station, machine, moves) { return false }
   }
 

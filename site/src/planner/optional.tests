@@ -108,7 +108,7 @@ const unsettled = ("U", "Gearbox\n  Cog (failed)\nHeater (optional)")
 
 fn hastily_proposed(built: Station, slot: Slot) -> Int? {
   made = plan_for(built, patience: 1)
-  expect made.undecided.size == 1
+  expect made.unsettled.size == 1
   proposal_for(built, made, slot, patience: 1).map(move => Int(move.part))
 }
 

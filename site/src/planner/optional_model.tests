@@ -1,5 +1,5 @@
-// Compares the proposals for optional positions with a model of the ticket, on random stations, and
-// plans again after each one is taken.
+// Compares the proposals for optional positions with a model of the rules in README.md, on random
+// stations, and plans again after each one is taken.
 import random
 import ../rules/layout { Holder, MachineId, PartId, Place, Site, Slot }
 import ../rules/station { Position, Station }
@@ -30,7 +30,8 @@ fn with_pieces(built: Station, part: PartId) -> List<PartId> {
   [part] + built.slots_of(:part(part)).flat_map(slot => parts_at(built, :fitted(slot)))
 }
 
-// The part that the ticket asks for, which also leaves protected machines alone.
+// The part that ought to be proposed. It's none if no part will do, or a protected one is in the
+// way.
 fn wanted(built: Station, made: Plan, machine: MachineId, slot: Slot) -> PartId? {
   if parts_at(built, :fitted(slot)).any(part => is_guarded(built, part)) { return none }
   moved = made.steps().flat_map(
@@ -107,7 +108,7 @@ test "beside an unsettled machine, a proposal spares its parts and costs no othe
     order = built.by_priority()
     for at, machine in order {
       kept = order[..at]
-        .filter(other => made.undecided.has(other))
+        .filter(other => made.unsettled.has(other))
         .flat_map(other => wanted_by(built, other))
       for slot in unneeded(built, :machine(machine)) {
         move = optional.proposal_for(built, made, slot, patience: patience) else continue

@@ -20,7 +20,7 @@ pub type Outlook =
   | short_of(List<Slot>)
   // The search gave up on it, or else it's held back by what's kept for a more important machine.
   // It stops if it runs now, but has to lend its parts.
-  | undecided(is_held_back: Bool, stops: Bool)
+  | unsettled(is_held_back: Bool, stops: Bool)
   // The whole plan failed its check.
   | withheld
 
@@ -28,7 +28,7 @@ pub fn outlook_for(station: Station, plan: Plan, machine: MachineId) -> Outlook 
   claim if result is :keeps_running | :repaired(_) { condition.works(plan.after, machine) }
 
   // So parts are kept for any machine that's shown as not settled.
-  claim if result is :undecided(_, _) { plan.undecided.has(machine) }
+  claim if result is :unsettled(_, _) { plan.unsettled.has(machine) }
 
   if not condition.is_outlined(station, machine) { return :not_outlined }
   if plan.jobs.first_where(job => job.machine == machine) is some(job) {
@@ -37,8 +37,8 @@ pub fn outlook_for(station: Station, plan: Plan, machine: MachineId) -> Outlook 
 
   if condition.is_working(plan.after, machine) { return :keeps_running }
   stops = condition.is_working(station, machine)
-  if plan.undecided.has(machine) {
-    return :undecided(is_held_back: plan.held_back.has(machine), stops: stops)
+  if plan.unsettled.has(machine) {
+    return :unsettled(is_held_back: plan.held_back.has(machine), stops: stops)
   }
 
   if stops { return :sacrificed }

@@ -91,7 +91,7 @@ test "a machine's right track is no spare for its left" {
 test "a protected machine that can't run is settled, even if the blame for that isn't" {
   var built = short_of_nozzles("Injector\nNozzle")
   protect(edit built, 3)
-  expect plan_for(built).undecided.is_empty() and outlooks(built)[2] == :perhaps_blocked
+  expect plan_for(built).unsettled.is_empty() and outlooks(built)[2] == :perhaps_blocked
 }
 
 test "protection isn't blamed if the part that's needed is kept for an unsettled machine" {

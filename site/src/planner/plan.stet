@@ -21,7 +21,7 @@ pub type Plan {
   pub readonly after: Station,
   // The machines that aren't settled. Those that are held back can't run without what's kept for a
   // more important one, and the search gave up on the rest.
-  pub readonly undecided: List<MachineId>,
+  pub readonly unsettled: List<MachineId>,
   pub readonly held_back: List<MachineId>,
   pub readonly is_quickest: Bool,
   // What the search found didn't pass its check, so no swap is proposed.
@@ -32,13 +32,13 @@ pub type Plan {
   // No work is proposed for a machine that would still be down.
   claim every job in @jobs { condition.works(@after, job.machine) }
   // No swap for a lesser machine moves a part that an unsettled one holds or could use.
-  claim spares_undecided(@before, @undecided, @jobs)
+  claim spares_unsettled(@before, @unsettled, @jobs)
 
-spec fn spares_undecided(station: Station, undecided: [MachineId], jobs: [Job]) -> Bool {
+spec fn spares_unsettled(station: Station, unsettled: [MachineId], jobs: [Job]) -> Bool {
   order = station.by_priority()
   every at, machine in order {
     every job in jobs {
-      if undecided.has(machine) and order[at + 1..].has(job.machine) {
+      if unsettled.has(machine) and order[at + 1..].has(job.machine) {
         every step in job.steps { reserve.is_spared(station, machine, step.swap) }
       }
     }
@@ -59,7 +59,7 @@ data Choice {
   running: List<MachineId> = [],
   latest: Round,
   earlier: List<Round> = [],
-  undecided: List<MachineId> = [],
+  unsettled: List<MachineId> = [],
   held_back: List<MachineId> = [],
 }
 
@@ -105,25 +105,25 @@ fn plan_from(station: Station, choice: Choice) -> Plan {
     return withheld_plan(station)
   }
 
-  if not respects_reserves(station, choice.undecided, jobs) { return withheld_plan(station) }
+  if not respects_reserves(station, choice.unsettled, jobs) { return withheld_plan(station) }
 
   Plan {
     before: proof_only(station),
     jobs,
     after: rehearsal.station,
-    undecided: choice.undecided,
+    unsettled: choice.unsettled,
     held_back: choice.held_back,
     is_quickest: choice.latest.fitting.is_quickest
       and choice.earlier.all(round => round.fitting.is_quickest),
   }
 }
 
-fn respects_reserves(station: Station, undecided: [MachineId], jobs: [Job]) -> Bool {
-  claim if result { spares_undecided(station, undecided, jobs) }
+fn respects_reserves(station: Station, unsettled: [MachineId], jobs: [Job]) -> Bool {
+  claim if result { spares_unsettled(station, unsettled, jobs) }
 
   order = station.by_priority()
   for at, machine in order {
-    if not undecided.has(machine) { continue }
+    if not unsettled.has(machine) { continue }
     is_spared = jobs.all(
       job => not order[at + 1..].has(job.machine)
         or reserve.is_spared_by(station, machine, job.steps.map(step => step.swap))
@@ -160,7 +160,7 @@ fn withheld_plan(station: Station) -> Plan {
     before: proof_only(station),
     jobs: [],
     after: station,
-    undecided: [],
+    unsettled: [],
     held_back: [],
     is_quickest: true,
     is_withheld: true,
@@ -180,13 +180,13 @@ fn choose(station: Station, patience: Int) -> Choice {
         choice.running.push(machine)
         (choice.latest.slots, choice.latest.fitting) = (slots, fitting)
       }
-      :gave_up => choice.leave_undecided(station, machine)
+      :gave_up => choice.mark_unsettled(station, machine)
       :impossible => {
         // It might run if nothing were kept for other machines.
-        if choice.undecided.is_empty() { continue }
+        if choice.unsettled.is_empty() { continue }
         if search.quickest(stock, slots, patience) is :impossible { continue }
         choice.held_back.push(machine)
-        choice.leave_undecided(station, machine)
+        choice.mark_unsettled(station, machine)
       }
     }
   }
@@ -197,12 +197,12 @@ fn choose(station: Station, patience: Int) -> Choice {
 // The machine might have run. So whatever the plan does by now with the parts that it holds or
 // could use is final, and not even a more important machine's repair is changed to take more of
 // them.
-fn Choice.leave_undecided(edit self, station: Station, machine: MachineId) {
+fn Choice.mark_unsettled(edit self, station: Station, machine: MachineId) {
   // If a swap is refused here, the plan's own check has the last word.
   var rehearsal = @rehearsal(station)
   for other in @running { _ = rehearsal.repair(other) }
 
-  @undecided.push(machine)
+  @unsettled.push(machine)
   @earlier.push(@latest)
   @latest.stock = @latest.stock.reserving(station, rehearsal.station, machine)
 }

@@ -64,7 +64,7 @@ test "a module is stripped before it goes into a protected machine" {
 test "if the search gives up on a machine, the plan goes on to lesser ones" {
   built = station_of([("A", "Engine\n  Pump (failed)"), ("B", "Fan (failed)")], shelf: "Pump\nFan")
   made = plan_for(built, patience: 1)
-  expect moves(made) == [(5, second)] and made.undecided == [MachineId(1)]
+  expect moves(made) == [(5, second)] and made.unsettled == [MachineId(1)]
 }
 
 // With a patience of one, the search gives up on any machine that has this.
@@ -83,7 +83,7 @@ test "no lesser machine takes, carries or shelves what an unsettled one holds or
   )
   made = hasty_plan([("A", "{puzzle}Lamp (optional)"), ("B", lesser)], shelf)
   expect made.jobs.is_empty() and not made.is_withheld
-  expect made.undecided == [MachineId(1), MachineId(2)] and made.held_back == [MachineId(2)]
+  expect made.unsettled == [MachineId(1), MachineId(2)] and made.held_back == [MachineId(2)]
 }
 
 test "what a machine that's held back could use is kept for it too" {
@@ -96,7 +96,7 @@ test "what a machine that's held back could use is kept for it too" {
 
 test "a lesser machine that couldn't run anyway is settled, and lends its parts" {
   made = hasty_plan([("A", puzzle), ("B", "Track (missing)\nFan"), ("C", "Fan (missing)")], "")
-  expect running(made.after) == ["C"] and made.undecided == [MachineId(1)]
+  expect running(made.after) == ["C"] and made.unsettled == [MachineId(1)]
 }
 
 test "a repair is changed to let a lesser machine run, unless it would take an unsettled one's part" {
@@ -114,7 +114,7 @@ test "a repair is changed to let a lesser machine run, unless it would take an u
 
 test "a shortage of small pieces doesn't keep a lesser machine from its spare" {
   made = plan_for(short_of_nozzles("Track", lesser: [("D", "Track (failed)")]))
-  expect made.undecided.is_empty() and running(made.after) == ["A", "B", "D"]
+  expect made.unsettled.is_empty() and running(made.after) == ["A", "B", "D"]
 }
 
 // The plan that would follow if the search chose these parts, each for another part's position.
@@ -153,7 +153,7 @@ test "so would a plan that gave a lesser machine what an unsettled one could use
     made = plan_from(built, Choice {
       running: [MachineId(2)],
       latest: Round { stock: Stock(built), fitting },
-      undecided: [MachineId(number)],
+      unsettled: [MachineId(number)],
     })
 
     expect made.is_withheld == (number == 1)

@@ -12,7 +12,7 @@ import ./random_stations { random_station }
 fn checked_plan(built: Station, order: [MachineId]) -> Plan {
   (running, minutes) = best_for(built, order)
   made = plan.plan_for(built)
-  expect made.is_quickest and made.undecided.is_empty() and not made.is_withheld
+  expect made.is_quickest and made.unsettled.is_empty() and not made.is_withheld
   expect made.minutes() == minutes
   expect made.jobs.map(job => job.machine)
     == running.filter(machine => made.jobs.any(job => job.machine == machine))

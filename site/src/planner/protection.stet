@@ -29,7 +29,7 @@ pub fn Trial.new(station: Station, plan: Plan, machine: MachineId) -> Trial {
     }
 
     if other == machine { break }
-    if plan.undecided.has(other) {
+    if plan.unsettled.has(other) {
       unreserved = (unreserved else stock).reserving(lifted, plan.after, other)
     }
   }

@@ -62,7 +62,7 @@ pub fn wintered(seed: Int) -> Station {
     place = rng.choice(built.positions.keys()).map(slot => Place.fitted(slot)) else Place.shelf
     match rng.below(8) {
       0 => built.set_part(part, Part { ..built.parts[part], is_failed: true })
-      1 => if built.can_settle(part) { built.settle(part) }
+      1 => if built.can_leave_in_place(part) { built.leave_in_place(part) }
       2 => _ = built.add_part(Part { kind: built.parts[part].kind }, :shelf)
       3 => built.move(part, :shelf)
       else => if built.can_move(part, place) { built.move(part, place) }

@@ -65,7 +65,7 @@ fn check_advice(
     again = plan.plan_for(changed, patience: patience)
     expect is_complete(again.after, :machine(machine))
       or ahead.any(
-        other => again.undecided.has(other) != made.undecided.has(other)
+        other => again.unsettled.has(other) != made.unsettled.has(other)
           or is_complete(again.after, :machine(other)) != is_complete(made.after, :machine(other))
       )
   }
@@ -87,7 +87,7 @@ test "lesser machines run just when they can without what an unsettled one holds
       if own.is_empty() { continue }
       if machine == puzzling {
         // Its random positions may show that it can't run, and then it's settled.
-        if not made.undecided.has(machine) { continue }
+        if not made.unsettled.has(machine) { continue }
       } else if least_minutes(built, slots + own, [], fixed: fixed) is some(least) {
         expect is_complete(made.after, :machine(machine))
         if not unsettled.is_empty() and made.jobs.any(job => job.machine == machine) { mended += 1 }
@@ -95,14 +95,14 @@ test "lesser machines run just when they can without what an unsettled one holds
         continue
       } else if least_minutes(built, slots + own, []) is none {
         outlook = outlook_for(built, made, machine)
-        expect outlook is not :undecided(_, _)
+        expect outlook is not :unsettled(_, _)
         if outlook is :blocked(named) { check_advice(built, made, machine, named, order[..at]) }
         continue
       } else {
         held_back += 1
       }
 
-      expect outlook_for(built, made, machine) == :undecided(
+      expect outlook_for(built, made, machine) == :unsettled(
         is_held_back: machine != puzzling,
         stops: is_complete(built, :machine(machine)),
       )
@@ -112,7 +112,7 @@ test "lesser machines run just when they can without what an unsettled one holds
       }
     }
 
-    expect not made.is_withheld and made.undecided == unsettled and made.minutes() == minutes
+    expect not made.is_withheld and made.unsettled == unsettled and made.minutes() == minutes
   }
 
   // Most random stations could be trivial, and then this would show little.

@@ -93,13 +93,15 @@ test "no text makes the reader panic" (text: Text) {
 }
 
 // The station after some moves to anywhere, whether or not the part fits.
-fn shuffled(start: Station, seed: Int, has_settled: Bool) -> Station {
+fn shuffled(start: Station, seed: Int, may_leave: Bool) -> Station {
   var built = copy start, rng = random.new(seed)
   places = [Place.shelf] + built.positions.keys().map(slot => Place.fitted(slot))
   for _ in 0..rng.below(12) {
     (some(part), some(to)) = (rng.choice(built.parts.keys()), rng.choice(places)) else break
     if built.can_move(part, to) { built.move(part, to) }
-    if has_settled and rng.below(2) == 0 and built.can_settle(part) { built.settle(part) }
+    if may_leave and rng.below(2) == 0 and built.can_leave_in_place(part) {
+      built.leave_in_place(part)
+    }
   }
 
   built

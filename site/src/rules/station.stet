@@ -84,7 +84,7 @@ pub type Station {
     forget,
   ] { identical(@now, old @now) }
   claim every method except [
-    settle,
+    leave_in_place,
     rehome,
     mark_replaced,
     add_part,
@@ -266,13 +266,14 @@ pub fn Station.restored(self) -> Station {
   Station { ..self, now: @home }
 }
 
-pub fn Station.can_settle(self, part: PartId) -> Bool {
+pub fn Station.can_leave_in_place(self, part: PartId) -> Bool {
   @now.has(part) and @home.can_move(part, @place_of(part))
 }
 
-// Makes a part's present place its home. Any part that belonged there now belongs on the shelf.
-pub fn Station.settle(edit self, part: PartId) {
-  require @can_settle(part)
+// What Leave it does: it makes a part's present place its home. Any part that belonged there now
+// belongs on the shelf.
+pub fn Station.leave_in_place(edit self, part: PartId) {
+  require @can_leave_in_place(part)
   claim layout.is_move(old @home, part, @now.spots[part].place, @home)
   claim identical(self, Station { ..old self, home: @home, replaced: @replaced })
 

@@ -22,7 +22,7 @@ test "types are interchangeable both ways, but only as recorded" {
   expect not station.are_interchangeable(a, b) and station.are_interchangeable(b, c)
 }
 
-test "a part that fills a borrowed part's position belongs on the shelf, until it's settled" {
+test "a part that fills a borrowed part's position belongs on the shelf, until it's left in place" {
   var station = Station()
   truck = station.add_machine("Truck", :vehicle)
   kind = station.add_kind(Kind { name: "Battery", minutes: 5 })
@@ -33,7 +33,7 @@ test "a part that fills a borrowed part's position belongs on the shelf, until i
   expect station.home.spots.map((_, spot) => spot.place) == [place, :shelf]
   expect station.shelf() == [original]
 
-  station.settle(newcomer)
+  station.leave_in_place(newcomer)
   expect station.home == station.now
 }
 
@@ -150,12 +150,12 @@ test "a part stays replaced until it's marked as sound, gets a position as its h
   var edited = copy start, mended = copy start, left = copy start, struck = copy start
   edited.set_part(engine, Part { ..start.parts[engine], note: "Seized" })
   edited.move(engine, :shelf)
-  edited.settle(engine)
+  edited.leave_in_place(engine)
   expect json.decode<Station>(json.encode(edited)).replaced == [engine]
 
   mended.set_part(engine, Part { ..start.parts[engine], is_failed: false })
   mended.set_part(engine, start.parts[engine])
-  left.settle(engine)
+  left.leave_in_place(engine)
   struck.remove_part(engine)
   for built in [mended, left, struck] { expect built.replaced.is_empty() }
 }

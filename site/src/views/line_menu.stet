@@ -97,7 +97,7 @@ view PositionItems(slot: Slot) {
 }
 
 view Proposal(slot: Slot) {
-  if optional.proposal_for(records.current, records.proposal, slot) is some(move) {
+  if optional.proposal_for(records.current, records.plan, slot) is some(move) {
     <MenuItem on.click={take_proposal(move)}>
       <Icon name={icons.hand_helping}/><span class="offer">{offer(move)}</span>
     </MenuItem>

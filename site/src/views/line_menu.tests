@@ -13,7 +13,7 @@ fn pair() -> Station {
   station_of([("A", "Engine\n  Pump"), ("B", "Pump\nTrack (missing)")])
 }
 
-test "marking a part as failed stops its machine and brings a proposal" {
+test "marking a part as failed stops its machine and brings a swap" {
   tab = open_station(pair())
   pick(tab, 2, "Mark as failed")
   expect outline_of(tab, "A") == ["Engine #1", "Pump failed #2"]

@@ -37,7 +37,7 @@ pub view MachineCard(id: MachineId) {
         <Icon name={icons.pencil}/>
       </button>
       <Condition id={id}/>
-      <p class="outlook">{forecast(records.outlooks[id])}</p>
+      <p class="outlook">{outlook_text(records.outlooks[id])}</p>
     </header>
     <Assembly label="Parts of {machine.name}" shown={shown}/>
     <button
@@ -91,7 +91,7 @@ view Condition(id: MachineId) {
   }
 }
 
-fn forecast(outlook: Outlook) -> Text {
+fn outlook_text(outlook: Outlook) -> Text {
   match outlook {
     :not_outlined => "Add what it needs to run"
     :keeps_running => "Keeps running"
@@ -100,7 +100,7 @@ fn forecast(outlook: Outlook) -> Text {
     :blocked(_) => "Held up by its protection"
     :perhaps_blocked => "Can't run while protected"
     :short_of(_) => "Waits for the ship"
-    :undecided(_, true) => "Stops, to lend its parts. Not settled by the plan"
-    :undecided(_, false) | :withheld => "Not settled by the plan"
+    :unsettled(_, true) => "Stops, to lend its parts. Not settled by the plan"
+    :unsettled(_, false) | :withheld => "Not settled by the plan"
   }
 }

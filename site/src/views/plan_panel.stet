@@ -11,7 +11,7 @@ import ./route { Route }
 import ./spotlight
 
 pub view PlanPanel() {
-  jobs = records.proposal.jobs
+  jobs = records.plan.jobs
 
   <aside class="plan" aria-label="Plan" tabindex="0">
     <p class="eyebrow">"The plan"</p>
@@ -24,7 +24,7 @@ pub view PlanPanel() {
 }
 
 view Summary() {
-  (made, total) = (records.proposal, records.current.machines.size)
+  (made, total) = (records.plan, records.current.machines.size)
   running = records.running_count(made.after)
 
   <header>
@@ -36,7 +36,7 @@ view Summary() {
       <p>
         if running == total {
           "Nothing needs borrowing."
-        } else if made.undecided.is_empty() and not made.is_withheld {
+        } else if made.unsettled.is_empty() and not made.is_withheld {
           "No more can run, as priorities and protection stand."
         } else {
           "No swaps were found."
@@ -166,15 +166,15 @@ fn explain(station: Station, outlook: Outlook) -> Text? {
       "It can't run while it's protected. The search couldn't tell whether lifting that would help."
     :short_of([]) => "There aren't enough sound parts to mend all of it."
     :short_of(slots) => "Nothing can be spared for its {names(station, slots)}."
-    :undecided(is_held_back, true) => "{why_it_stops} {why_undecided(is_held_back)}"
-    :undecided(is_held_back, false) => why_undecided(is_held_back)
+    :unsettled(is_held_back, true) => "{why_it_stops} {why_unsettled(is_held_back)}"
+    :unsettled(is_held_back, false) => why_unsettled(is_held_back)
     :withheld => "The plan failed its own check, which is a fault in this page. You can still move parts by hand."
   }
 }
 
 const why_it_stops = "It runs now, but a more important machine needs its parts."
 
-table why_undecided(is_held_back: Bool) -> Str {
+table why_unsettled(is_held_back: Bool) -> Str {
   true  => "It's not settled, since it can't run without moving parts that are kept for a more important machine which isn't settled."
   false => "There were too many ways to try, so the search stopped before settling this one."
 }

@@ -68,8 +68,8 @@ view ErrandCard(errand: Errand, number: Int, stopping: List<MachineId>) {
   (station, part) = (errand.before, errand.part)
   name = words.part_name(station, part)
   is_ready = errand.is_ready_in(records.current)
-  can_stay =
-    records.current.can_settle(part) and records.current.place_of(part) == station.place_of(part)
+  can_stay = records.current.can_leave_in_place(part)
+    and records.current.place_of(part) == station.place_of(part)
 
   <li class="errand">
     <span class="step-number">{number}</span>
@@ -96,7 +96,7 @@ view ErrandCard(errand: Errand, number: Int, stopping: List<MachineId>) {
         aria-label="Leave {name} where it is"
         data-tip="Make its present place its home"
         disabled={not can_stay}
-        on.click={records.change((edit it) => it.settle(part))}
+        on.click={records.change((edit it) => it.leave_in_place(part))}
       >
         "Leave it"
       </button>
