@@ -1,5 +1,5 @@
 // How the page names parts, places and times.
-import ./rules/layout { Holder, PartId, Place, Site, Slot }
+import ./rules/layout { Holder, PartId, Place, Slot }
 import ./rules/station { Station }
 
 pub fn duration(minutes: Int) -> Text {
@@ -17,11 +17,6 @@ pub fn tag(part: PartId) -> Text { "#{Int(part)}" }
 
 pub fn part_name(station: Station, part: PartId) -> Text {
   "{station.kind_of(part).name} {tag(part)}"
-}
-
-pub fn site_name(station: Station, site: Site) -> Text {
-  :machine(machine) = site else return "Shelf"
-  station.machines[machine].name
 }
 
 // Such as "Generator 1 › Engine › Starter", or "Shelf › Alternator #5 › Rotor".

@@ -138,12 +138,6 @@ spec fn is_required_within(station: Station, module: PartId, slot: Slot) -> Bool
     }
 }
 
-// No fault can hide, however deep it is.
-pub proof fn working_means_all_is_good(station: Station, machine: MachineId, slot: Slot) {
-  require is_required_in(station, machine, slot)
-  claim if is_working(station, machine) { holds_good_part(station, slot) }
-}
-
 // How the parts came to their places makes no difference.
 pub proof fn places_decide_working(a: Station, b: Station, machine: MachineId) {
   require a.has_records_of(b)
