@@ -195,7 +195,7 @@ test "a new engine has the turbo that only the second engine has, whether it's d
   expect shelf_of(tab)[3..] == ["Engine #9", "Pump missing", "Turbo missing"]
 }
 
-test "a spare's pump has a seal, though the pump of the engine that it's modeled on has gone" {
+test "a spare's pump has a seal, though its pattern's pump has gone" {
   tab = open_station(station_of([
     ("A", "Engine (failed, 240 min)\n  Pump\n    Seal\nFan (missing)"),
     ("B", "Engine\n  Pump (failed)\n    Seal"),

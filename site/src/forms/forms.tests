@@ -91,7 +91,7 @@ test "a spare module has the pieces of a piece that the other has lent" {
   expect shelf_of(tab) == ["Pump #2", "Seal #3", "Engine #4", "Pump #5", "Seal #6"]
 }
 
-test "a spare's bare piece is modeled on its own type, unless it's inside a new part of that type" {
+test "a spare's bare piece follows its own type's pattern, unless it's inside a new part of that type" {
   tab = open_station(station_of([("A", "Engine\n  Pump"), ("B", "Engine\n  Pump\n    Seal")]))
   add_spare(tab, "Engine")
   expect shelf_of(tab) == ["Engine #6", "Pump #7", "Seal #8"]

@@ -35,9 +35,9 @@ pub view NewMachineForm() {
   live valid_name = Name.of(naming.tidy(@name))
   live attempt = with_machine(records.current, @valid_name else "Unnamed", @shape, @text)
 
-  fn copy_outline(model: MachineId) {
-    @text = outline.write(records.current, :machine(model))
-    @shape = records.current.machines[model].shape
+  fn copy_outline(machine: MachineId) {
+    @text = outline.write(records.current, :machine(machine))
+    @shape = records.current.machines[machine].shape
   }
 
   fn save() {

@@ -2,6 +2,7 @@
 import unicode
 import ../records
 import ../rules/layout { PartId, Place }
+import ../rules/new_parts
 import ../rules/outline
 import ../rules/station { Part, Station }
 import ../words
@@ -18,7 +19,11 @@ pub view PartForm(place: Place, id: PartId?) {
   var at_opening = (@entry.name, @note, @is_failed)
 
   live valid_kind = @entry.read(records.current)
-  live model = if id is none { outline.model_of(records.current, @entry.name) } else { none }
+  live pattern: PartId? = if id is none {
+    new_parts.pattern_for(records.current, try outline.find_kind(records.current, @entry.name))
+  } else {
+    none
+  }
 
   fn save() {
     entered = @valid_kind else return
@@ -40,14 +45,8 @@ pub view PartForm(place: Place, id: PartId?) {
       }
 
       kind = find_or_add(edit station, entered)
-      added =
-        station.add_part(Part { kind, is_failed: @is_failed, note: unicode.trim(@note) }, place)
-      like = @model else return
-      if @has_pieces {
-        outline.copy_pieces(records.current, like, edit station, added)
-      } else {
-        outline.copy_positions(records.current, like, edit station, added)
-      }
+      part = Part { kind, is_failed: @is_failed, note: unicode.trim(@note) }
+      _ = new_parts.record(edit station, part, place, has_pieces: @has_pieces)
     })
   }
 
@@ -61,10 +60,10 @@ pub view PartForm(place: Place, id: PartId?) {
     <KindField entry={edit @entry} autofocus={true}/>
     <label>"Note" <input placeholder="A serial number, or what's wrong" value={edit @note}/></label>
     <label><input type="checkbox" checked={edit @is_failed}/>"It has failed"</label>
-    if @model is some(like) {
+    if @pattern is some(pattern) {
       <label>
         <input type="checkbox" aria-describedby="pieces-help" checked={edit @has_pieces}/>
-        "It has sound pieces, outlined as in {words.tag(like)}"
+        "It has sound pieces, outlined as in {words.tag(pattern)}"
       </label>
       <small id="pieces-help" class="muted">
         "If this is unticked, it has the same positions, and they're all empty."

@@ -3,8 +3,8 @@
 import extra/text_order
 import ../rules/condition
 import ../rules/layout { Holder, PartId, Slot }
-import ../rules/outline
-import ../rules/station { KindId, Part, Station }
+import ../rules/new_parts
+import ../rules/station { KindId, Part, Station, is_addition }
 import ./homecoming { is_on_order, is_wanting }
 
 part delivery_proofs
@@ -37,25 +37,27 @@ pub fn receive(edit station: Station, came: [Lot]) {
 
   claim keeps_good_homes(old station, station)
 
-  var new_parts = List<PartId>()
+  var delivered = List<PartId>()
   for lot in came {
-    invariant is_addition(old station, station) and are_unplaced(station, new_parts)
+    invariant is_addition(old station, station) and are_unplaced(station, delivered)
 
-    for _ in 0..lot.quantity { new_parts.push(record(edit station, lot.kind)) }
+    for _ in 0..lot.quantity {
+      delivered.push(new_parts.record(edit station, Part { kind: lot.kind }, :shelf))
+    }
   }
 
   spec recorded = station
-  give_homes(edit station, new_parts)
+  give_homes(edit station, delivered)
   proof addition_then_rehoming(old station, recorded, station)
 }
 
-fn give_homes(edit station: Station, new_parts: [PartId]) {
-  proved require are_unplaced(station, new_parts)
+fn give_homes(edit station: Station, delivered: [PartId]) {
+  proved require are_unplaced(station, delivered)
   claim is_rehoming(old station, station)
 
   keep_spares_in_use(edit station)
   spec kept = station
-  give_places(edit station, new_parts)
+  give_places(edit station, delivered)
   proof rehomings_join(old station, kept, station)
   keep_spares_in_use(edit station)
 }
@@ -70,18 +72,6 @@ spec fn keeps_good_homes(before: Station, after: Station) -> Bool {
         })
     }
   }
-}
-
-fn record(edit station: Station, kind: KindId) -> PartId {
-  claim is_addition(old station, station) and are_unplaced(station, [result])
-
-  source = copy station
-  part = station.add_part(Part { kind }, :shelf)
-  if outline.model_for(source, kind) is some(model) {
-    outline.copy_pieces(source, model, edit station, part)
-  }
-
-  part
 }
 
 // Leaving one spare where it is may make a spare of the misfit that belonged there, and that may be
@@ -130,11 +120,11 @@ fn Need.kind_in(self, station: Station) -> KindId {
 
 // Replacing a module takes its positions off the order, and may make spares of its pieces. So the
 // order is worked out again after each place.
-fn give_places(edit station: Station, new_parts: [PartId]) {
-  proved require are_unplaced(station, new_parts)
+fn give_places(edit station: Station, delivered: [PartId]) {
+  proved require are_unplaced(station, delivered)
   claim is_rehoming(old station, station)
 
-  var waiting = new_parts.list()
+  var waiting = delivered.list()
   while next_match(station, waiting) is some((need, part)) {
     invariant is_rehoming(old station, station) and are_unplaced(station, waiting)
 

@@ -1,11 +1,6 @@
 // The steps of the proof that a delivery keeps good homes.
 part of delivery
 
-// Parts and positions have been added, and those that were there are as they were.
-spec fn is_addition(before: Station, after: Station) -> Bool {
-  outline.leaves_parts_alone(before, after) and outline.keeps_fits(before, after)
-}
-
 // Each is sound, and is on the shelf with no other home.
 spec fn are_unplaced(station: Station, parts: [PartId]) -> Bool {
   every part in parts {

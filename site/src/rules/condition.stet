@@ -76,6 +76,22 @@ pub fn has_all_pieces(station: Station, part: PartId) -> Bool {
   faults(station, :part(part)).is_empty()
 }
 
+// The part has no positions, though another of its type has. So it counts as complete, and may not
+// be.
+pub fn has_unrecorded_pieces(station: Station, part: PartId) -> Bool {
+  claim result
+    == ((every slot, _ in station.positions { slot.holder != :part(part) })
+      and any slot, _ in station.positions {
+        slot.holder is :part(other) and station.parts[other].kind == station.parts[part].kind
+      })
+
+  kind = station.parts[part].kind
+  station.slots_of(:part(part)).is_empty()
+    and station.positions.any(
+      (slot, _) => slot.holder is :part(other) and station.parts[other].kind == kind
+    )
+}
+
 pub fn is_working(station: Station, machine: MachineId) -> Bool {
   claim result == works(station, machine)
 

@@ -8,9 +8,10 @@
 // the names say that they're just as written, as in "Mains failed lamp () (10 min)". A colon with
 // no type after it is dropped, unless those brackets come straight after it.
 import unicode
-import ./layout { Holder, PartId, Place, Slot }
+import ./layout { Holder, PartId, Slot }
 import ./naming
-import ./station { Kind, KindId, Minutes, Name, Part, Position, Station }
+import ./new_parts
+import ./station { Kind, KindId, Minutes, Name, Part, Position, Station, leaves_parts_alone }
 
 pub const default_minutes: Minutes = 30
 
@@ -48,21 +49,6 @@ pub fn with_outline(station: Station, root: Holder, text: Str) -> Station {
   }
 
   changed
-}
-
-// Every part that was there before has the record, the place and the home that it had.
-pub spec fn leaves_parts_alone(before: Station, after: Station) -> Bool {
-  every id, part in before.parts {
-    after.parts.get(id) == part
-      and after.now.spots[id].place == before.now.spots[id].place
-      and after.home.spots[id].place == before.home.spots[id].place
-  }
-}
-
-// Every position that was there before takes the types that it took.
-pub spec fn keeps_fits(before: Station, after: Station) -> Bool {
-  after.interchanges == before.interchanges
-    and every slot, position in before.positions { after.positions.get(slot) == position }
 }
 
 fn add_line(edit station: Station, holder: Holder, line: Line) -> Holder? {
@@ -184,20 +170,12 @@ fn indent_of(line: Str) -> Int {
   indent
 }
 
-// The part whose pieces a copy of this position is to have. That's its own, even while it's lent,
-// or else one that's there now. `around` is the parts that are being copied already.
-fn pattern_for(station: Station, slot: Slot, around: [PartId]) -> PartId? {
-  [station.home.occupant(slot), station.now.occupant(slot)]
-    .filter_map(part => part)
-    .first_where(part => station.fits(part, slot) and not around.has(part))
-}
-
 // The outline of another machine of the same make. Faults and loans aren't copied.
 pub fn write(station: Station, holder: Holder, around: [PartId] = []) -> Text {
   var text = ""
   for slot in station.slots_of(holder) {
     text.add("{"  ".repeat(around.size)}{write_line(station, slot)}\n")
-    part = pattern_for(station, slot, around) else continue
+    part = new_parts.pattern_at(station, slot, around) else continue
     text.add(write(station, :part(part), around: around + [part]))
   }
 
@@ -223,102 +201,4 @@ fn write_line(station: Station, slot: Slot) -> Text {
   }
 
   if position.is_required { guarded } else { "{guarded} (optional)" }
-}
-
-pub fn model_of(station: Station, kind_name: Str) -> PartId? {
-  model_for(station, try find_kind(station, kind_name))
-}
-
-// The part that a new one of this type is modeled on. It's none if no such part has positions.
-pub fn model_for(station: Station, kind: KindId) -> PartId? {
-  claim if result is some(model) {
-    station.parts.get(model)?.kind == kind and width_of(station, model) > 0
-  }
-
-  // No part of the type has more positions, or as many and a lower number.
-  claim every id, part in station.parts {
-    if part.kind == kind and width_of(station, id) > 0 {
-      result is some(model)
-        and (width_of(station, id) < width_of(station, model)
-          or (width_of(station, id) == width_of(station, model) and Int(model) <= Int(id)))
-    }
-  }
-
-  station.positions.keys()
-    .filter_map(slot => Place.fitted(slot).outer_part())
-    .filter(part => station.parts[part].kind == kind)
-    .min_by(part => (-width_of(station, part), Int(part)))
-}
-
-// How many positions are directly inside the part.
-fn width_of(station: Station, part: PartId) -> Int { station.slots_of(:part(part)).size }
-
-// The part has no positions, though another of its type has. So it counts as complete, and may not
-// be.
-pub fn has_unrecorded_pieces(station: Station, part: PartId) -> Bool {
-  claim result
-    == ((every slot, _ in station.positions { slot.holder != :part(part) })
-      and any slot, _ in station.positions {
-        slot.holder is :part(other) and station.parts[other].kind == station.parts[part].kind
-      })
-
-  kind = station.parts[part].kind
-  station.slots_of(:part(part)).is_empty()
-    and station.positions.any(
-      (slot, _) => slot.holder is :part(other) and station.parts[other].kind == kind
-    )
-}
-
-// Gives `part` the positions that `model` has in `source`, with nothing in them.
-pub fn copy_positions(source: Station, model: PartId, edit station: Station, part: PartId) {
-  claim identical(station.parts, old station.parts) and leaves_parts_alone(old station, station)
-  claim every slot, position in source.positions {
-    if slot.holder == :part(model) { has_empty(station, part, position) }
-  }
-
-  positions = source.slots_of(:part(model)).map(slot => source.positions[slot])
-  for at, position in positions {
-    invariant every done in positions[..at] { has_empty(station, part, done) }
-
-    _ = station.add_position(:part(part), position)
-  }
-}
-
-// The part has a position just like this one, and it holds nothing.
-spec fn has_empty(station: Station, part: PartId, position: Position) -> Bool {
-  any slot, own in station.positions {
-    slot.holder == :part(part)
-      and own == position
-      and every _, spot in station.now.spots { spot.place != :fitted(slot) }
-  }
-}
-
-// Gives `part` the positions that `model` has in `source`, with a sound part in each. A piece
-// that this leaves with no positions is modeled on its own type, unless it's inside a new part of
-// that type. `outer_kinds` has the types of the new parts that `part` is inside.
-pub fn copy_pieces(
-  source: Station,
-  model: PartId,
-  edit station: Station,
-  part: PartId,
-  around: [PartId] = [],
-  outer_kinds: [KindId] = [],
-) {
-  claim leaves_parts_alone(old station, station) and keeps_fits(old station, station)
-
-  (models, kinds) = (around + [model], outer_kinds + [station.parts[part].kind])
-  for slot in source.slots_of(:part(model)) {
-    invariant leaves_parts_alone(old station, station) and keeps_fits(old station, station)
-
-    position = source.positions[slot]
-    piece = station.add_part(
-      Part { kind: position.kind },
-      :fitted(station.add_position(:part(part), position)),
-    )
-    if pattern_for(source, slot, models) is some(inner) and width_of(source, inner) > 0 {
-      copy_pieces(source, inner, edit station, piece, around: models, outer_kinds: kinds)
-    } else if not kinds.has(position.kind) and model_for(source, position.kind) is some(own) {
-      copy_pieces(source, own, edit station, piece, outer_kinds: kinds)
-    }
-  }
 }

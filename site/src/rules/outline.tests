@@ -1,5 +1,4 @@
-import random
-import ./layout { MachineId, Place }
+import ./layout { MachineId }
 
 const truck = Holder.machine(MachineId(1))
 
@@ -90,44 +89,4 @@ test "a copied outline reads back the same, whatever brackets and words its name
 
 test "no text makes the reader panic" (text: Text) {
   _ = read(text) catch _ { return }
-}
-
-// The station after some moves to anywhere, whether or not the part fits.
-fn shuffled(start: Station, seed: Int, may_leave: Bool) -> Station {
-  var built = copy start, rng = random.new(seed)
-  places = [Place.shelf] + built.positions.keys().map(slot => Place.fitted(slot))
-  for _ in 0..rng.below(12) {
-    (some(part), some(to)) = (rng.choice(built.parts.keys()), rng.choice(places)) else break
-    if built.can_move(part, to) { built.move(part, to) }
-    if may_leave and rng.below(2) == 0 and built.can_leave_in_place(part) {
-      built.leave_in_place(part)
-    }
-  }
-
-  built
-}
-
-test "wherever its parts have gone, a machine or a module is copied as it was outlined" {
-  text = "Engine\n  Pump\n    Seal\n  Starter\n    Brush\nAlternator\n  Rotor\n"
-  for seed in 0..200 {
-    built = shuffled(read(text), seed, false)
-    expect write(built, truck) == text
-
-    var stocked = copy built
-    spare = stocked.add_part(built.parts[PartId(1)], :shelf)
-    copy_pieces(built, PartId(1), edit stocked, spare)
-    expect write(stocked, :part(spare)) == "Pump\n  Seal\nStarter\n  Brush\n"
-  }
-}
-
-test "a copy ends even where each of two modules has been inside the other" {
-  for seed in 0..200 {
-    built = shuffled(read("Box\n  Box\n    Box\n      Box (missing)"), seed, true)
-    expect write(built, truck).lines().size <= built.positions.size
-
-    var stocked = copy built
-    spare = stocked.add_part(built.parts[PartId(1)], :shelf)
-    copy_pieces(built, PartId(1), edit stocked, spare)
-    expect stocked.contents(spare).size <= built.positions.size
-  }
 }

@@ -1,4 +1,5 @@
 import ./helpers { home_of, station_of }
+import ./new_parts
 import ./outline
 
 test "machines are listed by priority, and a new one comes last" {
@@ -190,8 +191,8 @@ test "however parts are recorded and struck off, no number is given twice" (edit
         station = outline.with_outline(station, :machine(machine), "Engine\n  Pump")
       }
       :copy_module(which) if not parts.is_empty() => {
-        added = station.add_part(spare, :shelf)
-        outline.copy_pieces(before, parts[Int(which) % parts.size], edit station, added)
+        module = before.parts[parts[Int(which) % parts.size]]
+        _ = new_parts.record(edit station, module, :shelf)
       }
       :strike_off(which) if not parts.is_empty() =>
         station.remove_part(parts[Int(which) % parts.size])

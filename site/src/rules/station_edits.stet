@@ -221,3 +221,23 @@ pub fn Station.remove_kind(edit self, id: KindId) {
   @set_interchanges(id, [])
   @kinds.retain((other, _) => other != id)
 }
+
+// Every part that was there before has the record, the place and the home that it had.
+pub spec fn leaves_parts_alone(before: Station, after: Station) -> Bool {
+  every id, part in before.parts {
+    after.parts.get(id) == part
+      and after.now.spots[id].place == before.now.spots[id].place
+      and after.home.spots[id].place == before.home.spots[id].place
+  }
+}
+
+// Every position that was there before takes the types that it took.
+spec fn keeps_fits(before: Station, after: Station) -> Bool {
+  after.interchanges == before.interchanges
+    and every slot, position in before.positions { after.positions.get(slot) == position }
+}
+
+// Parts and positions have been added, and those that were there are as they were.
+pub spec fn is_addition(before: Station, after: Station) -> Bool {
+  leaves_parts_alone(before, after) and keeps_fits(before, after)
+}

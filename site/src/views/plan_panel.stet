@@ -3,8 +3,8 @@ import ../planner/outlook { Outlook }
 import ../planner/plan { Job, Step }
 import ../planner/reasons { Reason }
 import ../records
+import ../rules/condition
 import ../rules/layout { PartId, Slot }
-import ../rules/outline
 import ../rules/station { Station }
 import ../words
 import ./route { Route }
@@ -99,7 +99,7 @@ view StepCard(step: Step, number: Int) {
       if step.reason is some(reason) { <Why station={swap.before} reason={reason}/> }
       if swap.to == :shelf {
         <p class="why">"It has to come out before its module goes into a protected machine."</p>
-      } else if outline.has_unrecorded_pieces(swap.before, swap.part) {
+      } else if condition.has_unrecorded_pieces(swap.before, swap.part) {
         <p class="why caution">
           <strong>"Its pieces aren't recorded, "</strong>"and should be checked first."
         </p>

@@ -30,16 +30,16 @@ fn guessed(built: Station, kind: KindId, outer: [KindId]) -> List<Piece> {
   followed(built, [best else return []], outer + [kind])
 }
 
-// Each piece follows the one that belongs in the last model's position, or else the one that's
+// Each piece follows the one that belongs in the last pattern's position, or else the one that's
 // there, so long as that fits and isn't being followed already.
-fn followed(built: Station, models: [PartId], outer: [KindId]) -> List<Piece> {
-  slots_in(built, models[models.size - 1]).map(slot => {
+fn followed(built: Station, patterns: [PartId], outer: [KindId]) -> List<Piece> {
+  slots_in(built, patterns[patterns.size - 1]).map(slot => {
     position = built.positions[slot]
     var inside = List<Piece>()
     for layout in [built.home, built.now] {
       part = layout.occupant(slot) else continue
-      if not built.fits(part, slot) or models.has(part) { continue }
-      inside = followed(built, models + [part], outer + [position.kind])
+      if not built.fits(part, slot) or patterns.has(part) { continue }
+      inside = followed(built, patterns + [part], outer + [position.kind])
       break
     }
 
@@ -55,7 +55,7 @@ fn has_positions(built: Station, kind: KindId) -> Bool {
   built.parts.any((id, part) => part.kind == kind and not slots_in(built, id).is_empty())
 }
 
-test "a new part of any type is modeled as the rule says, and no new piece is needlessly bare" {
+test "a new part of any type holds what the rule says, and no new piece is needlessly bare" {
   set_time_limit(120s)
   var deep = 0
   for seed in 0..600 {
