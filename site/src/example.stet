@@ -1,4 +1,5 @@
 // The station that a first visit shows.
+import ./rules/kind_names
 import ./rules/outline
 import ./rules/station { Machine, Shape, Station }
 
@@ -100,7 +101,7 @@ fn build() -> Station {
     is_protected: true,
   })
 
-  pumps = ["FP-4 pump", "FP-5 pump"].filter_map(name => outline.find_kind(built, name))
+  pumps = ["FP-4 pump", "FP-5 pump"].filter_map(name => kind_names.find(built, name))
   built.set_interchanges(pumps[0], pumps[1..])
   built
 }

@@ -2,22 +2,22 @@
 import text_search
 import widgets/combobox { Combobox }
 import ../records
+import ../rules/kind_names
 import ../rules/naming
-import ../rules/outline
-import ../rules/station { Kind, KindId, Minutes, Name, Station }
+import ../rules/station { Kind, Minutes, Name, Station, default_minutes }
 
-pub data KindEntry { name: Text = "", minutes: Minutes? = outline.default_minutes }
+pub data KindEntry { name: Text = "", minutes: Minutes? = default_minutes }
 
-// The type that's been entered. `usual_name` stands in for a blank field.
-pub fn KindEntry.read(self, station: Station, usual_name: Str = "") -> Kind? {
-  typed = if @name.is_blank() { usual_name } else { @name[..] }
-  name = try Name.of(naming.tidy(typed))
-  if outline.find_kind(station, typed) is some(known) { return station.kinds[known] }
-  Kind { name, minutes: try @minutes }
+// `usual_name` stands in for a blank field.
+fn KindEntry.name_or(self, usual_name: Str) -> Text {
+  if @name.is_blank() { usual_name } else { @name }
 }
 
-pub fn find_or_add(edit station: Station, kind: Kind) -> KindId {
-  outline.find_kind(station, kind.name) else station.add_kind(kind)
+// The type as it's been typed. It's none if it has no name, or is new and has no time.
+pub fn KindEntry.read(self, station: Station, usual_name: Str = "") -> Kind? {
+  name = try Name.of(@name_or(usual_name))
+  known_minutes = kind_names.find(station, name).map(known => station.kinds[known].minutes)
+  Kind { name, minutes: known_minutes else try @minutes }
 }
 
 // Whether a type's name is among the suggestions for what's been typed.
@@ -26,7 +26,7 @@ pub fn is_found(name: Str, typed: Str) -> Bool {
 }
 
 pub view KindField(edit entry: KindEntry, usual_name: Str = "", autofocus: Bool = false) {
-  name = if @entry.name.is_blank() { usual_name } else { @entry.name[..] }
+  name = @entry.name_or(usual_name)
   known: List<Text> = records.current.kinds.map((_, kind) => kind.name)
 
   <label>
@@ -43,7 +43,7 @@ pub view KindField(edit entry: KindEntry, usual_name: Str = "", autofocus: Bool 
       view row(option) { {option} }
     </Combobox>
   </label>
-  if not name.is_blank() and outline.find_kind(records.current, name) is none {
+  if not name.is_blank() and kind_names.find(records.current, name) is none {
     <label>
       "Minutes to remove this new type"
       <input inputmode="numeric" required value={edit @entry.minutes}/>

@@ -1,6 +1,7 @@
 // Changes a type of part: its name, its time, and which other types can stand in for it.
 import widgets/combobox { MultiSelect, Option }
 import ../records
+import ../rules/kind_names
 import ../rules/naming
 import ../rules/station { Kind, KindId, Minutes, Name }
 import ./forms { Frame, merged }
@@ -14,10 +15,9 @@ pub view KindForm(id: KindId) {
   var chosen = @first_stand_ins.map(option_for)
   var search = ""
 
-  // A saved station may have twins, and each may keep the name that it has.
+  // A type may always keep the name that it has, even if that's like another's.
   live is_renamed = @name != @at_opening.name
-  live is_taken = @is_renamed
-    and @others.any(other => naming.key(records.current.kinds[other].name) == naming.key(@name))
+  live is_taken = @is_renamed and kind_names.is_taken(records.current, id, @name)
   live valid_kind: Kind? = if @is_taken {
     none
   } else {

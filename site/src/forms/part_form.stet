@@ -1,13 +1,13 @@
 // Records a part that's on the shelf or in an empty position, or corrects one.
 import unicode
 import ../records
+import ../rules/kind_names
 import ../rules/layout { PartId, Place }
 import ../rules/new_parts
-import ../rules/outline
 import ../rules/station { Part, Station }
 import ../words
 import ./forms { Frame, merged }
-import ./kind_field { KindEntry, KindField, find_or_add }
+import ./kind_field { KindEntry, KindField }
 
 pub view PartForm(place: Place, id: PartId?) {
   live saved = records.current.parts.get(try id)
@@ -20,7 +20,7 @@ pub view PartForm(place: Place, id: PartId?) {
 
   live valid_kind = @entry.read(records.current)
   live pattern: PartId? = if id is none {
-    new_parts.pattern_for(records.current, try outline.find_kind(records.current, @entry.name))
+    new_parts.pattern_for(records.current, try kind_names.find(records.current, @entry.name))
   } else {
     none
   }
@@ -35,7 +35,7 @@ pub view PartForm(place: Place, id: PartId?) {
           kind: if @entry.name == kind_name {
             now.kind
           } else {
-            find_or_add(edit station, entered)
+            kind_names.find_or_add(edit station, entered)
           },
           is_failed: merged(was_failed, @is_failed, now.is_failed),
           note: merged(first_note, unicode.trim(@note), now.note),
@@ -44,7 +44,7 @@ pub view PartForm(place: Place, id: PartId?) {
         return station.set_part(existing, part)
       }
 
-      kind = find_or_add(edit station, entered)
+      kind = kind_names.find_or_add(edit station, entered)
       part = Part { kind, is_failed: @is_failed, note: unicode.trim(@note) }
       _ = new_parts.record(edit station, part, place, has_pieces: @has_pieces)
     })

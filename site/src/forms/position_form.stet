@@ -1,11 +1,12 @@
 // Adds a position to a machine or a part, or changes one.
 import ../records
+import ../rules/kind_names
 import ../rules/layout { Holder, Slot }
 import ../rules/naming
 import ../rules/station { Name, Part, Position }
 import ../words
 import ./forms { Frame, merged }
-import ./kind_field { KindEntry, KindField, find_or_add }
+import ./kind_field { KindEntry, KindField }
 
 table Holding | label: Str {
   sound       | "A sound part"
@@ -36,7 +37,7 @@ pub view PositionForm(holder: Holder, slot: Slot?) {
           kind: if @entry.name == kind_name {
             now.kind
           } else {
-            find_or_add(edit station, entered)
+            kind_names.find_or_add(edit station, entered)
           },
           is_required: merged(was_required, @is_required, now.is_required),
         }
@@ -44,7 +45,7 @@ pub view PositionForm(holder: Holder, slot: Slot?) {
         return station.set_position(existing, position)
       }
 
-      kind = find_or_add(edit station, entered)
+      kind = kind_names.find_or_add(edit station, entered)
       added =
         station.add_position(holder, Position { name: title, kind, is_required: @is_required })
       if @holding != :nothing {

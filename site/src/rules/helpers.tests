@@ -1,4 +1,5 @@
 // Builds small stations for tests.
+import ./kind_names
 import ./layout { MachineId, PartId, Slot }
 import ./outline
 import ./station { Machine, Station }
@@ -39,8 +40,8 @@ pub fn with_protection_lifted(take built: Station, machine: MachineId) -> Statio
 }
 
 pub fn interchange(edit built: Station, name: Str, others: [Str]) {
-  kind = outline.find_kind(built, name) else panic("no such type")
-  built.set_interchanges(kind, others.filter_map(other => outline.find_kind(built, other)))
+  kind = kind_names.find(built, name) else panic("no such type")
+  built.set_interchanges(kind, others.filter_map(other => kind_names.find(built, other)))
 }
 
 // The position that a part was first recorded in.

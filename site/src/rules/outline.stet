@@ -8,21 +8,19 @@
 // the names say that they're just as written, as in "Mains failed lamp () (10 min)". A colon with
 // no type after it is dropped, unless those brackets come straight after it.
 import unicode
+import ./kind_names
 import ./layout { Holder, PartId, Slot }
 import ./naming
 import ./new_parts
-import ./station { Kind, KindId, Minutes, Name, Part, Position, Station, leaves_parts_alone }
-
-pub const default_minutes: Minutes = 30
+import ./station { Kind, Minutes, Name, Part, Position, Station, leaves_parts_alone }
 
 pub data Mistake { line_number: Int, reason: Text }
 
 data Line {
   indent: Int,
   position: Name,
+  // This has the spaces that it was typed with, since `kind_names` decides what they mean.
   kind: Name,
-  // The type's name with the spaces that it was typed with.
-  spelling: Text,
   minutes: Minutes? = none,
   is_required: Bool = true,
   is_failed: Bool = false,
@@ -54,11 +52,7 @@ pub fn with_outline(station: Station, root: Holder, text: Str) -> Station {
 fn add_line(edit station: Station, holder: Holder, line: Line) -> Holder? {
   claim leaves_parts_alone(old station, station)
 
-  // A saved type may still end in the colon that this line has lost.
-  kind = kind_spelled(station, line.spelling)
-    else find_kind(station, line.kind)
-    else kind_spelled(station, "{line.kind}:")
-    else station.add_kind(Kind { name: line.kind, minutes: default_minutes })
+  kind = kind_names.find_or_add_outlined(edit station, line.kind)
   if line.minutes is some(minutes) {
     station.set_kind(kind, Kind { ..station.kinds[kind], minutes })
   }
@@ -67,19 +61,6 @@ fn add_line(edit station: Station, holder: Holder, line: Line) -> Holder? {
   slot = station.add_position(holder, position)
   if line.is_missing { return none }
   :part(station.add_part(Part { kind, is_failed: line.is_failed }, :fitted(slot)))
-}
-
-// A saved station may have twins, whose names differ only in their spaces. A form or a copied
-// outline that's filled in with one of them has to find that one, so an exact match comes first.
-pub fn find_kind(station: Station, name: Str) -> KindId? {
-  wanted = naming.key(name)
-  kind_spelled(station, name)
-    else kind_spelled(station, naming.tidy(name))
-    else station.kinds.keys().first_where(kind => naming.key(station.kinds[kind].name) == wanted)
-}
-
-fn kind_spelled(station: Station, name: Str) -> KindId? {
-  station.kinds.keys().first_where(kind => station.kinds[kind].name == name)
 }
 
 fn read_line(written: Str, line_number: Int) -> Line {
@@ -95,10 +76,9 @@ fn read_line(written: Str, line_number: Int) -> Line {
   (before, after) = cut_at_colon(if keeps_colon { names } else { without_last_colons(names) })
   position = Name.of(naming.tidy(before))
     else fail Mistake { line_number, reason: "The position needs a name." }
-  spelling = naming.trim(after else before)
-  kind = Name.of(naming.tidy(spelling)) else position
+  kind = Name.of(naming.trim(after else before)) else position
 
-  var line = Line { indent: indent_of(written), position, kind, spelling }
+  var line = Line { indent: indent_of(written), position, kind }
   for mark in marks {
     match mark {
       "optional" => line.is_required = false

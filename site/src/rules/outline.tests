@@ -81,7 +81,7 @@ test "a copied outline reads back the same, whatever brackets and words its name
     "Pump", "Lamp (12 V)", "Mains failed lamp", "Fan (optional)", "Odd ()", "Gear 3:1", "Engine:",
   ]
   var built = read("")
-  kind = built.add_kind(Kind { name: names[each(0..7)], minutes: default_minutes })
+  kind = built.add_kind(Kind { name: names[each(0..7)], minutes: station.default_minutes })
   position = Position { name: names[each(0..7)], kind, is_required: each(true, false) }
   _ = built.add_part(Part { kind }, :fitted(built.add_position(truck, position)))
   expect read(write(built, truck)) == built

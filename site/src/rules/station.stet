@@ -13,6 +13,9 @@ pub type Name = Text where not it.is_blank(), "can't be blank"
 pub const max_minutes = 10_080
 pub type Minutes = Int where 1 <= it <= max_minutes, "must be from 1 to 10,080 minutes"
 
+// A new type takes this long to remove, unless a time is given.
+pub const default_minutes: Minutes = 30
+
 pub table Shape | label: Str {
   generator     | "Generator"
   vehicle       | "Vehicle"
