@@ -67,7 +67,13 @@ pub view OpenForm() {
 // What to save for one field. Another tab may have changed it since the form opened, and that
 // stands unless it was edited here too.
 pub fn merged<T: Equal + Copy>(at_opening: T, entered: T, now: T) -> T {
-  if entered == at_opening { now } else { entered }
+  merged_as(at_opening, entered, now, () => entered)
+}
+
+// The same, for a field that isn't saved just as it's entered. `read` is only called if it was
+// edited, so a name that wasn't keeps its spaces, and a type that wasn't is never added.
+pub fn merged_as<E: Equal, T: Copy>(at_opening: E, entered: E, now: T, read: fn() -> T) -> T {
+  if entered == at_opening { now } else { read() }
 }
 
 // A click outside does nothing, so that it can't lose a half-filled form. Cancel sends

@@ -4,7 +4,7 @@ import ../records
 import ../rules/kind_names
 import ../rules/naming
 import ../rules/station { Kind, KindId, Minutes, Name }
-import ./forms { Frame, merged }
+import ./forms { Frame, merged, merged_as }
 import ./kind_field { is_found }
 
 pub view KindForm(id: KindId) {
@@ -16,8 +16,7 @@ pub view KindForm(id: KindId) {
   var search = ""
 
   // A type may always keep the name that it has, even if that's like another's.
-  live is_renamed = @name != @at_opening.name
-  live is_taken = @is_renamed and kind_names.is_taken(records.current, id, @name)
+  live is_taken = @name != @at_opening.name and kind_names.is_taken(records.current, id, @name)
   live valid_kind: Kind? = if @is_taken {
     none
   } else {
@@ -29,7 +28,7 @@ pub view KindForm(id: KindId) {
   fn save() {
     (entered, now) = (@valid_kind else return, records.current.kinds[id])
     kind = Kind {
-      name: if @is_renamed { entered.name } else { now.name },
+      name: merged_as(@at_opening.name, @name, now.name, () => entered.name),
       minutes: merged(@at_opening.minutes, entered.minutes, now.minutes),
     }
 

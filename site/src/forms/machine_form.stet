@@ -6,7 +6,7 @@ import ../rules/layout { MachineId }
 import ../rules/naming
 import ../rules/outline { Mistake }
 import ../rules/station { Kind, Machine, Name, Shape, Station }
-import ./forms { Frame, merged }
+import ./forms { Frame, merged, merged_as }
 
 const example_outline = """
   Engine: K3 diesel (240 min)
@@ -128,10 +128,10 @@ pub view MachineForm(id: MachineId) {
   live valid_name = Name.of(naming.tidy(@name))
 
   fn save() {
-    now = records.current.machines[id]
+    (entered, now) = (@valid_name else return, records.current.machines[id])
     changed = Machine {
       ..now,
-      name: if @name == @at_opening.name { now.name } else { @valid_name else return },
+      name: merged_as(@at_opening.name, @name, now.name, () => entered),
       shape: merged(@at_opening.shape, @shape, now.shape),
     }
 

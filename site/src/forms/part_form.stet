@@ -6,7 +6,7 @@ import ../rules/layout { PartId, Place }
 import ../rules/new_parts
 import ../rules/station { Part, Station }
 import ../words
-import ./forms { Frame, merged }
+import ./forms { Frame, merged, merged_as }
 import ./kind_field { KindEntry, KindField }
 
 pub view PartForm(place: Place, id: PartId?) {
@@ -32,11 +32,12 @@ pub view PartForm(place: Place, id: PartId?) {
         (kind_name, first_note, was_failed) = @at_opening
         now = station.parts[existing]
         part = Part {
-          kind: if @entry.name == kind_name {
-            now.kind
-          } else {
-            kind_names.find_or_add(edit station, entered)
-          },
+          kind: merged_as(
+            kind_name,
+            @entry.name,
+            now.kind,
+            () => kind_names.find_or_add(edit station, entered),
+          ),
           is_failed: merged(was_failed, @is_failed, now.is_failed),
           note: merged(first_note, unicode.trim(@note), now.note),
         }

@@ -5,7 +5,7 @@ import ../rules/layout { Holder, Slot }
 import ../rules/naming
 import ../rules/station { Name, Part, Position }
 import ../words
-import ./forms { Frame, merged }
+import ./forms { Frame, merged, merged_as }
 import ./kind_field { KindEntry, KindField }
 
 table Holding | label: Str {
@@ -33,12 +33,13 @@ pub view PositionForm(holder: Holder, slot: Slot?) {
         (first_name, kind_name, was_required) = @at_opening
         now = station.positions[existing]
         position = Position {
-          name: if @name == first_name { now.name } else { title },
-          kind: if @entry.name == kind_name {
-            now.kind
-          } else {
-            kind_names.find_or_add(edit station, entered)
-          },
+          name: merged_as(first_name, @name, now.name, () => title),
+          kind: merged_as(
+            kind_name,
+            @entry.name,
+            now.kind,
+            () => kind_names.find_or_add(edit station, entered),
+          ),
           is_required: merged(was_required, @is_required, now.is_required),
         }
 
