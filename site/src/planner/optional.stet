@@ -1,7 +1,7 @@
 // Proposes one part for an optional position, out of what the plan has no use for.
 import ../rules/condition
 import ../rules/layout { Layout, MachineId, PartId, Slot }
-import ../rules/reserve
+import ../rules/reserve { respects_reserves, spares_unsettled }
 import ../rules/station { Station }
 import ../rules/swap { Swap }
 import ./plan { Plan, plan_for }
@@ -55,7 +55,7 @@ pub fn proposal_for(
 
   // It spares each unsettled machine that matters more than the one that it's for.
   claim if result is some(move) and station.now.spot_at(move.to).site is :machine(owner) {
-    spares_unsettled(station, plan, owner, move)
+    spares_unsettled(station, plan.unsettled, owner, move)
   }
 
   // Without a plan, there's no telling which parts it will need.
@@ -71,7 +71,7 @@ pub fn proposal_for(
   for part in parts.sorted_by(part => preference(station, slot, part)) {
     // This refuses a failed part, and any move that takes one from a protected machine.
     move = swap.propose(station, part, :fitted(slot)) else continue
-    if not respects_reserves(station, plan, receiver, move) { continue }
+    if not respects_reserves(station, plan.unsettled, receiver, [move]) { continue }
     if not loses_no_machine(plan, plan_for(move.after, patience: patience)) { continue }
 
     prove every machine, _ in station.machines {
@@ -105,28 +105,6 @@ fn disturbs(planned: Swap, part: PartId) -> Bool {
 
 fn overlaps(now: Layout, a: PartId, b: PartId) -> Bool {
   now.is_within(a, b) or now.is_within(b, a)
-}
-
-// The move takes nothing that's kept for an unsettled machine which matters more than this one.
-spec fn spares_unsettled(station: Station, plan: Plan, receiver: MachineId, move: Swap) -> Bool {
-  order = station.by_priority()
-  every at, machine in order {
-    if plan.unsettled.has(machine) and order[at + 1..].has(receiver) {
-      reserve.is_spared(station, machine, move)
-    }
-  }
-}
-
-fn respects_reserves(station: Station, plan: Plan, receiver: MachineId, move: Swap) -> Bool {
-  claim if result { spares_unsettled(station, plan, receiver, move) }
-
-  (order, moves) = (station.by_priority(), [move])
-  for at, machine in order {
-    if not plan.unsettled.has(machine) or not order[at + 1..].has(receiver) { continue }
-    if not reserve.is_spared_by(station, machine, moves) { return false }
-  }
-
-  true
 }
 
 // Even a part that the plan has no use for can change what's kept for an unsettled machine, and so

@@ -1,7 +1,7 @@
 // Decides which machines can run, in order of priority, and lists the swaps that it takes.
 import ../rules/condition
 import ../rules/layout { MachineId, Slot }
-import ../rules/reserve
+import ../rules/reserve { respects_reserves, spares_unsettled }
 import ../rules/station { Station }
 import ../rules/swap { Swap, follow_on, keeps_protected }
 import ./reasons { Baseline, Reason }
@@ -32,18 +32,11 @@ pub type Plan {
   // No work is proposed for a machine that would still be down.
   claim every job in @jobs { condition.works(@after, job.machine) }
   // No swap for a lesser machine moves a part that an unsettled one holds or could use.
-  claim spares_unsettled(@before, @unsettled, @jobs)
-
-spec fn spares_unsettled(station: Station, unsettled: [MachineId], jobs: [Job]) -> Bool {
-  order = station.by_priority()
-  every at, machine in order {
-    every job in jobs {
-      if unsettled.has(machine) and order[at + 1..].has(job.machine) {
-        every step in job.steps { reserve.is_spared(station, machine, step.swap) }
-      }
+  claim every job in @jobs {
+    every step in job.steps {
+      spares_unsettled(@before, @unsettled, job.machine, step.swap)
     }
   }
-}
 
 spec fn swaps_of(jobs: [Job]) -> [Swap] { jobs.flat_map(job => job.steps.map(step => step.swap)) }
 
@@ -88,9 +81,19 @@ fn plan_from(station: Station, choice: Choice) -> Plan {
   for machine in choice.running {
     invariant follow_on(station, swaps_of(jobs), rehearsal.station)
     invariant every job in jobs { choice.running.has(job.machine) }
+    invariant every job in jobs {
+      every step in job.steps {
+        spares_unsettled(station, choice.unsettled, job.machine, step.swap)
+      }
+    }
 
     spec so_far = rehearsal.station
     swaps = rehearsal.repair(machine) else return withheld_plan(station)
+    if swaps.is_empty() { continue }
+    if not respects_reserves(station, choice.unsettled, machine, swaps) {
+      return withheld_plan(station)
+    }
+
     steps = swaps.map(swap => Step {
       swap,
       minutes: swap.before.minutes_to_move(swap.part, swap.to),
@@ -98,14 +101,12 @@ fn plan_from(station: Station, choice: Choice) -> Plan {
     })
 
     proof swap.series_join(station, swaps_of(jobs), so_far, swaps, rehearsal.station)
-    if not steps.is_empty() { jobs.push(Job { machine, steps }) }
+    jobs.push(Job { machine, steps })
   }
 
   if not choice.running.all(machine => condition.is_working(rehearsal.station, machine)) {
     return withheld_plan(station)
   }
-
-  if not respects_reserves(station, choice.unsettled, jobs) { return withheld_plan(station) }
 
   Plan {
     before: proof_only(station),
@@ -116,22 +117,6 @@ fn plan_from(station: Station, choice: Choice) -> Plan {
     is_quickest: choice.latest.fitting.is_quickest
       and choice.earlier.all(round => round.fitting.is_quickest),
   }
-}
-
-fn respects_reserves(station: Station, unsettled: [MachineId], jobs: [Job]) -> Bool {
-  claim if result { spares_unsettled(station, unsettled, jobs) }
-
-  order = station.by_priority()
-  for at, machine in order {
-    if not unsettled.has(machine) { continue }
-    is_spared = jobs.all(
-      job => not order[at + 1..].has(job.machine)
-        or reserve.is_spared_by(station, machine, job.steps.map(step => step.swap))
-    )
-    if not is_spared { return false }
-  }
-
-  true
 }
 
 fn Choice.rehearsal(self, station: Station) -> Rehearsal {

@@ -4,8 +4,23 @@ import ./layout { MachineId, PartId, Site, Slot }
 import ./station { Station }
 import ./swap { Swap }
 
+// A swap for `receiver` spares each unsettled machine that matters more.
+pub spec fn spares_unsettled(
+  station: Station,
+  unsettled: [MachineId],
+  receiver: MachineId,
+  swap: Swap,
+) -> Bool {
+  order = station.by_priority()
+  every at, machine in order {
+    if unsettled.has(machine) and order[at + 1..].has(receiver) {
+      is_spared(station, machine, swap)
+    }
+  }
+}
+
 // The swap leaves every part that the machine holds or could use just where it was.
-pub spec fn is_spared(station: Station, machine: MachineId, swap: Swap) -> Bool {
+spec fn is_spared(station: Station, machine: MachineId, swap: Swap) -> Bool {
   every part, _ in station.parts {
     if holds_or_could_use(station, machine, part) {
       swap.after.now.spots.get(part) == swap.before.now.spots.get(part)
@@ -36,7 +51,27 @@ spec fn could_use(station: Station, machine: MachineId, part: PartId, loans: Siz
     }
 }
 
-pub fn is_spared_by(station: Station, machine: MachineId, swaps: [Swap]) -> Bool {
+// The check for a plan's swaps and for a proposal alike. These swaps are all for `receiver`.
+pub fn respects_reserves(
+  station: Station,
+  unsettled: [MachineId],
+  receiver: MachineId,
+  swaps: [Swap],
+) -> Bool {
+  claim if result {
+    every swap in swaps { spares_unsettled(station, unsettled, receiver, swap) }
+  }
+
+  order = station.by_priority()
+  for at, machine in order {
+    if not unsettled.has(machine) or not order[at + 1..].has(receiver) { continue }
+    if not is_spared_by(station, machine, swaps) { return false }
+  }
+
+  true
+}
+
+fn is_spared_by(station: Station, machine: MachineId, swaps: [Swap]) -> Bool {
   claim if result {
     every swap in swaps { is_spared(station, machine, swap) }
   }
