@@ -4,6 +4,7 @@ import ../rules/layout { Layout, MachineId, PartId, Slot }
 import ../rules/reserve { respects_reserves, spares_unsettled }
 import ../rules/station { Station }
 import ../rules/swap { Swap }
+import ./lenders { in_lending_order }
 import ./plan { Plan, plan_for }
 import ./search
 
@@ -68,7 +69,7 @@ pub fn proposal_for(
       and condition.has_all_pieces(station, part)
       and not plan.steps().any(step => disturbs(step.swap, part))
   )
-  for part in parts.sorted_by(part => preference(station, slot, part)) {
+  for part in best_first(station, slot, parts) {
     // This refuses a failed part, and any move that takes one from a protected machine.
     move = swap.propose(station, part, :fitted(slot)) else continue
     if not respects_reserves(station, plan.unsettled, receiver, [move]) { continue }
@@ -115,14 +116,9 @@ fn loses_no_machine(plan: Plan, next: Plan) -> Bool {
   )
 }
 
-// The lowest comes first: the position's own part, then the shelf's, and then those of the machine
-// that matters least.
-fn preference(station: Station, slot: Slot, part: PartId) -> (Bool, Int, Int) {
-  order = station.by_priority()
-  importance = match station.site_of(part) {
-    :shelf => 0
-    :machine(donor) => order.size - (order.find(donor) else panic("every machine has a priority"))
-  }
-
-  (station.home.spots[part].place != :fitted(slot), importance, Int(part))
+// The position's own part, and then the rest in the order that they're lent. Ties go to the lowest
+// number.
+fn best_first(station: Station, slot: Slot, parts: [PartId]) -> List<PartId> {
+  in_lending_order(station, parts.sorted_by(part => Int(part)))
+    .sorted_by(part => station.home.spots[part].place != :fitted(slot))
 }

@@ -2,6 +2,7 @@
 import ../rules/layout { Holder, MachineId, PartId, Place, Slot }
 import ../rules/reserve
 import ../rules/station { KindId, Station }
+import ./lenders { in_lending_order }
 import ./matching { Offer }
 
 pub type Stock {
@@ -22,7 +23,9 @@ pub fn Stock.new(station: Station) -> Stock {
     stock.fitted.add(part)
   }
 
-  lendable = lendable_parts(station)
+  // Of two parts that are as quick to fit, the search takes the earlier.
+  unprotected = station.parts.keys().filter(part => not station.is_protected(station.site_of(part)))
+  lendable = in_lending_order(station, unprotected)
   for slot, position in station.positions {
     if not position.is_required { continue }
     stock.needs.get_or_insert(slot.holder, []).push(slot)
@@ -31,17 +34,6 @@ pub fn Stock.new(station: Station) -> Stock {
   }
 
   stock
-}
-
-// Ties go to the earlier part, so the shelf comes first, and then the machine that matters least.
-fn lendable_parts(station: Station) -> List<PartId> {
-  order = station.by_priority()
-  station.parts.keys()
-    .filter(part => not station.is_protected(station.site_of(part)))
-    .sorted_by(part => match station.site_of(part) {
-      :shelf => (false, 0)
-      :machine(machine) => (true, -(order.find(machine) else panic("every machine has a priority")))
-    })
 }
 
 // Nothing comes out of a protected machine, so a position there can only be filled if it's empty.
