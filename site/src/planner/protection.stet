@@ -3,7 +3,7 @@ import ../rules/condition
 import ../rules/layout { MachineId, PartId, Slot }
 import ../rules/station { Machine, Station }
 import ./plan { Plan }
-import ./search { Answer, Fitting }
+import ./search { Answer, Fitting, dislodges }
 import ./stock { Stock }
 
 // A station with one machine's protection lifted.
@@ -95,7 +95,7 @@ pub fn Trial.parts_to_shelve(self, quickest: Fitting) -> List<PartId>? {
 fn Trial.moved_by(self, repair: Fitting) -> List<PartId> {
   moved = @own_parts.filter(part => {
     place = @station.place_of(part)
-    repair.parts.any((slot, chosen) => (chosen == part) != (place == :fitted(slot)))
+    repair.parts.any((slot, chosen) => dislodges(slot, chosen, part, place))
   })
 
   moved.filter(

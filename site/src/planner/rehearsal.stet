@@ -2,7 +2,7 @@
 import ../rules/layout { Holder, MachineId, PartId, Place, Slot }
 import ../rules/station { Station }
 import ../rules/swap { Swap, follow_on }
-import ./search { Fitting }
+import ./search { Fitting, dislodges }
 import ./stock { Stock }
 
 pub type Rehearsal {
@@ -59,11 +59,10 @@ pub fn Rehearsal.repair(edit self, machine: MachineId) -> List<Swap>? {
   swaps
 }
 
-// Either another part is to have its position, or it's to have another position.
 fn Rehearsal.has_to_leave(self, piece: PartId) -> Bool {
   place = @station.place_of(piece)
   @targets.any(
-    (_, targets) => targets.any(((slot, part)) => (part == piece) != (place == :fitted(slot)))
+    (_, targets) => targets.any(((slot, chosen)) => dislodges(slot, chosen, piece, place))
   )
 }
 

@@ -3,7 +3,7 @@
 // If no part had pieces, this would be a matching. So the search starts from a matching that
 // ignores the pieces, which gives a lower bound on the time. If that uses a module which lacks
 // something, it tries both ways out: mend the module, or do without it.
-import ../rules/layout { PartId, Slot }
+import ../rules/layout { PartId, Place, Slot }
 import ./matching
 import ./stock { Stock }
 
@@ -12,6 +12,13 @@ pub const usual_patience = 1500
 
 // `parts` has the part for each position that was decided. Any other keeps what it has.
 pub data Fitting { parts: Map<Slot, PartId> = Map(), minutes: Int = 0, is_quickest: Bool = true }
+
+// Whether choosing this part for this position moves `part` from its place. It does if the part is
+// to have another position, or another part is to have its position.
+pub fn dislodges(slot: Slot, chosen: PartId, part: PartId, place: Place) -> Bool {
+  is_there = place == :fitted(slot)
+  if chosen == part { not is_there } else { is_there }
+}
 
 pub type Answer = found(Fitting) | impossible | gave_up
 
