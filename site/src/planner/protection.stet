@@ -14,15 +14,15 @@ pub type Trial {
   // The machine's positions, and those of the more important ones that the plan runs.
   slots: List<Slot>,
   stock: Stock,
-  // The stock without what's kept for unsettled machines, if there are any.
-  unreserved: Stock?,
+  // The same stock, reserving what's kept for more important unsettled machines, if there are any.
+  with_reserves: Stock?,
 }
 
 pub fn Trial.new(station: Station, plan: Plan, machine: MachineId) -> Trial {
   var lifted = copy station
   lifted.set_machine(machine, Machine { ..station.machines[machine], is_protected: false })
   stock = Stock(lifted)
-  var slots = List<Slot>(), unreserved: Stock? = none
+  var slots = List<Slot>(), with_reserves: Stock? = none
   for other in station.by_priority() {
     if other == machine or condition.is_working(plan.after, other) {
       slots.extend(stock.needs_of(:machine(other)))
@@ -30,20 +30,20 @@ pub fn Trial.new(station: Station, plan: Plan, machine: MachineId) -> Trial {
 
     if other == machine { break }
     if plan.unsettled.has(other) {
-      unreserved = (unreserved else stock).reserving(lifted, plan.after, other)
+      with_reserves = (with_reserves else stock).reserving(lifted, plan.after, other)
     }
   }
 
   own_parts = station.parts.keys().filter(part => station.site_of(part) == :machine(machine))
-  Trial { station: lifted, machine, own_parts, slots, stock, unreserved }
+  Trial { station: lifted, machine, own_parts, slots, stock, with_reserves }
 }
 
 // The quickest repair in which these parts stay where they are. It gives up if the machine wouldn't
 // be settled, as when it could only run on what's kept for another.
 pub fn Trial.quickest(self, staying: [PartId] = []) -> Answer {
   places = Map.of(staying, part => (part, @station.place_of(part)))
-  unreserved = @unreserved else return @search_in(@stock.fixing(places))
-  answer = @search_in(unreserved.fixing(places))
+  with_reserves = @with_reserves else return @search_in(@stock.fixing(places))
+  answer = @search_in(with_reserves.fixing(places))
   if answer is :impossible and @search_in(@stock.fixing(places)) is not :impossible {
     return :gave_up
   }
@@ -60,34 +60,47 @@ fn Trial.search_in(self, stock: Stock) -> Answer {
 pub fn Trial.parts_to_shelve(self, quickest: Fitting) -> List<PartId>? {
   faulty =
     condition.faults(@station, :machine(@machine)).filter_map(slot => @station.now.occupant(slot))
-  var repair = copy quickest, staying = List<PartId>()
-  loop {
-    moved = @moved_by(repair)
-    var needless = List<(Int, PartId)>(), is_sure = true
-    for part in moved {
-      // If this stayed, so would a faulty part in a required position.
-      if faulty.any(piece => @station.now.is_within(piece, part)) { continue }
-      match @quickest_moving(moved.filter(other => other != part)) {
-        :found(slower) => needless.push((slower.minutes, part))
-        :gave_up => is_sure = false
-        :impossible => {}
-      }
-    }
+  var moved = @moved_by(quickest), staying = List<PartId>()
 
+  // A repair moves no part that's staying, and each pass has one more of the moved parts stay. So
+  // there can't be more passes than the machine has parts.
+  loop {
+    (needless, is_sure) = @needless_among(moved, faulty)
     if needless.is_empty() {
       return if is_sure { moved } else { none }
     }
 
-    // They may not all be able to stay, so those that cost the least time by it come first.
-    for (_, part) in needless.sorted_by(it => it.0) {
-      rest = moved.filter(other => other != part and not staying.has(other))
-      if @quickest_moving(rest) is :found(_) {
-        staying.extend(@own_parts.filter(outer => @station.now.is_within(part, outer)))
-      }
-    }
+    @let_stay(needless, moved, edit staying)
+    :found(repair) = @quickest(staying: staying) else return none
+    moved = @moved_by(repair)
+  }
+}
 
-    :found(next) = @quickest(staying: staying) else return none
-    repair = next
+// The parts that could each stay if the rest were moved, with those that cost the least time by it
+// first. The Bool is false if the search gave up on any part.
+fn Trial.needless_among(self, moved: [PartId], faulty: [PartId]) -> (List<PartId>, Bool) {
+  var needless = List<(Int, PartId)>(), is_sure = true
+  for part in moved {
+    // If this stayed, so would a faulty part in a required position.
+    if faulty.any(piece => @station.now.is_within(piece, part)) { continue }
+    match @quickest_moving(moved.filter(other => other != part)) {
+      :found(slower) => needless.push((slower.minutes, part))
+      :gave_up => is_sure = false
+      :impossible => {}
+    }
+  }
+
+  (needless.sorted_by(((minutes, _)) => minutes).map(((_, part)) => part), is_sure)
+}
+
+// Each needless part stays, with the modules that it's in, if it can along with those before it.
+// The first always can, since that's the search which showed it to be needless.
+fn Trial.let_stay(self, needless: [PartId], moved: [PartId], edit staying: List<PartId>) {
+  for part in needless {
+    rest = moved.filter(other => other != part and not staying.has(other))
+    if @quickest_moving(rest) is :found(_) {
+      staying.extend(@own_parts.filter(outer => @station.now.is_within(part, outer)))
+    }
   }
 }
 
