@@ -5,6 +5,8 @@ import ../rules/station { Station }
 // The shelf's parts, and then each machine's, starting with the one that matters least. Those that
 // are at one site keep their order.
 pub fn in_lending_order(station: Station, parts: [PartId]) -> List<PartId> {
+  claim is_permutation(result, parts)
+
   machines = station.by_priority().reversed()
   parts.sorted_by(part => match station.site_of(part) {
     :shelf => -1

@@ -119,6 +119,8 @@ fn loses_no_machine(plan: Plan, next: Plan) -> Bool {
 // The position's own part, and then the rest in the order that they're lent. Ties go to the lowest
 // number.
 fn best_first(station: Station, slot: Slot, parts: [PartId]) -> List<PartId> {
+  claim every part in result { parts.has(part) }
+
   in_lending_order(station, parts.sorted_by(part => Int(part)))
     .sorted_by(part => station.home.spots[part].place != :fitted(slot))
 }
