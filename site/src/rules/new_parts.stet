@@ -10,6 +10,12 @@ pub fn record(edit station: Station, part: Part, place: Place, has_pieces: Bool 
     is_addition(old station, station) and station.home.spots[result].place == :shelf
   }
 
+  claim if not has_pieces and pattern_for(old station, part.kind) is some(pattern) {
+    every slot, position in old station.positions {
+      if slot.holder == :part(pattern) { has_empty(station, result, position) }
+    }
+  }
+
   pattern = pattern_for(station, part.kind) else return station.add_part(part, place)
 
   // The new part's own pieces mustn't become patterns while it's being recorded.
