@@ -1,5 +1,7 @@
 import test_tabs { css, open_tab }
-import ./browsing { conditions_of, open_example, open_station, outline_of, shelf_of }
+import ./browsing {
+  conditions_of, open_example, open_station, outline_of, shelf_of, show_spring, start_own,
+}
 import ./rules/helpers { station_of }
 
 with test_tabs
@@ -12,6 +14,42 @@ test "a first visit shows five machines that are each down for a different reaso
     == ["Down, 2 faults", "Down, 1 fault", "Down, 1 fault", "Down, 1 fault", "Down, 3 faults"]
   expect tab.texts(css(".tally")) == ["0 of 5 running"]
   expect shelf_of(tab) == ["Starter #48", "Water pump failed #49"]
+}
+
+test "README.md's first steps go as it says" {
+  generator = """
+    Engine (240 min)
+      Fuel pump (50 min, failed)
+      Starter (35 min)
+    Battery (10 min, missing)
+    """
+  snowcat = """
+    Engine
+      Fuel pump
+      Starter
+    Battery
+    Track (120 min, failed)
+    """
+  tab = start_own([("Generator", generator), ("Snowcat", snowcat)])
+  expect tab.texts(css(".plan header > *")) == ["1 of 2 can run", "2 swaps, 2 h 50 min of work"]
+  expect tab.texts(css(".step h4")) == ["Fuel pump #5 2 h 30 min", "Battery #7 20 min"]
+  expect tab.texts(css(".why"))
+    == ["Small piece. Changing the whole Engine would take 9 h 30 min more."]
+  expect tab.texts(css(".stranded li")) == ["Snowcat Nothing can be spared for its Track."]
+
+  for _ in 0..2 { tab.click("Done with swap 1") }
+  expect tab.texts(css(".plan h2")) == ["1 of 2 running"]
+
+  show_spring(tab)
+  expect tab.texts(css(".summary")) == ["3 moves, 2 h 50 min of work"]
+  expect tab.texts(css(".alert")) == ["Generator runs now, and won't after these moves."]
+  expect tab.texts(css("tbody td:first-child")) == ["Battery", "Fuel pump", "Track"]
+
+  tab.click("The ship has come")
+  tab.click("Receive")
+  expect tab.texts(css(".forecast")) == ["2 of 2 will run after these moves."]
+  for _ in 0..6 { tab.click(css(".errand .primary")) }
+  expect tab.count(css(".errand")) == 0 and tab.texts(css(".tally")) == ["2 of 2 running"]
 }
 
 test "the board shows each position, and lights only the machines that work" {
