@@ -18,10 +18,9 @@ pub fn station_of(machines: [(Str, Str)], shelf: Str = "") -> Station {
   built
 }
 
-// A, B and C each have `extra` and four injectors, the first of which has a failed nozzle. So have
-// three injectors on the shelf. The search can't settle C if the other spares include an injector
-// with no positions, since that needs no nozzle, and a count then can't show that there are too
-// few.
+// A, B and C each have `extra` and four injectors, one of them with a failed nozzle. The shelf has
+// three more like that one, and `spares`. If those include an injector with no positions, a count
+// can't show that there are too few nozzles, and the search can't settle C.
 pub fn short_of_nozzles(spares: Str, lesser: [(Str, Str)] = [], extra: Str = "") -> Station {
   worn = "Injector\n  Nozzle (failed)\n"
   generator = "{extra}\n" + worn + "Injector\n  Nozzle\n".repeat(3)
